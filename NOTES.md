@@ -1,0 +1,16 @@
+# Notes
+
+## Open questions about the spec
+- **Does "range" mean the two extremes, or the distance between them?** Papers use both, so a summary can state any of `minimum`, `maximum` and `range`. A stated extreme has to occur in the data, while the ends of the scale needn't.
+- **Which "spread"?** The caller says: a standard deviation or a variance, of a sample or of a population.
+- **Which way does a tie round?** The caller says, for each figure, and there's no default. Either guess could do harm: a teacher's 3.55 would pass for "3.5", or a paper that printed 3.125 as "3.12" would be called impossible.
+- **Is a search that tried everything an arithmetic reason?** We take it that it isn't. A summary that the arithmetic allows and no dataset fits is inconclusive.
+
+## Rules that must always hold
+1. Every dataset I get has the size I asked for, stays on my scale and contains the values I know.
+2. Every dataset I get reproduces each of my figures at its stated rounding.
+3. I never get the same values twice in a different order.
+4. A summary that some dataset fits is never called impossible.
+5. When a summary is called impossible, I get an arithmetic reason, and its numbers are true.
+6. A search that finds nothing is called inconclusive.
+7. The range of shapes describes exactly the datasets that I got.
