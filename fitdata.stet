@@ -4,7 +4,18 @@
 pub module
 
 import ./src/figure
+import ./src/summary
+import ./src/target { Target }
 
 pub type Figure = figure.Figure
 pub type Rounding = figure.Rounding
 pub type NotAFigure = figure.NotAFigure
+pub type Summary = summary.Summary
+pub type Count = summary.Count
+pub type Value = summary.Value
+pub type Scale = summary.Scale
+pub type Spread = summary.Spread
+
+// Returns true if the values, in any order, have the summary's size, stay on its scale, contain its
+// known values and reproduce each of its figures.
+pub fn fits(summary: Summary, values: [Int]) -> Bool { Target(summary).accepts(values.sorted()) }

@@ -1,10 +1,10 @@
 // A run of whole numbers.
 
 // Both ends are included, so a span is empty if `low` is above `high`.
-internal data Span { low: i128, high: i128 }
+pub data Span { low: i128, high: i128 }
 
-internal fn Span.only(number: i128) -> Span { Span { low: number, high: number } }
+pub fn Span.only(number: i128) -> Span { Span { low: number, high: number } }
 
-internal fn Span.has(self, number: i128) -> Bool { @low <= number <= @high }
+pub fn Span.has(self, number: i128) -> Bool { @low <= number <= @high }
 
-internal fn Span.is_empty(self) -> Bool { @low > @high }
+pub fn Span.is_empty(self) -> Bool { @low > @high }
