@@ -8,3 +8,12 @@ pub fn Span.only(number: i128) -> Span { Span { low: number, high: number } }
 pub fn Span.has(self, number: i128) -> Bool { @low <= number <= @high }
 
 pub fn Span.is_empty(self) -> Bool { @low > @high }
+
+// Returns the distance between the ends, which is 0 if the span has one number.
+pub fn Span.width(self) -> i128 { @high - @low }
+
+pub fn Span.within(self, other: Span) -> Span {
+  Span { low: max(@low, other.low), high: min(@high, other.high) }
+}
+
+pub fn Span.shifted(self, by: i128) -> Span { Span { low: @low + by, high: @high + by } }
