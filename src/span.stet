@@ -17,3 +17,8 @@ pub fn Span.within(self, other: Span) -> Span {
 }
 
 pub fn Span.shifted(self, by: i128) -> Span { Span { low: @low + by, high: @high + by } }
+
+pub fn Span.halves(self) -> (Span, Span) {
+  middle = @low + @width() / 2
+  (Span { low: @low, high: middle }, Span { low: middle + 1, high: @high })
+}

@@ -23,10 +23,10 @@ pub data Summary {
   mean: Figure? = none,
   spread: Spread? = none,
   median: Figure? = none,  // With an even count, it's halfway between the two middle values.
-  minimum: Int? = none,
-  maximum: Int? = none,
-  range: Int? = none,     // The maximum minus the minimum.
-  known: List<Int> = [],  // A value that's listed twice occurs at least twice.
+  minimum: Value? = none,
+  maximum: Value? = none,
+  range: Int? = none,       // The maximum minus the minimum.
+  known: List<Value> = [],  // A value that's listed twice occurs at least twice.
 }
 
 internal fn Spread.figure(self) -> Figure {

@@ -1,6 +1,7 @@
 // A summary with its rounded figures converted to whole numbers.
 
 import ./figure { beyond_reach }
+import ./ladder { Ladder }
 import ./span { Span }
 import ./summary { Count, Spread, Summary }
 
@@ -9,6 +10,8 @@ import ./summary { Count, Spread, Summary }
 pub data Target {
   summary: Summary,
   known: List<Int>,  // In ascending order.
+  known_total: i128,
+  known_squares: i128,
   totals: Span,
   scatters: Span,
   middle_sums: Span,  // Twice the median.
@@ -20,6 +23,8 @@ pub fn Target.new(summary: Summary) -> Target {
   Target {
     summary,
     known: summary.known.sorted(),
+    known_total: total_of(summary.known),
+    known_squares: squares_of(summary.known),
     totals: if summary.mean is some(mean) { mean.numerators(summary.count) } else { anything },
     scatters: if summary.spread is some(spread) {
       scatters(spread, summary.count)
@@ -39,6 +44,28 @@ fn scatters(spread: Spread, count: Count) -> Span {
   } else {
     figure.numerators(denominator)
   }
+}
+
+pub fn Target.scale(self) -> Span { Span { low: @summary.scale.low, high: @summary.scale.high } }
+
+// Returns what the smallest value can be, going only by the scale and the stated minimum.
+pub fn Target.smallest(self) -> Span {
+  if @summary.minimum is some(minimum) { Span.only(minimum) } else { @scale() }
+}
+
+pub fn Target.largest(self) -> Span {
+  if @summary.maximum is some(maximum) { Span.only(maximum) } else { @scale() }
+}
+
+// With an odd count, the two middle values are the same one, so their sum is even.
+pub fn Target.possible_middle_sums(self) -> Ladder {
+  span = Span { low: 2 * @smallest().low, high: 2 * @largest().high }
+  Ladder { span, step: if @summary.count % 2 == 1 { 2 } else { 1 } }
+}
+
+// Returns the scatter of a dataset, from its total and the sum of the squares of its free values.
+pub fn Target.scatter(self, total: i128, free_squares: i128) -> i128 {
+  @summary.count * (@known_squares + free_squares) - total * total
 }
 
 // Returns true if the values are in ascending order and fit the summary.

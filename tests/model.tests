@@ -107,7 +107,10 @@ pub fn describe(values: [Int], scale: Scale, edit rng: Rng) -> Summary {
   if rng.chance(0.3) { summary.minimum = values.min() }
   if rng.chance(0.3) { summary.maximum = values.max() }
   if rng.chance(0.3) { summary.range = range_of(values) }
-  if rng.chance(0.4) { summary.known = rng.sample(values, Size(rng.between(1, 4))) }
+  if rng.chance(0.4) {
+    summary.known = rng.sample(values, Size(rng.between(1, 4))).map(value => Value(value))
+  }
+
   if rng.chance(0.8) {
     is_sample = values.size > 1 and rng.chance(0.5)
     is_root = rng.chance(0.7)
@@ -140,7 +143,7 @@ pub fn small_summary(edit rng: Rng) -> Summary {
   count = rng.between(1, 7)
   var summary = describe(draw(count, scale, edit rng), scale, edit rng)
   other = describe(draw(count, scale, edit rng), scale, edit rng)
-  stray = rng.between(scale.low - 1, scale.high + 1)
+  stray = Value(rng.between(scale.low - 1, scale.high + 1))
   slip = rng.between(-2, 2)
   match rng.below(14) {
     0 => summary.mean = other.mean

@@ -1,0 +1,134 @@
+// A summary leaves some things open, such as the exact total, or which two values are in the
+// middle. A region is a block of those cases, which arithmetic may be able to rule out all at once.
+// If it can't, the region is cut in half, so a wide scale needn't be tried case by case.
+
+import ./bands { Band }
+import ./ladder { Gap, Ladder }
+import ./layout { Clash, Rank }
+import ./span { Span }
+import ./target { Target }
+
+pub data Region { smallest: Span, lower_middle: Span, middle_sum: Span, total: Span }
+
+pub table Axis {
+  smallest
+  lower_middle
+  middle_sum
+  total
+}
+
+// What a region leaves possible for the free values. This is exact once the region is a single
+// case, in that it has their least and their greatest sum of squares that could fit.
+pub data Room { bands: List<Band>, totals: Span, scatters: Span }
+
+pub type Finding = room(Room) | crowded(Clash) | wrong_total(Gap) | wrong_scatter(Gap)
+
+// Returns the region that has every case.
+pub fn Region.whole(target: Target) -> Region {
+  count = target.summary.count
+  scale = target.scale()
+  var smallest = target.smallest()
+  if target.summary.range is some(range) {
+    smallest = smallest.within(target.largest().shifted(-i128(range)))
+  }
+
+  middle_sum = target.possible_middle_sums().within(target.middle_sums)
+  lowest_middle = if count % 2 == 1 { middle_sum.low.floor_div(2) } else { scale.low }
+  Region {
+    smallest,
+    lower_middle: Span { low: lowest_middle, high: middle_sum.high.floor_div(2) },
+    middle_sum,
+    total: target.totals.within(Span { low: count * scale.low, high: count * scale.high }),
+  }
+}
+
+// Returns the axis along which the region is least settled, or none if it's a single case. The
+// smallest and the middle values only need settling if a figure depends on them.
+pub fn Region.widest_axis(self, target: Target) -> Axis? {
+  summary = target.summary
+  var axis: Axis? = if @total.width() > 0 { :total } else { none }
+  var widest = max(@total.width() / summary.count, 0)
+  for (other, span, is_stated) in [
+    (Axis.lower_middle, @lower_middle, summary.median is not none),
+    (Axis.smallest, @smallest, summary.range is not none),
+    (Axis.middle_sum, @middle_sum, summary.median is not none),
+  ] {
+    if is_stated and span.width() > widest {
+      axis = other
+      widest = span.width()
+    }
+  }
+
+  axis
+}
+
+// Returns the lower half and the upper half.
+pub fn Region.halves(self, axis: Axis) -> (Region, Region) {
+  var lower = self, upper = self
+  match axis {
+    :smallest => (lower.smallest, upper.smallest) = @smallest.halves()
+    :lower_middle => (lower.lower_middle, upper.lower_middle) = @lower_middle.halves()
+    :middle_sum => (lower.middle_sum, upper.middle_sum) = @middle_sum.halves()
+    :total => (lower.total, upper.total) = @total.halves()
+  }
+
+  (lower, upper)
+}
+
+// Returns why no dataset in the region fits, or else the room that's left for one.
+pub fn Region.examine(self, target: Target) -> Finding {
+  free = match layout.lay_out(target.summary.count, target.scale(), @ranks(target), target.known) {
+    :bands(found) => found
+    :clash(clash) => return :crowded(clash)
+  }
+
+  reach = bands.totals(free).shifted(target.known_total)
+  if Ladder { span: reach }.gap_at(target.totals) is some(gap) { return :wrong_total(gap) }
+
+  // If the totals that fit are all in other regions, this one adds nothing to the gap.
+  totals = reach.within(@total)
+  if totals.is_empty() { return :wrong_total(Gap {}) }
+
+  scatters = possible_scatters(target, free, totals)
+  if scatters.gap_at(target.scatters) is some(gap) { return :wrong_scatter(gap) }
+  :room(Room { bands: free, totals, scatters: scatters.within(target.scatters) })
+}
+
+fn Region.ranks(self, target: Target) -> [Rank; 4] {
+  count = target.summary.count
+  var largest = target.largest()
+  if target.summary.range is some(range) { largest = largest.within(@smallest.shifted(range)) }
+  upper_middle = Span {
+    low: @middle_sum.low - @lower_middle.high,
+    high: @middle_sum.high - @lower_middle.low,
+  }
+
+  [
+    Rank { position: 0, span: @smallest },
+    Rank { position: count - 1, span: largest },
+    Rank { position: (count - 1) / 2, span: @lower_middle },
+    Rank { position: count / 2, span: upper_middle },
+  ]
+}
+
+// Returns the scatters of the datasets that have these free values and one of these totals.
+fn possible_scatters(target: Target, free: [Band], totals: Span) -> Ladder {
+  count = target.summary.count
+  free_total = totals.low - target.known_total
+  level = bands.level_for(free, free_total)
+  least = target.scatter(totals.low, bands.least_squares(free, free_total, level))
+  most = target.scatter(totals.low, bands.most_squares(free, free_total - bands.totals(free).low))
+
+  // A square is odd exactly when its root is, so with one total, the sum of squares goes up by
+  // twos.
+  if totals.width() == 0 {
+    return Ladder { span: Span { low: least, high: most }, step: 2 * count }
+  }
+
+  // Those are for the first total. Each 1 that's added to it changes them by no more than this.
+  fall = min(count * (2 * level + 1) - totals.low - totals.high, 0)
+  rise = max(2 * (count * free[free.size - 1].high - totals.low), 0)
+  Ladder {
+    span: Span { low: max(least + fall * totals.width(), 0), high: most + rise * totals.width() },
+  }
+}
