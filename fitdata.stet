@@ -4,6 +4,10 @@
 pub module
 
 import ./src/figure
+import ./src/ladder
+import ./src/layout
+import ./src/reason
+import ./src/refute as refuting
 import ./src/summary
 import ./src/target { Target }
 
@@ -15,7 +19,14 @@ pub type Count = summary.Count
 pub type Value = summary.Value
 pub type Scale = summary.Scale
 pub type Spread = summary.Spread
+pub type Reason = reason.Reason
+pub type Gap = ladder.Gap
+pub type Clash = layout.Clash
 
 // Returns true if the values, in any order, have the summary's size, stay on its scale, contain its
 // known values and reproduce each of its figures.
 pub fn fits(summary: Summary, values: [Int]) -> Bool { Target(summary).accepts(values.sorted()) }
+
+// Returns an arithmetic reason why no dataset fits the summary, without searching for one. If it
+// returns none, there may still be no such dataset.
+pub fn refute(summary: Summary) -> Reason? { refuting.refute(Target(summary)) }

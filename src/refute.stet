@@ -1,0 +1,97 @@
+// Looks for an arithmetic reason why no dataset can fit a summary. Nothing here builds a dataset.
+
+import ./ladder { Gap, Ladder }
+import ./layout { Clash }
+import ./reason { Reason }
+import ./region { Finding, Region }
+import ./span { Span }
+import ./target { Target }
+
+// This many regions are cut up even if they're already ruled out. That's enough to settle each case
+// of an ordinary summary, which gives the reason its tightest numbers.
+const regions_to_sharpen = 2_000
+
+// After this many regions, which takes about a second, the summary is left undecided.
+const regions_to_examine = 1_000_000
+
+// Returns none if the arithmetic leaves room for a dataset, which doesn't show that there is one.
+pub fn refute(target: Target) -> Reason? {
+  direct_conflict(target) else rule_out_every_case(target)
+}
+
+// Finds a figure that's wrong by itself, or against the scale and the stated extremes.
+fn direct_conflict(target: Target) -> Reason? {
+  summary = target.summary
+  if summary.known.size > summary.count { return :too_many_known }
+
+  scale = target.scale()
+  if summary.known.first_where(value => not scale.has(value)) is some(value) {
+    return :off_scale(value)
+  }
+
+  if summary.minimum is some(minimum) and not scale.has(minimum) { return :off_scale(minimum) }
+  if summary.maximum is some(maximum) and not scale.has(maximum) { return :off_scale(maximum) }
+  if target.smallest().low > target.largest().high { return :minimum_above_maximum }
+  if summary.spread is some(spread) and spread.denominator(summary.count) == 0 {
+    return :sample_of_one
+  }
+
+  if summary.range is some(range)
+      and possible_ranges(target).gap_at(Span.only(range)) is some(gap) {
+    return :range(gap)
+  }
+
+  :median(try target.possible_middle_sums().gap_at(target.middle_sums))
+}
+
+fn possible_ranges(target: Target) -> Ladder {
+  if target.summary.count == 1 { return Ladder { span: Span.only(0) } }
+  smallest = target.smallest()
+  largest = target.largest()
+  Ladder {
+    span: Span { low: max(largest.low - smallest.high, 0), high: largest.high - smallest.low },
+  }
+}
+
+fn rule_out_every_case(target: Target) -> Reason? {
+  var pending: List<Region> = [Region.whole(target)], obstacles = Obstacles {}, examined = 0
+  while pending.pop() is some(region) {
+    decreases regions_to_examine - examined
+
+    if examined >= regions_to_examine { return none }
+    examined += 1
+
+    finding = region.examine(target)
+    should_cut = match finding {
+      :room(_) => true
+      :wrong_total(_) | :wrong_scatter(_) => examined <= regions_to_sharpen
+      :crowded(_) => false
+    }
+
+    if should_cut and region.widest_axis(target) is some(axis) {
+      (lower, upper) = region.halves(axis)
+      pending.push(lower)
+      pending.push(upper)
+      continue
+    }
+
+    match finding {
+      :room(_) => return none
+      :crowded(clash) => obstacles.clashes.add(clash)
+      :wrong_total(gap) => obstacles.totals = gap.shared_with(obstacles.totals else Gap {})
+      :wrong_scatter(gap) => obstacles.scatters = gap.shared_with(obstacles.scatters else Gap {})
+    }
+  }
+
+  obstacles.reason()
+}
+
+// What ruled out the regions so far.
+data Obstacles { clashes: Set<Clash> = Set(), totals: Gap? = none, scatters: Gap? = none }
+
+// Blames the figure that stopped the cases which got furthest.
+fn Obstacles.reason(self) -> Reason {
+  if @scatters is some(gap) { return :spread(gap) }
+  if @totals is some(gap) { return :mean(gap) }
+  :crowded(@clashes.keys())
+}

@@ -1,0 +1,133 @@
+import fitdata { Clash, Figure, Gap, Reason, Scale, Summary, refute }
+import random
+import ./model
+
+fn ratings(count: fitdata.Count) -> Summary { Summary { count, scale: Scale { low: 1, high: 7 } } }
+
+fn printed(text: Str) -> Figure { Figure(text, :half_either) }
+
+test "a mean that no whole total gives" {
+  expect refute(Summary { ..ratings(28), mean: printed("5.19") })
+    == :mean(Gap { below: 145, above: 146 })
+
+  expect refute(Summary { ..ratings(28), mean: printed("5.18") }) is none
+}
+
+test "a tie is only held against a summary whose rule for ties is known" {
+  // 125/40 is 3.125.
+  expect refute(Summary { ..ratings(40), mean: Figure("3.12", :half_up) }) is some(:mean(_))
+  expect refute(Summary { ..ratings(40), mean: Figure("3.12", :half_even) }) is none
+  expect refute(Summary { ..ratings(40), mean: Figure("3.12", :half_either) }) is none
+}
+
+test "a mean that the median puts out of reach" {
+  // The highest total comes from 2, 2, 2, 7 and 7.
+  expect refute(Summary { ..ratings(5), mean: printed("5.0"), median: printed("2") })
+    == :mean(Gap { below: 20 })
+}
+
+test "a spread whose sum of squares would have the wrong parity" {
+  // The total is 62, and the only sum of squares that gives this spread is 317.
+  summary = Summary { ..ratings(18), mean: printed("3.44"), spread: :sample_sd(printed("2.47")) }
+  expect refute(summary) == :spread(Gap { below: 18 * 316 - 62 * 62, above: 18 * 318 - 62 * 62 })
+}
+
+test "a spread that the range is too narrow for" {
+  // The most scattered values are five at each end, 2 apart.
+  summary = Summary { ..ratings(10), range: 2, spread: :population_sd(printed("1.2")) }
+  expect refute(summary) == :spread(Gap { below: 100 })
+}
+
+test "figures that are wrong without any totals" {
+  expect refute(Summary { ..ratings(2), known: [1, 2, 3] }) == :too_many_known
+  expect refute(Summary { ..ratings(5), known: [1, 9] }) == :off_scale(9)
+  expect refute(Summary { ..ratings(5), minimum: 0 }) == :off_scale(0)
+  expect refute(Summary { ..ratings(5), minimum: 4, maximum: 3 }) == :minimum_above_maximum
+  expect refute(Summary { ..ratings(1), spread: :sample_sd(printed("0")) }) == :sample_of_one
+  expect refute(Summary { ..ratings(5), minimum: 3, range: 5 }) == :range(Gap { below: 4 })
+  expect refute(Summary { ..ratings(5), range: Int.min_value() }) == :range(Gap { above: 0 })
+  expect refute(Summary { ..ratings(5), median: printed("3.5") })
+    == :median(Gap { below: 6, above: 8 })
+
+  expect refute(Summary { ..ratings(5), median: printed("4.0"), known: [5, 6, 7] })
+    == :crowded([Clash { threshold: 4, at_or_below: 3, above: 3 }])
+}
+
+test "a wide scale is ruled out without trying each case" {
+  salaries = Summary {
+    count: 1_000_000_000,
+    scale: Scale { low: -1_000_000_000, high: 1_000_000_000 },
+    median: printed("40000"),
+    range: 1_000_000,
+  }
+
+  expect refute(Summary { ..salaries, spread: :sample_sd(printed("400000")) }) is none
+  expect refute(Summary { ..salaries, spread: :sample_sd(printed("600000")) }) is some(:spread(_))
+  expect refute(Summary { ..salaries, mean: printed("900000") }) is some(:mean(_))
+}
+
+fn is_outside(gap: Gap, number: Int) -> Bool {
+  (gap.below is some(below) and number <= below) or (gap.above is some(above) and number >= above)
+}
+
+// Checks a reason's numbers against every dataset that fits the figures which it takes as given.
+fn expect_true_numbers(summary: Summary, reason: Reason) {
+  count = summary.count
+  extremes = Summary {
+    count,
+    scale: summary.scale,
+    minimum: summary.minimum,
+    maximum: summary.maximum,
+  }
+
+  positions = Summary { ..summary, mean: none, spread: none }
+  match reason {
+    :too_many_known => expect summary.known.size > count
+    :off_scale(value) => expect not (summary.scale.low <= value <= summary.scale.high)
+    :minimum_above_maximum => expect model.all_that_fit(extremes).is_empty()
+    :sample_of_one => expect count == 1
+    :range(gap) => expect model.all_that_fit(extremes)
+      .all(values => { is_outside(gap, values[count - 1] - values[0]) })
+    :median(gap) => expect model.all_that_fit(extremes)
+      .all(values => { is_outside(gap, values[(count - 1) / 2] + values[count / 2]) })
+    :crowded(clashes) => {
+      expect not clashes.is_empty()
+        and clashes.all(clash => clash.at_or_below + clash.above > count)
+      expect model.all_that_fit(positions).is_empty()
+    }
+    :mean(gap) => {
+      expect gap != Gap {}
+      expect model.all_that_fit(positions).all(values => is_outside(gap, values.sum()))
+    }
+    :spread(gap) => {
+      expect gap != Gap {}
+      expect model.all_that_fit(Summary { ..summary, spread: none }).all(values => {
+        is_outside(gap, count * values.sum(value => value * value) - values.sum().pow(2))
+      })
+    }
+  }
+}
+
+test "a summary is only refuted if nothing fits, and then with true numbers" (seed: Int) {
+  var rng = random.new(seed)
+  for _ in 0..20 {
+    summary = model.small_summary(edit rng)
+    reason = refute(summary) else continue
+    expect model.all_that_fit(summary).is_empty()
+    expect_true_numbers(summary, reason)
+  }
+}
+
+test "nearly every small summary that nothing fits is refuted" {
+  var rng = random.new(1), false_ones = 0, refuted = 0
+  while false_ones < 3_000 {
+    summary = model.small_summary(edit rng)
+    if not model.all_that_fit(summary).is_empty() { continue }
+    false_ones += 1
+    if refute(summary) is not none { refuted += 1 }
+  }
+
+  // The other ten ask for a sum of squares that's within the limits, but that no values happen to
+  // have.
+  expect refuted >= 2_990
+}
