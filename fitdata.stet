@@ -19,6 +19,7 @@ pub type Count = summary.Count
 pub type Value = summary.Value
 pub type Scale = summary.Scale
 pub type Spread = summary.Spread
+pub type Refutation = reason.Refutation
 pub type Reason = reason.Reason
 pub type Gap = ladder.Gap
 pub type Clash = layout.Clash
@@ -29,4 +30,4 @@ pub fn fits(summary: Summary, values: [Int]) -> Bool { Target(summary).accepts(v
 
 // Returns an arithmetic reason why no dataset fits the summary, without searching for one. If it
 // returns none, there may still be no such dataset.
-pub fn refute(summary: Summary) -> Reason? { refuting.refute(Target(summary)) }
+pub fn refute(summary: Summary) -> Refutation? { refuting.refute(Target(summary)) }

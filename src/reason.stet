@@ -1,7 +1,11 @@
 // The arithmetic reasons why a summary can't be true.
 
+import big { Integer, Nat }
+import decimal
+import ./figure { Figure }
 import ./ladder { Gap }
 import ./layout { Clash }
+import ./summary { Summary }
 
 pub type Reason =
   | too_many_known  // More values are known than the dataset has.
@@ -13,3 +17,91 @@ pub type Reason =
   | crowded(List<Clash>)  // Wherever the middle and the extremes go, one of these clashes follows.
   | mean(Gap)             // The totals that everything but the mean and the spread allows.
   | spread(Gap)           // The values of count × sum of squares − total² that all else allows.
+
+// A reason, and the same in a sentence or two for people to read.
+pub data Refutation { reason: Reason, explanation: Text }
+
+Refutation is Shown {
+  fn text(self) -> Text { @explanation }
+}
+
+// The reason has to be one that was found for this summary.
+pub fn explain(summary: Summary, reason: Reason) -> Text {
+  count = summary.count
+  match reason {
+    :too_many_known => "There are {summary.known.size} known values, but the count is {count}."
+    :off_scale(value) =>
+      "The value {value} isn't on the scale from {summary.scale.low} to {summary.scale.high}."
+    :minimum_above_maximum => "The minimum is above the maximum."
+    :sample_of_one => "A sample's spread divides by the count minus 1, so one value has none."
+    :range(gap) =>
+      "With this count, scale and extremes, the range is {sides(gap, range => "{range}")}."
+    :median(gap) => explain_median(summary, gap)
+    :crowded(clashes) => explain_crowding(count, clashes)
+    :mean(gap) => explain_mean(summary, gap)
+    :spread(gap) => explain_spread(summary, gap)
+  }
+}
+
+fn explain_median(summary: Summary, gap: Gap) -> Text {
+  median = summary.median else panic("only a stated median is blamed")
+  kind = if summary.count % 2 == 1 { "a whole number" } else { "a whole number or a half" }
+  limits = sides(gap, twice => decimal.text(5 * twice, 1))
+  "The median of {summary.count.with_noun("value")} is {kind}, from the minimum to the maximum. "
+    + "So it's {limits}, and can't be {median}."
+}
+
+fn explain_crowding(count: Int, clashes: [Clash]) -> Text {
+  cases = clashes.map(clash => {
+    "{clash.at_or_below} at or below {clash.threshold} and {clash.above} above it"
+  })
+
+  "The known values, the median and the extremes need more than {count.with_noun("value")}: "
+    + "{cases.join(", or ")}."
+}
+
+fn explain_mean(summary: Summary, gap: Gap) -> Text {
+  mean = summary.mean else panic("only a stated mean is blamed")
+  totals = sides(gap, total => "{total}")
+  means = sides(gap, total => approximate(total, summary.count, false, mean))
+  "The total is a whole number, and the other figures make it {totals}. "
+    + "Divided by {summary.count}, that gives a mean of {means}, which can't be {mean}."
+}
+
+fn explain_spread(summary: Summary, gap: Gap) -> Text {
+  spread = summary.spread else panic("only a stated spread is blamed")
+  name = if spread.is_sd() { "standard deviation" } else { "variance" }
+  denominator = spread.denominator(summary.count)
+  limits = sides(gap, scatter => approximate(scatter, denominator, spread.is_sd(), spread.figure()))
+  cause = match (gap.below, gap.above) {
+    (some(_), none) => "Even with the values as far apart as the other figures allow"
+    (none, some(_)) => "Even with the values as close together as the other figures allow"
+    else =>
+      "The sum of squares is a whole number, odd or even as the total is. So with the other figures"
+  }
+
+  "{cause}, the {name} is {limits}, which can't be {spread.figure()}."
+}
+
+fn sides(gap: Gap, show: fn(i128) -> Text) -> Text {
+  var parts = List<Text>()
+  if gap.below is some(below) { parts.push("at most {show(below)}") }
+  if gap.above is some(above) { parts.push("at least {show(above)}") }
+  parts.join(" or ")
+}
+
+// Shows a fraction, or its square root, to two more places than `stated` has. If there are more
+// digits than that, they're replaced by "…". Rounding them could make it look as if it fitted.
+fn approximate(numerator: i128, denominator: Int, is_root: Bool, stated: Figure) -> Text {
+  places = Size(stated.places + 2)
+  one = Nat.from_u64(10).pow(if is_root { 2 * places } else { places })
+  scaled = Integer.from_i128(numerator).magnitude.mul(one)
+  division = scaled.div_rem(Nat.from_u64(u64(denominator))) else panic("a denominator isn't 0")
+  units = if is_root { division.quotient.sqrt() } else { division.quotient }
+  is_whole = division.remainder.is_zero() and (not is_root or units.mul(units) == division.quotient)
+
+  digits = units.decimal().pad_start(places + 1, '0')
+  point = digits.size - places
+  sign = if numerator < 0 { "-" } else { "" }
+  "{sign}{digits[..point]}.{digits[point..]}{if is_whole { "" } else { "…" }}"
+}

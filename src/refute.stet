@@ -2,7 +2,7 @@
 
 import ./ladder { Gap, Ladder }
 import ./layout { Clash }
-import ./reason { Reason }
+import ./reason { Reason, Refutation, explain }
 import ./region { Finding, Region }
 import ./span { Span }
 import ./target { Target }
@@ -15,8 +15,9 @@ const regions_to_sharpen = 2_000
 const regions_to_examine = 1_000_000
 
 // Returns none if the arithmetic leaves room for a dataset, which doesn't show that there is one.
-pub fn refute(target: Target) -> Reason? {
-  direct_conflict(target) else rule_out_every_case(target)
+pub fn refute(target: Target) -> Refutation? {
+  reason = try (direct_conflict(target) else rule_out_every_case(target))
+  Refutation { reason, explanation: explain(target.summary, reason) }
 }
 
 // Finds a figure that's wrong by itself, or against the scale and the stated extremes.

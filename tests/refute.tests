@@ -6,50 +6,55 @@ fn ratings(count: fitdata.Count) -> Summary { Summary { count, scale: Scale { lo
 
 fn printed(text: Str) -> Figure { Figure(text, :half_either) }
 
+fn reason_against(summary: Summary) -> Reason? { refute(summary)?.reason }
+
 test "a mean that no whole total gives" {
-  expect refute(Summary { ..ratings(28), mean: printed("5.19") })
+  expect reason_against(Summary { ..ratings(28), mean: printed("5.19") })
     == :mean(Gap { below: 145, above: 146 })
 
-  expect refute(Summary { ..ratings(28), mean: printed("5.18") }) is none
+  expect reason_against(Summary { ..ratings(28), mean: printed("5.18") }) is none
 }
 
 test "a tie is only held against a summary whose rule for ties is known" {
   // 125/40 is 3.125.
-  expect refute(Summary { ..ratings(40), mean: Figure("3.12", :half_up) }) is some(:mean(_))
-  expect refute(Summary { ..ratings(40), mean: Figure("3.12", :half_even) }) is none
-  expect refute(Summary { ..ratings(40), mean: Figure("3.12", :half_either) }) is none
+  expect reason_against(Summary { ..ratings(40), mean: Figure("3.12", :half_up) }) is some(:mean(_))
+  expect reason_against(Summary { ..ratings(40), mean: Figure("3.12", :half_even) }) is none
+  expect reason_against(Summary { ..ratings(40), mean: Figure("3.12", :half_either) }) is none
 }
 
 test "a mean that the median puts out of reach" {
   // The highest total comes from 2, 2, 2, 7 and 7.
-  expect refute(Summary { ..ratings(5), mean: printed("5.0"), median: printed("2") })
+  expect reason_against(Summary { ..ratings(5), mean: printed("5.0"), median: printed("2") })
     == :mean(Gap { below: 20 })
 }
 
 test "a spread whose sum of squares would have the wrong parity" {
   // The total is 62, and the only sum of squares that gives this spread is 317.
   summary = Summary { ..ratings(18), mean: printed("3.44"), spread: :sample_sd(printed("2.47")) }
-  expect refute(summary) == :spread(Gap { below: 18 * 316 - 62 * 62, above: 18 * 318 - 62 * 62 })
+  expect reason_against(summary)
+    == :spread(Gap { below: 18 * 316 - 62 * 62, above: 18 * 318 - 62 * 62 })
 }
 
 test "a spread that the range is too narrow for" {
   // The most scattered values are five at each end, 2 apart.
   summary = Summary { ..ratings(10), range: 2, spread: :population_sd(printed("1.2")) }
-  expect refute(summary) == :spread(Gap { below: 100 })
+  expect reason_against(summary) == :spread(Gap { below: 100 })
 }
 
 test "figures that are wrong without any totals" {
-  expect refute(Summary { ..ratings(2), known: [1, 2, 3] }) == :too_many_known
-  expect refute(Summary { ..ratings(5), known: [1, 9] }) == :off_scale(9)
-  expect refute(Summary { ..ratings(5), minimum: 0 }) == :off_scale(0)
-  expect refute(Summary { ..ratings(5), minimum: 4, maximum: 3 }) == :minimum_above_maximum
-  expect refute(Summary { ..ratings(1), spread: :sample_sd(printed("0")) }) == :sample_of_one
-  expect refute(Summary { ..ratings(5), minimum: 3, range: 5 }) == :range(Gap { below: 4 })
-  expect refute(Summary { ..ratings(5), range: Int.min_value() }) == :range(Gap { above: 0 })
-  expect refute(Summary { ..ratings(5), median: printed("3.5") })
+  expect reason_against(Summary { ..ratings(2), known: [1, 2, 3] }) == :too_many_known
+  expect reason_against(Summary { ..ratings(5), known: [1, 9] }) == :off_scale(9)
+  expect reason_against(Summary { ..ratings(5), minimum: 0 }) == :off_scale(0)
+  expect reason_against(Summary { ..ratings(5), minimum: 4, maximum: 3 }) == :minimum_above_maximum
+  expect reason_against(Summary { ..ratings(1), spread: :sample_sd(printed("0")) })
+    == :sample_of_one
+  expect reason_against(Summary { ..ratings(5), minimum: 3, range: 5 }) == :range(Gap { below: 4 })
+  expect reason_against(Summary { ..ratings(5), range: Int.min_value() })
+    == :range(Gap { above: 0 })
+  expect reason_against(Summary { ..ratings(5), median: printed("3.5") })
     == :median(Gap { below: 6, above: 8 })
 
-  expect refute(Summary { ..ratings(5), median: printed("4.0"), known: [5, 6, 7] })
+  expect reason_against(Summary { ..ratings(5), median: printed("4.0"), known: [5, 6, 7] })
     == :crowded([Clash { threshold: 4, at_or_below: 3, above: 3 }])
 }
 
@@ -61,9 +66,10 @@ test "a wide scale is ruled out without trying each case" {
     range: 1_000_000,
   }
 
-  expect refute(Summary { ..salaries, spread: :sample_sd(printed("400000")) }) is none
-  expect refute(Summary { ..salaries, spread: :sample_sd(printed("600000")) }) is some(:spread(_))
-  expect refute(Summary { ..salaries, mean: printed("900000") }) is some(:mean(_))
+  expect reason_against(Summary { ..salaries, spread: :sample_sd(printed("400000")) }) is none
+  expect reason_against(Summary { ..salaries, spread: :sample_sd(printed("600000")) })
+    is some(:spread(_))
+  expect reason_against(Summary { ..salaries, mean: printed("900000") }) is some(:mean(_))
 }
 
 fn is_outside(gap: Gap, number: Int) -> Bool {
@@ -112,7 +118,7 @@ test "a summary is only refuted if nothing fits, and then with true numbers" (se
   var rng = random.new(seed)
   for _ in 0..20 {
     summary = model.small_summary(edit rng)
-    reason = refute(summary) else continue
+    reason = reason_against(summary) else continue
     expect model.all_that_fit(summary).is_empty()
     expect_true_numbers(summary, reason)
   }
@@ -124,7 +130,7 @@ test "nearly every small summary that nothing fits is refuted" {
     summary = model.small_summary(edit rng)
     if not model.all_that_fit(summary).is_empty() { continue }
     false_ones += 1
-    if refute(summary) is not none { refuted += 1 }
+    if reason_against(summary) is not none { refuted += 1 }
   }
 
   // The other ten ask for a sum of squares that's within the limits, but that no values happen to
