@@ -22,3 +22,5 @@ pub fn Span.halves(self) -> (Span, Span) {
   middle = @low + @width() / 2
   (Span { low: @low, high: middle }, Span { low: middle + 1, high: @high })
 }
+
+pub fn Span.distance_to(self, number: i128) -> i128 { max(0, max(@low - number, number - @high)) }
