@@ -8,6 +8,7 @@ import ./src/ladder
 import ./src/layout
 import ./src/reason
 import ./src/refute as refuting
+import ./src/search
 import ./src/summary
 import ./src/target { Target }
 
@@ -19,10 +20,32 @@ pub type Count = summary.Count
 pub type Value = summary.Value
 pub type Scale = summary.Scale
 pub type Spread = summary.Spread
+pub type Options = search.Options
+pub type Positive = search.Positive
 pub type Refutation = reason.Refutation
 pub type Reason = reason.Reason
 pub type Gap = ladder.Gap
 pub type Clash = layout.Clash
+
+pub type Outcome = found(Findings) | impossible(Refutation) | inconclusive(Inconclusive)
+
+// At least one dataset, each in ascending order, and no two the same. If there are fewer than were
+// wanted, the search found no more, which doesn't show that there are no more.
+pub data Findings { datasets: List<List<Int>> }
+
+// The arithmetic didn't rule the summary out, and the search found no dataset. The summary may be
+// true or false.
+pub data Inconclusive { attempts: Int }
+
+// Looks for datasets that fit the summary, unless arithmetic shows that none can.
+pub fn fit(summary: Summary, options: Options = Options {}) -> Outcome {
+  target = Target(summary)
+  if refuting.refute(target) is some(refutation) { return :impossible(refutation) }
+
+  search.Search { datasets, attempts } = search.search(target, options)
+  if datasets.is_empty() { return :inconclusive(Inconclusive { attempts }) }
+  :found(Findings { datasets })
+}
 
 // Returns true if the values, in any order, have the summary's size, stay on its scale, contain its
 // known values and reproduce each of its figures.

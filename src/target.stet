@@ -68,6 +68,11 @@ pub fn Target.scatter(self, total: i128, free_squares: i128) -> i128 {
   @summary.count * (@known_squares + free_squares) - total * total
 }
 
+// Undoes `scatter`.
+pub fn Target.free_squares(self, total: i128, scatter: i128) -> i128 {
+  (scatter + total * total) / @summary.count - @known_squares
+}
+
 // Returns true if the values are in ascending order and fit the summary.
 pub fn Target.accepts(self, values: [Int]) -> Bool {
   count = @summary.count

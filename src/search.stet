@@ -1,0 +1,85 @@
+// Searches for distinct datasets that fit a target.
+
+import random { Rng }
+import ./build { build }
+import ./region { Axis, Region, Room }
+import ./span { Span }
+import ./target { Target }
+import ./vary { Pull, no_pull, vary }
+
+pub type Positive = Int where it >= 1
+
+pub data Options {
+  // How many datasets to look for.
+  wanted: Positive = 10,
+
+  // The same seed gives the same datasets, and another seed gives fresh ones.
+  seed: Int = 0,
+
+  // How many attempts in a row may find nothing new before the search stops. If it's left out, it's
+  // about 2,000 for a small count, and falls to 20 for a large one, whose attempts take longer.
+  patience: Positive? = none,
+}
+
+pub data Search { datasets: List<List<Int>>, attempts: Int }
+
+// How many regions an attempt may examine, to find a case that the arithmetic allows.
+const regions_per_attempt = 50_000
+
+// Returns up to `options.wanted` datasets, each in ascending order.
+pub fn search(target: Target, options: Options) -> Search {
+  patience = options.patience else max(200_000 / (target.summary.count + 100), 20)
+  var rng = random.new(options.seed), found = Set<List<Int>>(), attempts = 0, fruitless = 0
+  while found.size < options.wanted and fruitless < patience {
+    attempts += 1
+    fruitless += 1
+
+    // Cases that are this hard to find won't be any easier next time.
+    room = pick_case(target, edit rng) else break
+
+    // The first dataset has the plainest shape, for callers who only want one.
+    pull = if found.is_empty() { no_pull } else { Pull.random(edit rng) }
+    values = draw(target, room, pull, edit rng) else continue
+    if not target.accepts(values) { panic("a dataset was built that doesn't fit its summary") }
+    if not found.has(values) {
+      found.add(values)
+      fruitless = 0
+    }
+  }
+
+  Search { datasets: found.keys(), attempts }
+}
+
+// Cuts the regions down to a single case, taking a random half each time.
+fn pick_case(target: Target, edit rng: Rng) -> Room? {
+  var pending: List<Region> = [Region.whole(target)]
+  for _ in 0..regions_per_attempt {
+    region = try pending.pop()
+    :room(room) = region.examine(target) else continue
+    axis = region.widest_axis(target) else return room
+    (lower, upper) = region.halves(axis)
+
+    // Two middle values that are far apart leave a hole in the data, so that's made rarer.
+    is_upper_first = rng.chance(if axis is :lower_middle { 0.85 } else { 0.5 })
+    pending.extend(if is_upper_first { [lower, upper] } else { [upper, lower] })
+  }
+
+  none
+}
+
+// Tries to make a dataset for a single case.
+fn draw(target: Target, room: Room, pull: Pull, edit rng: Rng) -> List<Int>? {
+  total = room.totals.low
+  squares = Span {
+    low: target.free_squares(total, room.scatters.low),
+    high: target.free_squares(total, room.scatters.high),
+  }
+
+  var draft = try build(room.bands, Int(total - target.known_total), squares, edit rng)
+  vary(edit draft, pull, edit rng)
+
+  var values = draft.values()
+  for value in target.known { values.push(value) }
+  values.sort_by_int(value => value)
+  values
+}

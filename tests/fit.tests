@@ -1,0 +1,91 @@
+import fitdata { Count, Figure, Options, Positive, Scale, Summary, Value, fit }
+import random
+import ./model
+
+fn ratings() -> Summary {
+  Summary {
+    count: 20,
+    scale: Scale { low: 1, high: 7 },
+    mean: Figure("3.45", :half_either),
+    spread: :sample_sd(Figure("1.64", :half_either)),
+  }
+}
+
+fn datasets_for(summary: Summary, options: Options) -> List<List<Int>> {
+  :found(findings) = fit(summary, options) else return []
+  findings.datasets
+}
+
+fn expect_fitting_and_distinct(summary: Summary, datasets: [List<Int>]) {
+  expect datasets.all(values => model.fits(summary, values))
+  expect Set.of(datasets.map(values => values.sorted())).size == datasets.size
+}
+
+test "as many datasets come back as were wanted" {
+  datasets = datasets_for(ratings(), Options { wanted: 50 })
+  expect datasets.size == 50
+  expect_fitting_and_distinct(ratings(), datasets)
+}
+
+test "a seed repeats its datasets, and another gives fresh ones" {
+  expect fit(ratings(), Options { seed: 1 }) == fit(ratings(), Options { seed: 1 })
+  expect fit(ratings(), Options { seed: 1 }) != fit(ratings(), Options { seed: 2 })
+}
+
+test "a summary that only one dataset fits gives that one, once" {
+  summary = Summary { count: 4, scale: Scale { low: 0, high: 1 }, mean: Figure("0.25", :exact) }
+  expect datasets_for(summary, Options {}) == [[0, 0, 0, 1]]
+  expect datasets_for(Summary { ..summary, known: [1, 0, 0, 0] }, Options {}) == [[0, 0, 0, 1]]
+}
+
+test "an impossible summary comes with its reason" {
+  summary = Summary { ..ratings(), mean: Figure("3.47", :half_either) }
+  expect fit(summary) == :impossible(fitdata.refute(summary) else panic("it's impossible"))
+}
+
+test "a search that fails is inconclusive, even if nothing fits" {
+  // Three values that total 9 have squares that add up to 27, 29, 33 or more, and never to 31.
+  summary = Summary {
+    count: 3,
+    scale: Scale { low: 1, high: 5 },
+    mean: Figure("3", :exact),
+    spread: :sample_variance(Figure("2", :exact)),
+  }
+
+  expect model.all_that_fit(summary).is_empty()
+  expect fit(summary, Options { patience: 30 })
+    == :inconclusive(fitdata.Inconclusive { attempts: 30 })
+}
+
+test "a small summary gets datasets exactly when some fit" (seed: Int) {
+  var rng = random.new(seed)
+  for _ in 0..5 {
+    summary = model.small_summary(edit rng)
+    datasets = datasets_for(summary, Options { wanted: 3, seed, patience: 200 })
+    expect_fitting_and_distinct(summary, datasets)
+    expect datasets.is_empty() == model.all_that_fit(summary).is_empty()
+  }
+}
+
+test "a search finds every dataset when there are few" {
+  summary = Summary {
+    ..ratings(),
+    count: 9,
+    mean: Figure("3.4", :half_up),
+    spread: :sample_sd(Figure("1.7", :half_up)),
+  }
+
+  all = model.all_that_fit(summary)
+  expect all.size > 20
+  expect datasets_for(summary, Options { wanted: 1_000 }).sorted() == all.sorted()
+}
+
+test "a true summary of real data is reproduced" (seed: Int) {
+  var rng = random.new(seed)
+  low = rng.between(-50, 5)
+  scale = Scale { low: Value(low), high: Value(low + each(1, 4, 10, 100, 1_000)) }
+  summary = model.describe(model.draw(rng.between(1, 60), scale, edit rng), scale, edit rng)
+  datasets = datasets_for(summary, Options { wanted: 2, seed, patience: 500 })
+  expect not datasets.is_empty()
+  expect_fitting_and_distinct(summary, datasets)
+}
