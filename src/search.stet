@@ -26,6 +26,10 @@ pub data Search { datasets: List<List<Int>>, attempts: Int }
 // How many regions an attempt may examine, to find a case that the arithmetic allows.
 const regions_per_attempt = 50_000
 
+// Two middle values that are far apart leave a hole in the data, so close ones are preferred, until
+// this many attempts in a row have found nothing new.
+const choosy_attempts = 10
+
 // Returns up to `options.wanted` datasets, each in ascending order.
 pub fn search(target: Target, options: Options) -> Search {
   patience = options.patience else max(200_000 / (target.summary.count + 100), 20)
@@ -35,7 +39,7 @@ pub fn search(target: Target, options: Options) -> Search {
     fruitless += 1
 
     // Cases that are this hard to find won't be any easier next time.
-    room = pick_case(target, edit rng) else break
+    room = pick_case(target, fruitless <= choosy_attempts, edit rng) else break
 
     // The first dataset has the plainest shape, for callers who only want one.
     pull = if found.is_empty() { no_pull } else { Pull.random(edit rng) }
@@ -51,7 +55,7 @@ pub fn search(target: Target, options: Options) -> Search {
 }
 
 // Cuts the regions down to a single case, taking a random half each time.
-fn pick_case(target: Target, edit rng: Rng) -> Room? {
+fn pick_case(target: Target, prefers_close_middles: Bool, edit rng: Rng) -> Room? {
   var pending: List<Region> = [Region.whole(target)]
   for _ in 0..regions_per_attempt {
     region = try pending.pop()
@@ -59,8 +63,8 @@ fn pick_case(target: Target, edit rng: Rng) -> Room? {
     axis = region.widest_axis(target) else return room
     (lower, upper) = region.halves(axis)
 
-    // Two middle values that are far apart leave a hole in the data, so that's made rarer.
-    is_upper_first = rng.chance(if axis is :lower_middle { 0.85 } else { 0.5 })
+    is_upper_first =
+      rng.chance(if prefers_close_middles and axis is :lower_middle { 0.85 } else { 0.5 })
     pending.extend(if is_upper_first { [lower, upper] } else { [upper, lower] })
   }
 

@@ -89,3 +89,15 @@ test "a true summary of real data is reproduced" (seed: Int) {
   expect not datasets.is_empty()
   expect_fitting_and_distinct(summary, datasets)
 }
+
+test "a dataset is found when it needs its middle values far apart" {
+  summary = Summary {
+    count: 4,
+    scale: Scale { low: 0, high: 1_000 },
+    mean: Figure("374.25", :half_up),
+    spread: :population_sd(Figure("147.41", :half_up)),
+    median: Figure("416.0", :half_up),
+  }
+
+  expect datasets_for(summary, Options { seed: each(0..3) }).has([140, 362, 470, 525])
+}
