@@ -9,6 +9,7 @@ import ./src/layout
 import ./src/reason
 import ./src/refute as refuting
 import ./src/search
+import ./src/shapes
 import ./src/summary
 import ./src/target { Target }
 
@@ -22,6 +23,9 @@ pub type Scale = summary.Scale
 pub type Spread = summary.Spread
 pub type Options = search.Options
 pub type Positive = search.Positive
+pub type Shapes = shapes.Shapes
+pub type Extent = shapes.Extent
+pub type Frequency = shapes.Frequency
 pub type Refutation = reason.Refutation
 pub type Reason = reason.Reason
 pub type Gap = ladder.Gap
@@ -31,7 +35,7 @@ pub type Outcome = found(Findings) | impossible(Refutation) | inconclusive(Incon
 
 // At least one dataset, each in ascending order, and no two the same. If there are fewer than were
 // wanted, the search found no more, which doesn't show that there are no more.
-pub data Findings { datasets: List<List<Int>> }
+pub data Findings { datasets: List<List<Int>>, shapes: Shapes }
 
 // The arithmetic didn't rule the summary out, and the search found no dataset. The summary may be
 // true or false.
@@ -44,7 +48,7 @@ pub fn fit(summary: Summary, options: Options = Options {}) -> Outcome {
 
   search.Search { datasets, attempts } = search.search(target, options)
   if datasets.is_empty() { return :inconclusive(Inconclusive { attempts }) }
-  :found(Findings { datasets })
+  :found(Findings { shapes: shapes.shapes_of(datasets), datasets })
 }
 
 // Returns true if the values, in any order, have the summary's size, stay on its scale, contain its

@@ -101,3 +101,15 @@ test "a dataset is found when it needs its middle values far apart" {
 
   expect datasets_for(summary, Options { seed: each(0..3) }).has([140, 362, 470, 525])
 }
+
+test "the shapes are those of the datasets, and vary widely" {
+  :found(findings) = fit(ratings(), Options { wanted: 100 }) else panic("it's possible")
+  expect findings.shapes.frequencies.map(frequency => frequency.value) == [1, 2, 3, 4, 5, 6, 7]
+  for frequency in findings.shapes.frequencies {
+    counts = findings.datasets.map(values => values.count(value => value == frequency.value))
+    expect counts.min() == frequency.fewest and counts.max() == frequency.most
+  }
+
+  skewness = findings.shapes.skewness else panic("the spread isn't 0")
+  expect skewness.least < -0.5 and skewness.most > 1.0
+}
