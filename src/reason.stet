@@ -97,7 +97,7 @@ fn approximate(numerator: i128, denominator: Int, is_root: Bool, stated: Figure)
   one = Nat.from_u64(10).pow(if is_root { 2 * places } else { places })
   scaled = Integer.from_i128(numerator).magnitude.mul(one)
   division = scaled.div_rem(Nat.from_u64(u64(denominator))) else panic("a denominator isn't 0")
-  units = if is_root { division.quotient.sqrt() } else { division.quotient }
+  units = if is_root { division.quotient.sqrt() } else { copy division.quotient }
   is_whole = division.remainder.is_zero() and (not is_root or units.mul(units) == division.quotient)
 
   digits = units.decimal().pad_start(places + 1, '0')

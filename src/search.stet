@@ -26,6 +26,9 @@ pub data Search { datasets: List<List<Int>>, attempts: Int }
 // How many regions an attempt may examine, to find a case that the arithmetic allows.
 const regions_per_attempt = 50_000
 
+// An attempt that uses them all up is so slow that it counts as this many more.
+const cost_of_no_case = 100
+
 // Two middle values that are far apart leave a hole in the data, so close ones are preferred, until
 // this many attempts in a row have found nothing new.
 const choosy_attempts = 10
@@ -38,10 +41,12 @@ pub fn search(target: Target, options: Options) -> Search {
     attempts += 1
     fruitless += 1
 
-    // Cases that are this hard to find won't be any easier next time.
-    room = pick_case(target, fruitless <= choosy_attempts, edit rng) else break
+    room = pick_case(target, fruitless <= choosy_attempts, edit rng) else {
+      fruitless += cost_of_no_case
+      continue
+    }
 
-    // The first dataset has the plainest shape, for callers who only want one.
+    // The first dataset isn't pulled out of shape, for callers who only want one.
     pull = if found.is_empty() { no_pull } else { Pull.random(edit rng) }
     values = draw(target, room, pull, edit rng) else continue
     if not target.accepts(values) { panic("a dataset was built that doesn't fit its summary") }
@@ -64,7 +69,7 @@ fn pick_case(target: Target, prefers_close_middles: Bool, edit rng: Rng) -> Room
     (lower, upper) = region.halves(axis)
 
     is_upper_first =
-      rng.chance(if prefers_close_middles and axis is :lower_middle { 0.85 } else { 0.5 })
+      rng.chance(if prefers_close_middles and axis is :lower_middle { 0.95 } else { 0.5 })
     pending.extend(if is_upper_first { [lower, upper] } else { [upper, lower] })
   }
 

@@ -27,6 +27,9 @@ pub fn Pull.random(edit rng: Rng) -> Pull {
 pub fn vary(edit draft: Draft, pull: Pull, edit rng: Rng) {
   size = draft.slots.size
   if size < 3 { return }
+
+  // On three points or fewer, the total and the squares settle how many values are at each.
+  if draft.slots[size - 1].high - draft.slots[0].low < 3 { return }
   for _ in 0..mixing_moves * size { try_move(edit draft, edit rng, _ => 0.0) }
 
   total = draft.total()

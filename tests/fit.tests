@@ -113,3 +113,16 @@ test "the shapes are those of the datasets, and vary widely" {
   skewness = findings.shapes.skewness else panic("the spread isn't 0")
   expect skewness.least < -0.5 and skewness.most > 1.0
 }
+
+test "a search stops by its patience when no case can be found" {
+  // Of 30 values that aren't all equal, the least SD is 0.18, but there are too many totals to try.
+  summary = Summary {
+    count: 30,
+    scale: Scale { low: 0, high: 1_000_000_000 },
+    spread: :sample_sd(Figure("0.10", :half_up)),
+  }
+
+  set_time_limit(120s)
+  expect fit(summary, Options { patience: 200 })
+    == :inconclusive(fitdata.Inconclusive { attempts: 2 })
+}
