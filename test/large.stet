@@ -1,0 +1,51 @@
+// Runs large summaries through the package, and checks the datasets in floating point.
+
+import fitdata { Figure, Options, Scale, Summary }
+
+fn printed(text: Str) -> Figure { Figure(text, :half_either) }
+
+fn check(holds: Bool, what: Str) {
+  if not holds { panic("{what} is wrong") }
+}
+
+fn draw_and_check(count: fitdata.Count, scale: Scale, mean: F64, sd: F64, median: Int) {
+  summary = Summary {
+    count,
+    scale,
+    mean: printed(mean.to_fixed(2)),
+    spread: :sample_sd(printed(sd.to_fixed(2))),
+    median: Figure("{median}", :exact),
+  }
+
+  :found(findings) = fitdata.fit(summary, Options { wanted: 2 }) else panic("nothing was found")
+  check(findings.datasets.size == 2 and findings.datasets[0] != findings.datasets[1], "the number")
+  for values in findings.datasets {
+    actual_mean = F64(values.sum()) / F64(count)
+    var squares = 0.0
+    for value in values { squares += (F64(value) - actual_mean).powi(2) }
+
+    check(values.size == count and values.is_sorted(), "the list")
+    check(values[0] >= scale.low and values[count - 1] <= scale.high, "the scale")
+    check((actual_mean - mean).abs() < 0.005_001, "the mean")
+    check(((squares / F64(count - 1)).sqrt() - sd).abs() < 0.005_001, "the spread")
+    check(values[(count - 1) / 2] + values[count / 2] == 2 * median, "the median")
+  }
+}
+
+fn main() {
+  widest = Scale { low: -1_000_000_000, high: 1_000_000_000 }
+  draw_and_check(1_000_000, Scale { low: 1, high: 7 }, 3.11, 1.6, 3)
+  draw_and_check(1_000_000, widest, 52_000.12, 31_000.55, 41_000)
+
+  // Refuting needs no dataset, so it can take the greatest count.
+  largest = Summary { count: 1_000_000_000, scale: widest, mean: printed("0.00") }
+  check(
+    fitdata.refute(Summary { ..largest, spread: :population_sd(printed("1000000000")) }) is none,
+    "a verdict",
+  )
+  check(
+    fitdata.refute(Summary { ..largest, spread: :population_sd(printed("1000000001")) })
+      is not none,
+    "a verdict",
+  )
+}
