@@ -38,6 +38,34 @@ Figure is Shown {
   fn text(self) -> Text { decimal.text(@units, @places) }
 }
 
+// Says that `top` / `bottom`, or its square root, is printed as this figure.
+pub spec fn Figure.is_rounding_of(self, top: Int, bottom: Int, is_root: Bool) -> Bool {
+  halves_in_one = 2 * 10.power(@places)
+  past_previous = excess(top, bottom, is_root, 2 * @units - 2, halves_in_one)
+  past_lower_tie = excess(top, bottom, is_root, 2 * @units - 1, halves_in_one)
+  past_figure = excess(top, bottom, is_root, 2 * @units, halves_in_one)
+  past_upper_tie = excess(top, bottom, is_root, 2 * @units + 1, halves_in_one)
+  past_next = excess(top, bottom, is_root, 2 * @units + 2, halves_in_one)
+  is_nearest = past_lower_tie >= 0 and past_upper_tie <= 0
+  match @rounding {
+    :exact => past_figure == 0
+    :half_up => is_nearest and if top >= 0 { past_upper_tie != 0 } else { past_lower_tie != 0 }
+    :half_even => is_nearest and (@units % 2 == 0 or (past_lower_tie != 0 and past_upper_tie != 0))
+    :half_either => is_nearest
+    :truncated => if top >= 0 {
+      past_figure >= 0 and past_next < 0
+    } else {
+      past_figure <= 0 and past_previous > 0
+    }
+  }
+}
+
+// Has the sign of `top` / `bottom`, or of its square root, minus `mark` / `one`.
+spec fn excess(top: Int, bottom: Int, is_root: Bool, mark: Int, one: Int) -> Int {
+  if not is_root { return top * one - mark * bottom }
+  if mark < 0 { 1 } else { top * (one * one) - mark * mark * bottom }
+}
+
 // A figure's numerators are only told apart up to this size, which no dataset reaches.
 internal const beyond_reach: i128 = 10_000_000_000_000_000_000_000_000_000_000_000_000
 
@@ -45,6 +73,9 @@ internal const beyond_reach: i128 = 10_000_000_000_000_000_000_000_000_000_000_0
 // the span's ends are the nearest on either side, with `high` just below `low`.
 internal fn Figure.numerators(self, denominator: Int) -> Span {
   require denominator >= 1
+  claim every n: i128 {
+    if -beyond_reach < n < beyond_reach { result.has(n) == @is_rounding_of(n, denominator, false) }
+  }
 
   whole_numbers_between(@lower_edge(), @upper_edge(), denominator, @halves_in_one())
 }
@@ -52,6 +83,18 @@ internal fn Figure.numerators(self, denominator: Int) -> Span {
 // Does the same for the square root of n / `denominator`.
 internal fn Figure.numerators_under_root(self, denominator: Int) -> Span {
   require denominator >= 1
+  claim every n: i128 {
+    if 0 <= n < beyond_reach { result.has(n) == @is_rounding_of(n, denominator, true) }
+  }
+
+  prove every n: i128 {
+    if n >= 0 {
+      @is_rounding_of(n, denominator, true)
+        == are_around(@lower_edge(), @upper_edge(), n, denominator, true, 2 * 10.power(@places))
+    }
+  } by {
+    edges_are_right(self, n, denominator)
+  }
 
   halves = @halves_in_one()
   whole_numbers_between(
@@ -91,20 +134,76 @@ fn Figure.edge(self, offset: Int, is_included: Bool) -> Edge {
   Edge { halves: Integer.from_int(@units).mul_int(2).add_int(offset), is_included }
 }
 
+spec fn are_around(
+  lower: Edge,
+  upper: Edge,
+  top: Int,
+  bottom: Int,
+  is_root: Bool,
+  one: Int,
+) -> Bool {
+  past_lower = excess(top, bottom, is_root, lower.halves.value(), one)
+  past_upper = excess(top, bottom, is_root, upper.halves.value(), one)
+  (past_lower > 0 or (past_lower == 0 and lower.is_included))
+    and (past_upper < 0 or (past_upper == 0 and upper.is_included))
+}
+
+proof fn edges_are_right(figure: Figure, top: Int, bottom: Int) {
+  require top >= 0, bottom >= 1
+  claim figure.is_rounding_of(top, bottom, true) == are_around(
+    figure.lower_edge(),
+    figure.upper_edge(),
+    top,
+    bottom,
+    true,
+    2 * 10.power(figure.places),
+  ) by {
+    cases figure.rounding
+  }
+}
+
 // Keeping the sign keeps a negative edge below every square.
 fn Edge.signed_square(self) -> Edge {
+  claim result.is_included == @is_included
+  claim if @halves.value() < 0 {
+    result.halves.value() < 0
+  } else {
+    result.halves.value() == @halves.value() * @halves.value()
+  }
+
   Edge { halves: @halves.mul(@halves.abs()), is_included: @is_included }
 }
 
 // Returns the n for which n / `denominator` is between `lower` / `one` and `upper` / `one`.
 fn whole_numbers_between(lower: Edge, upper: Edge, denominator: Int, one: Integer) -> Span {
+  proved require one.value() > 0
+  claim every n: i128 {
+    if -beyond_reach < n < beyond_reach {
+      result.has(n) == are_around(lower, upper, n, denominator, false, one.value())
+    }
+  }
+
   least = lower.halves.mul_int(denominator).add_int(if lower.is_included { 0 } else { 1 })
   most = upper.halves.mul_int(denominator).sub_int(if upper.is_included { 0 } else { 1 })
   Span { low: quotient(least, one, :ceiling), high: quotient(most, one, :floor) }
 }
 
 fn quotient(dividend: Integer, divisor: Integer, rounding: Round) -> i128 {
+  proved require divisor.value() > 0
+  claim every n: i128 {
+    if -beyond_reach < n < beyond_reach {
+      (rounding != :ceiling or (result <= n) == (dividend.value() <= n * divisor.value()))
+        and (rounding != :floor or (n <= result) == (n * divisor.value() <= dividend.value()))
+    }
+  }
+
   exact = dividend.div_rounded(divisor, rounding) else panic("a power of ten isn't 0")
+  prove every n: i128 {
+    (n < exact.value() or n * divisor.value() >= exact.value() * divisor.value())
+      and (n >= exact.value() or (n + 1) * divisor.value() <= exact.value() * divisor.value())
+      and (n <= exact.value() or (n - 1) * divisor.value() >= exact.value() * divisor.value())
+  }
+
   if exact.to_i128() is some(number) and -beyond_reach <= number <= beyond_reach { return number }
   if exact.sign() < 0 { -beyond_reach } else { beyond_reach }
 }
