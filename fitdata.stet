@@ -4,6 +4,7 @@
 pub module
 
 import ./src/figure
+import ./src/fitting { is_fit }
 import ./src/ladder
 import ./src/layout
 import ./src/reason
@@ -43,17 +44,41 @@ pub data Inconclusive { attempts: Int }
 
 // Looks for datasets that fit the summary, unless arithmetic shows that none can.
 pub fn fit(summary: Summary, options: Options = Options {}) -> Outcome {
+  claim if result is :found(findings) {
+    1 <= findings.datasets.size <= options.wanted
+      and every values in findings.datasets { is_fit(summary, values) }
+  }
+
+  // No two datasets have the same values in a different order.
+  claim if result is :found(findings) {
+    every j in 0..findings.datasets.size {
+      every i in 0..j {
+        not is_permutation(findings.datasets[i], findings.datasets[j])
+      }
+    }
+  }
+
   target = Target(summary)
   if refuting.refute(target) is some(refutation) { return :impossible(refutation) }
 
   search.Search { datasets, attempts } = search.search(target, options)
+  prove every j in 0..datasets.size {
+    every i in 0..j { not is_permutation(datasets[i], datasets[j]) }
+  } by {
+    fitting.has_one_ascending_order(datasets[i], datasets[j])
+  }
+
   if datasets.is_empty() { return :inconclusive(Inconclusive { attempts }) }
   :found(Findings { shapes: shapes.shapes_of(datasets), datasets })
 }
 
 // Returns true if the values, in any order, have the summary's size, stay on its scale, contain its
 // known values and reproduce each of its figures.
-pub fn fits(summary: Summary, values: [Int]) -> Bool { Target(summary).accepts(values.sorted()) }
+pub fn fits(summary: Summary, values: [Int]) -> Bool {
+  claim result == is_fit(summary, values.sorted())
+
+  Target(summary).accepts(values.sorted())
+}
 
 // Returns an arithmetic reason why no dataset fits the summary, without searching for one. If it
 // returns none, there may still be no such dataset.

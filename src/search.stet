@@ -2,6 +2,7 @@
 
 import random { Rng }
 import ./build { build }
+import ./fitting { is_fit }
 import ./region { Axis, Region, Room }
 import ./span { Span }
 import ./target { Target }
@@ -35,6 +36,12 @@ const choosy_attempts = 10
 
 // Returns up to `options.wanted` datasets, each in ascending order.
 pub fn search(target: Target, options: Options) -> Search {
+  claim result.datasets.size <= options.wanted
+  claim every values in result.datasets { is_fit(target.summary, values) }
+  claim every j in 0..result.datasets.size {
+    every i in 0..j { result.datasets[i] != result.datasets[j] }
+  }
+
   patience = options.patience else max(200_000 / (target.summary.count + 100), 20)
   var rng = random.new(options.seed), found = Set<List<Int>>(), attempts = 0, fruitless = 0
   while found.size < options.wanted and fruitless < patience {

@@ -1,30 +1,47 @@
 // A summary with its rounded figures converted to whole numbers.
 
 import ./figure { beyond_reach }
+import ./fitting {
+  gives_mean, gives_median, gives_spread, includes, is_ascending, is_fit, sum_of_squares,
+}
 import ./ladder { Ladder }
 import ./span { Span }
 import ./summary { Count, Spread, Summary }
 
 // A dataset's *scatter* is its count times its sum of squares, minus the square of its total. It's
 // a whole number, and a fixed multiple of the variance.
-pub data Target {
-  summary: Summary,
-  known: List<Int>,  // In ascending order.
-  known_total: i128,
-  known_squares: i128,
-  totals: Span,
-  scatters: Span,
-  middle_sums: Span,  // Twice the median.
+pub type Target {
+  pub readonly summary: Summary,
+  pub readonly known: List<Int>,
+  pub readonly known_total: i128,
+  pub readonly known_squares: i128,
+  pub readonly totals: Span,
+  pub readonly scatters: Span,
+  pub readonly middle_sums: Span,  // Twice the median.
 }
+  claim is_ascending(@known) and is_permutation(@known, @summary.known)
+  claim @known_total == @known.sum() and @known_squares == sum_of_squares(@known)
+  claim every total: i128 {
+    if -beyond_reach < total < beyond_reach { @totals.has(total) == gives_mean(@summary, total) }
+  }
+  claim every scatter: i128 {
+    if 0 <= scatter < beyond_reach { @scatters.has(scatter) == gives_spread(@summary, scatter) }
+  }
+  claim every sum: i128 {
+    if -beyond_reach < sum < beyond_reach { @middle_sums.has(sum) == gives_median(@summary, sum) }
+  }
 
 const anything = Span { low: -beyond_reach, high: beyond_reach }
 
 pub fn Target.new(summary: Summary) -> Target {
+  claim result.summary == summary
+
+  known = summary.known.sorted()
   Target {
     summary,
-    known: summary.known.sorted(),
-    known_total: total_of(summary.known),
-    known_squares: squares_of(summary.known),
+    known,
+    known_total: total_of(known),
+    known_squares: squares_of(known),
     totals: if summary.mean is some(mean) { mean.numerators(summary.count) } else { anything },
     scatters: if summary.spread is some(spread) {
       scatters(spread, summary.count)
@@ -75,6 +92,8 @@ pub fn Target.free_squares(self, total: i128, scatter: i128) -> i128 {
 
 // Returns true if the values are in ascending order and fit the summary.
 pub fn Target.accepts(self, values: [Int]) -> Bool {
+  claim result == is_fit(@summary, values)
+
   count = @summary.count
   if values.size != count or not values.is_sorted() { return false }
 
@@ -85,6 +104,7 @@ pub fn Target.accepts(self, values: [Int]) -> Bool {
   if @summary.maximum is some(maximum) and largest != maximum { return false }
   if @summary.range is some(range) and largest - smallest != range { return false }
 
+  proof fitting.sums_are_within_reach(values)
   total = total_of(values)
   @totals.has(total)
     and @scatters.has(count * squares_of(values) - total * total)
@@ -92,22 +112,33 @@ pub fn Target.accepts(self, values: [Int]) -> Bool {
     and contains_all(values, @known)
 }
 
-pub fn total_of(values: [Int]) -> i128 {
+fn total_of(values: [Int]) -> i128 {
+  claim result == values.sum()
+
   var total: i128 = 0
   for value in values { total += value }
   total
 }
 
-pub fn squares_of(values: [Int]) -> i128 {
+fn squares_of(values: [Int]) -> i128 {
+  claim result == sum_of_squares(values)
+
   var squares: i128 = 0
   for value in values { squares += i128(value) * value }
   squares
 }
 
-// Both lists are in ascending order.
 fn contains_all(values: [Int], wanted: [Int]) -> Bool {
+  proved require is_ascending(values), is_ascending(wanted)
+  claim result == includes(values, wanted)
+
   var found = 0
-  for value in values {
+  for at, value in values {
+    invariant 0 <= found <= wanted.size
+    invariant every x: Int { wanted[..found].count_of(x) <= values[..at].count_of(x) }
+    invariant found == wanted.size
+      or wanted[..found].count_of(wanted[found]) == values[..at].count_of(wanted[found])
+
     if found < wanted.size and wanted[found] == value { found += 1 }
   }
 

@@ -6,6 +6,7 @@
 import math { tau }
 import random { Rng }
 import ./draft { Draft }
+import ./fitting { sum_of_squares }
 
 // How many moves are tried for each value, to smooth out what building left.
 const mixing_moves = 6
@@ -75,10 +76,20 @@ fn try_move(edit draft: Draft, edit rng: Rng, merit: fn(Int) -> F64) {
 // Mirrors the values in their mean. Returns false, and leaves them, if they wouldn't stay whole.
 fn mirror(edit values: [Int]) -> Bool {
   require values.size > 0
+  claim values.sum() == (old values).sum()
+  claim sum_of_squares(values) == sum_of_squares(old values)
 
   twice_total = 2 * values.sum()
   if twice_total % values.size != 0 { return false }
   twice_mean = twice_total / values.size
-  for edit value in values { value = twice_mean - value }
+  for at in 0..values.size {
+    invariant values.size == (old values).size and values[at..] == (old values)[at..]
+    invariant values.sum() == (old values).sum() + at * twice_mean - 2 * (old values)[..at].sum()
+    invariant sum_of_squares(values)
+      == sum_of_squares(old values) + twice_mean * (values.sum() - (old values).sum())
+
+    values[at] = twice_mean - values[at]
+  }
+
   true
 }

@@ -1,0 +1,102 @@
+// What it means for a dataset to fit a summary. Only claims use this, and it calls none of the code
+// that they judge.
+
+import ./figure { beyond_reach }
+import ./summary { Summary }
+
+// The values are in ascending order, and everything that the summary says is true of them.
+pub spec fn is_fit(summary: Summary, values: [Int]) -> Bool {
+  count = summary.count
+  values.size == count
+    and is_ascending(values)
+    and (every value in values { summary.scale.low <= value <= summary.scale.high })
+    and includes(values, summary.known)
+    and (summary.minimum is none or summary.minimum == values[0])
+    and (summary.maximum is none or summary.maximum == values[count - 1])
+    and (summary.range is none or summary.range == values[count - 1] - values[0])
+    and gives_mean(summary, values.sum())
+    and gives_spread(summary, scatter(values))
+    and gives_median(summary, values[(count - 1) / 2] + values[count / 2])
+}
+
+pub spec fn is_ascending(values: [Int]) -> Bool {
+  every j in 0..values.size {
+    every i in 0..j { values[i] <= values[j] }
+  }
+}
+
+// Each of `some_values` occurs in `values`, at least as often as it's listed.
+pub spec fn includes(values: [Int], some_values: [Int]) -> Bool {
+  every value in some_values { some_values.count_of(value) <= values.count_of(value) }
+}
+
+pub spec fn sum_of_squares(values: [Int]) -> Int { values.sum(value => value * value) }
+
+// This is the count times the sum of the squared distances from the mean.
+pub spec fn scatter(values: [Int]) -> Int {
+  values.size * sum_of_squares(values) - values.sum() * values.sum()
+}
+
+pub spec fn gives_mean(summary: Summary, total: Int) -> Bool {
+  mean = summary.mean else return true
+  mean.is_rounding_of(total, summary.count, false)
+}
+
+pub spec fn gives_median(summary: Summary, middle_sum: Int) -> Bool {
+  median = summary.median else return true
+  median.is_rounding_of(middle_sum, 2, false)
+}
+
+pub spec fn gives_spread(summary: Summary, scatter: Int) -> Bool {
+  spread = summary.spread else return true
+  count = summary.count
+  match spread {
+    :sample_sd(sd) => count > 1 and sd.is_rounding_of(scatter, count * (count - 1), true)
+    :population_sd(sd) => sd.is_rounding_of(scatter, count * count, true)
+    :sample_variance(variance) =>
+      count > 1 and variance.is_rounding_of(scatter, count * (count - 1), false)
+    :population_variance(variance) => variance.is_rounding_of(scatter, count * count, false)
+  }
+}
+
+pub proof fn has_one_ascending_order(a: [Int], b: [Int]) {
+  require is_ascending(a), is_ascending(b)
+  claim if is_permutation(a, b) { a == b }
+
+  if is_permutation(a, b) { permutation_sorted(a, b, (x, y) => x < y) }
+}
+
+pub proof fn scatter_is_not_negative(values: [Int]) {
+  claim scatter(values) >= 0
+
+  distances_are_not_negative(values, values.size, values.sum())
+  prove values.size * scatter(values) >= 0
+}
+
+// The sum of (stretch × value − center)², multiplied out.
+proof fn distances_are_not_negative(values: [Int], stretch: Int, center: Int) {
+  claim stretch * stretch * sum_of_squares(values)
+      - 2 * stretch * center * values.sum()
+      + values.size * center * center
+    >= 0
+
+  if values.last() is some(last) {
+    distances_are_not_negative(values[..values.size - 1], stretch, center)
+    prove sum_of_squares(values) == sum_of_squares(values[..values.size - 1]) + last * last
+    prove values.sum() == values[..values.size - 1].sum() + last
+    prove (stretch * last - center) * (stretch * last - center) >= 0
+  }
+}
+
+// The limits on a count and on a value keep these within 128 bits.
+pub proof fn sums_are_within_reach(values: [Int]) {
+  require values.size <= 1_000_000_000
+  require every value in values { -1_000_000_000 <= value <= 1_000_000_000 }
+  claim -1_000_000_000_000_000_000 <= values.sum() <= 1_000_000_000_000_000_000
+  claim 0 <= scatter(values) < beyond_reach
+
+  scatter_is_not_negative(values)
+  sum_bounds(values, value => value, -1_000_000_000, 1_000_000_000)
+  sum_bounds(values, value => value * value, 0, 1_000_000_000_000_000_000)
+  prove values.size * sum_of_squares(values) <= 1_000_000_000 * sum_of_squares(values)
+}
