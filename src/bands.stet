@@ -3,12 +3,34 @@
 // A list of bands describes values in ascending order. Neither end of a band is ever below the same
 // end of the band before it.
 
+part proofs/bands
+
+import ./fitting { is_ascending, sum_of_squares }
 import ./span { Span }
 
 // Room for `size` values, each from `low` to `high`.
 pub data Band { size: i128, low: i128, high: i128 }
 
+pub spec fn are_in_order(bands: [Band]) -> Bool {
+  (every band in bands { band.size >= 1 and band.low <= band.high }) and every j in 0..bands.size {
+    every i in 0..j {
+      bands[i].low <= bands[j].low and bands[i].high <= bands[j].high
+    }
+  }
+}
+
+// The values fill the bands, one after another.
+pub spec fn fill(values: [Int], bands: [Band]) -> Bool {
+  band = bands.last() else return values.size == 0
+  start = values.size - band.size
+  0 <= start <= values.size
+    and (every value in values[start..] { band.low <= value <= band.high })
+    and fill(values[..start], bands[..bands.size - 1])
+}
+
 pub fn totals(bands: [Band]) -> Span {
+  claim result.low == least_total(bands) and result.high == greatest_total(bands)
+
   var span = Span.only(0)
   for band in bands {
     span.low += band.size * band.low
@@ -38,6 +60,8 @@ pub fn Band.nearest(self, level: i128) -> i128 { max(@low, min(level, @high)) }
 // Returns a lower bound on the sum of squares of values with this total. It holds for any level,
 // and is exact for `level_for(bands, total)`.
 pub fn least_squares(bands: [Band], total: i128, level: i128) -> i128 {
+  claim result == (2 * level + 1) * total + level_cost(bands, level)
+
   // Raising a value from the level by one adds this to its square.
   slope = 2 * level + 1
   var squares = slope * total
@@ -52,13 +76,20 @@ pub fn least_squares(bands: [Band], total: i128, level: i128) -> i128 {
 // Returns the greatest sum of squares of values that add up to `spare` more than their least total.
 // That comes from raising the last values first, as far as they go.
 pub fn most_squares(bands: [Band], spare: i128) -> i128 {
+  claim if are_in_order(bands) and spare >= 0 { result == greatest_squares(bands, spare) }
+  claim terminates
+
   if bands.is_empty() { return 0 }
   band = bands[bands.size - 1]
   used = min(spare, band.size * (band.high - band.low))
+
+  // allow(deep-input): four ranks make at most nine bands.
   band.most_squares(used) + most_squares(bands[..bands.size - 1], spare - used)
 }
 
 fn Band.most_squares(self, spare: i128) -> i128 {
+  claim if @low <= @high and spare >= 0 { result == greatest_in_band(self, spare) }
+
   width = @high - @low
   if spare >= @size * width { return @size * @high * @high }
   raised = spare / width
