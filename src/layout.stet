@@ -1,7 +1,10 @@
 // Turns what's known about the extremes and the middle of a dataset into bands for its *free*
 // values, which are those that are left when the known ones are taken out.
 
-import ./bands { Band }
+part proofs/layout
+
+import ./bands { Band, are_in_order, fill }
+import ./fitting { includes, is_ascending, sum_of_squares }
 import ./span { Span }
 
 // Says that the value at `position`, in ascending order and counting from 0, is in `span`.
@@ -17,15 +20,56 @@ pub type Layout = bands(List<Band>) | clash(Clash)
 // end, and those from `floored_from` on are at least its low end.
 data Limit { span: Span, capped_until: Int, floored_from: Int }
 
+// The values are a dataset that these arguments of `lay_out` describe.
+pub spec fn obey(values: [Int], count: Int, scale: Span, ranks: [Rank], known: [Int]) -> Bool {
+  values.size == count
+    and is_ascending(values)
+    and includes(values, known)
+    and (every value in values { scale.low <= value <= scale.high })
+    and every rank in ranks {
+      0 <= rank.position < count and rank.span.low <= values[rank.position] <= rank.span.high
+    }
+}
+
+// Returns what's left when the known values are taken out.
+pub spec fn free_part(values: [Int], known: [Int]) -> [Int] {
+  last = known.last() else return values
+  rest = free_part(values, known[..known.size - 1])
+  at = rest.find(last) else return rest
+  rest.without(at)
+}
+
 // `known` is in ascending order, and has at most `count` values.
 pub fn lay_out(count: Int, scale: Span, ranks: [Rank], known: [Int]) -> Layout {
+  claim if result is :bands(found) { are_in_order(found) }
+  claim every values: List<Int> {
+    if is_ascending(known) and obey(values, count, scale, ranks, known) {
+      result is :bands(found) and fill(free_part(values, known), found)
+    }
+  }
+
   free = count - known.size
   var limits = List<Limit>()
   for rank in ranks {
+    invariant every values: List<Int> {
+      if is_ascending(known) and obey(values, count, scale, ranks, known) {
+        every earlier in limits { keep_to(free_part(values, known), earlier) }
+      }
+    }
+
     known_below = count_up_to(known, rank.span.low - 1)
     known_up_to_high = count_up_to(known, rank.span.high)
     capped_until = rank.position + 1 - known_up_to_high
     floored_from = rank.position - known_below
+    limit = Limit { span: rank.span, capped_until, floored_from }
+    prove every values: List<Int> {
+      if is_ascending(known) and obey(values, count, scale, ranks, known) {
+        capped_until <= free and floored_from >= 0 and keep_to(free_part(values, known), limit)
+      }
+    } by {
+      rank_gives_limit(values, known, rank, limit)
+    }
+
     if capped_until > free {
       above = known.size - known_up_to_high
       return :clash(Clash { threshold: rank.span.high, at_or_below: rank.position + 1, above })
@@ -36,12 +80,42 @@ pub fn lay_out(count: Int, scale: Span, ranks: [Rank], known: [Int]) -> Layout {
       return :clash(Clash { threshold: rank.span.low - 1, at_or_below: known_below, above })
     }
 
-    limits.push(Limit { span: rank.span, capped_until, floored_from })
+    limits.push(limit)
+  }
+
+  prove every values: List<Int> {
+    if obey(values, count, scale, ranks, known) {
+      free_part(values, known).size == free
+        and every value in free_part(values, known) { scale.low <= value <= scale.high }
+    }
+  } by {
+    free_part_is_the_rest(values, known)
   }
 
   var bands = List<Band>(), start = 0
   while start < free {
+    invariant are_in_order(bands) and (start == 0 or 0 < start <= free)
+    invariant every earlier in bands {
+      earlier.low <= low_at(start, scale, limits) and earlier.high <= high_at(start, scale, limits)
+    }
+
+    invariant every values: List<Int> {
+      if is_ascending(known) and obey(values, count, scale, ranks, known) {
+        fill(free_part(values, known)[..start], bands)
+      }
+    }
+
     band = band_from(start, free, scale, limits)
+    spec end = start + band.size
+    proof bounds_ascend(start, end, scale, limits)
+    prove every values: List<Int> {
+      if is_ascending(known) and obey(values, count, scale, ranks, known) {
+        band.low <= band.high and fill(free_part(values, known)[..end], bands + [band])
+      }
+    } by {
+      next_band_is_filled(free_part(values, known), bands, band, start, scale, limits)
+    }
+
     if band.low > band.high {
       at_or_below = start + 1 + count_up_to(known, band.high)
       return :clash(Clash { threshold: band.high, at_or_below, above: count + 1 - at_or_below })
@@ -56,8 +130,19 @@ pub fn lay_out(count: Int, scale: Span, ranks: [Rank], known: [Int]) -> Layout {
 
 // Returns the band of the free value at `start`, and of those after it that have the same limits.
 fn band_from(start: Int, free: Int, scale: Span, limits: [Limit]) -> Band {
+  proved require start < free
+  claim 1 <= result.size <= free - start
+  claim result.low == low_at(start, scale, limits)
+  claim result.high == high_at(start, scale, limits)
+  claim every limit in limits {
+    start >= limit.capped_until or start + result.size <= limit.capped_until
+  }
+
   var end = free, low = scale.low, high = scale.high
-  for limit in limits {
+  for at, limit in limits {
+    invariant low == low_at(start, scale, limits[..at])
+      and high == high_at(start, scale, limits[..at])
+
     if start < limit.capped_until {
       high = min(high, limit.span.high)
       end = min(end, limit.capped_until)
@@ -74,5 +159,12 @@ fn band_from(start: Int, free: Int, scale: Span, limits: [Limit]) -> Band {
 }
 
 fn count_up_to(ascending: [Int], most: i128) -> Int {
-  ascending.partition_point(value => value <= most)
+  claim if is_ascending(ascending) { result == how_many_up_to(ascending, most) }
+
+  count = ascending.partition_point(value => value <= most)
+  prove if is_ascending(ascending) { count == how_many_up_to(ascending, most) } by {
+    smallest_come_first(ascending, most)
+  }
+
+  count
 }
