@@ -58,6 +58,11 @@ pub fn fit(summary: Summary, options: Options = Options {}) -> Outcome {
     }
   }
 
+  // A summary that some dataset fits is never called impossible.
+  claim every values: List<Int> {
+    if is_fit(summary, values) { result is not :impossible(_) }
+  }
+
   target = Target(summary)
   if refuting.refute(target) is some(refutation) { return :impossible(refutation) }
 
@@ -82,4 +87,10 @@ pub fn fits(summary: Summary, values: [Int]) -> Bool {
 
 // Returns an arithmetic reason why no dataset fits the summary, without searching for one. If it
 // returns none, there may still be no such dataset.
-pub fn refute(summary: Summary) -> Refutation? { refuting.refute(Target(summary)) }
+pub fn refute(summary: Summary) -> Refutation? {
+  claim every values: List<Int> {
+    if is_fit(summary, values) { result is none }
+  }
+
+  refuting.refute(Target(summary))
+}

@@ -5,21 +5,42 @@ import ./span { Span }
 // The numbers from `span.low` to `span.high`, `step` apart. Both ends are among them.
 pub data Ladder { span: Span, step: i128 = 1 } where step >= 1
 
+pub spec fn Ladder.has(self, number: Int) -> Bool {
+  @span.low <= number <= @span.high and (number - @span.low) % @step == 0
+}
+
 // The nearest that a statistic could come to its stated figure, from each side. Whatever the data,
 // the statistic is at most `below` or at least `above`. A side that it can't be on is none.
 pub data Gap { below: i128? = none, above: i128? = none }
 
 // Returns the first and the last rung that are in `stated`, or an empty span if no rung is.
 pub fn Ladder.within(self, stated: Span) -> Span {
+  claim every rung: i128 {
+    if @has(rung) and stated.has(rung) { result.has(rung) }
+  }
+
   shared = @span.within(stated)
-  Span {
+  rungs = Span {
     low: shared.low + (@span.low - shared.low).floor_mod(@step),
     high: shared.high - (shared.high - @span.low).floor_mod(@step),
   }
+
+  prove every rung: i128 {
+    if @has(rung) and shared.has(rung) { rungs.has(rung) }
+  } by {
+    rung_is_past_remainder(rung - @span.low, shared.low - @span.low, @step)
+    rung_is_past_remainder(@span.low - rung, @span.low - shared.high, @step)
+  }
+
+  rungs
 }
 
 // If no rung is in `stated`, returns the nearest ones that aren't.
 pub fn Ladder.gap_at(self, stated: Span) -> Gap? {
+  claim every rung: i128 {
+    if @has(rung) and stated.has(rung) { result is none }
+  }
+
   rungs = @within(stated)
   if not rungs.is_empty() { return none }
   Gap {
@@ -34,4 +55,9 @@ pub fn Gap.shared_with(self, other: Gap) -> Gap {
   if other.below is some(below) { gap.below = max(below, @below else below) }
   if other.above is some(above) { gap.above = min(above, @above else above) }
   gap
+}
+
+proof fn rung_is_past_remainder(rung: Int, start: Int, step: Int) {
+  require step >= 1, rung % step == 0, start <= rung
+  claim start + (-start).floor_mod(step) <= rung
 }

@@ -1,5 +1,6 @@
 // Looks for an arithmetic reason why no dataset can fit a summary. Nothing here builds a dataset.
 
+import ./fitting { is_fit }
 import ./ladder { Gap, Ladder }
 import ./layout { Clash }
 import ./reason { Reason, Refutation, explain }
@@ -16,12 +17,23 @@ const regions_to_examine = 1_000_000
 
 // Returns none if the arithmetic leaves room for a dataset, which doesn't show that there is one.
 pub fn refute(target: Target) -> Refutation? {
+  claim every values: List<Int> {
+    if is_fit(target.summary, values) { result is none }
+  }
+
   reason = try (direct_conflict(target) else rule_out_every_case(target))
   Refutation { reason, explanation: explain(target.summary, reason) }
 }
 
 // Finds a figure that's wrong by itself, or against the scale and the stated extremes.
 fn direct_conflict(target: Target) -> Reason? {
+  claim every values: List<Int> {
+    if is_fit(target.summary, values) { result is none }
+  } by {
+    target.holds_for(values)
+    layout.free_part_is_the_rest(values, target.known)
+  }
+
   summary = target.summary
   if summary.known.size > summary.count { return :too_many_known }
 
@@ -42,7 +54,17 @@ fn direct_conflict(target: Target) -> Reason? {
     return :range(gap)
   }
 
-  :median(try target.possible_middle_sums().gap_at(target.middle_sums))
+  middle_sums = target.possible_middle_sums()
+  prove every values: List<Int> {
+    if is_fit(summary, values) {
+      middle_sum = values[(summary.count - 1) / 2] + values[summary.count / 2]
+      middle_sums.has(middle_sum) and target.middle_sums.has(middle_sum)
+    }
+  } by {
+    target.holds_for(values)
+  }
+
+  :median(try middle_sums.gap_at(target.middle_sums))
 }
 
 fn possible_ranges(target: Target) -> Ladder {
@@ -55,9 +77,18 @@ fn possible_ranges(target: Target) -> Ladder {
 }
 
 fn rule_out_every_case(target: Target) -> Reason? {
+  claim every values: List<Int> {
+    if is_fit(target.summary, values) { result is none }
+  }
+
   var pending: List<Region> = [Region.whole(target)], obstacles = Obstacles {}, examined = 0
   while pending.pop() is some(region) {
     decreases regions_to_examine - examined
+    invariant every values: List<Int> {
+      if is_fit(target.summary, values) {
+        any open in pending { open.covers(values) }
+      }
+    }
 
     if examined >= regions_to_examine { return none }
     examined += 1

@@ -2,7 +2,10 @@
 // middle. A region is a block of those cases, which arithmetic may be able to rule out all at once.
 // If it can't, the region is cut in half, so a wide scale needn't be tried case by case.
 
+part proofs/region
+
 import ./bands { Band }
+import ./fitting { is_ascending, is_fit, scatter, sum_of_squares }
 import ./ladder { Gap, Ladder }
 import ./layout { Clash, Rank }
 import ./span { Span }
@@ -23,8 +26,24 @@ pub data Room { bands: List<Band>, totals: Span, scatters: Span }
 
 pub type Finding = room(Room) | crowded(Clash) | wrong_total(Gap) | wrong_scatter(Gap)
 
+// The values, which are in ascending order, belong to one of the region's cases.
+pub spec fn Region.covers(self, values: [Int]) -> Bool {
+  if values.size == 0 { return false }
+  lower_middle = values[(values.size - 1) / 2]
+  @smallest.low <= values[0] <= @smallest.high
+    and @lower_middle.low <= lower_middle <= @lower_middle.high
+    and @middle_sum.low <= lower_middle + values[values.size / 2] <= @middle_sum.high
+    and @total.low <= values.sum() <= @total.high
+}
+
 // Returns the region that has every case.
 pub fn Region.whole(target: Target) -> Region {
+  claim every values: List<Int> {
+    if is_fit(target.summary, values) { result.covers(values) }
+  } by {
+    target.holds_for(values)
+  }
+
   count = target.summary.count
   scale = target.scale()
   var smallest = target.smallest()
@@ -64,6 +83,10 @@ pub fn Region.widest_axis(self, target: Target) -> Axis? {
 
 // Returns the lower half and the upper half.
 pub fn Region.halves(self, axis: Axis) -> (Region, Region) {
+  claim every values: List<Int> {
+    if @covers(values) { result.0.covers(values) or result.1.covers(values) }
+  }
+
   var lower = self, upper = self
   match axis {
     :smallest => (lower.smallest, upper.smallest) = @smallest.halves()
@@ -77,12 +100,30 @@ pub fn Region.halves(self, axis: Axis) -> (Region, Region) {
 
 // Returns why no dataset in the region fits, or else the room that's left for one.
 pub fn Region.examine(self, target: Target) -> Finding {
-  free = match layout.lay_out(target.summary.count, target.scale(), @ranks(target), target.known) {
+  claim every values: List<Int> {
+    if is_fit(target.summary, values) and @covers(values) { result is :room(_) }
+  }
+
+  ranks = @ranks(target)
+  free = match layout.lay_out(target.summary.count, target.scale(), ranks, target.known) {
     :bands(found) => found
     :clash(clash) => return :crowded(clash)
   }
 
   reach = bands.totals(free).shifted(target.known_total)
+  prove every values: List<Int> {
+    if is_fit(target.summary, values) and @covers(values) {
+      bands.fill(layout.free_part(values, target.known), free)
+        and reach.low <= values.sum() <= reach.high
+        and target.totals.low <= values.sum() <= target.totals.high
+        and target.scatters.low <= scatter(values) <= target.scatters.high
+    }
+  } by {
+    target.holds_for(values)
+    layout.free_part_is_the_rest(values, target.known)
+    bands.total_is_bounded(layout.free_part(values, target.known), free)
+  }
+
   if Ladder { span: reach }.gap_at(target.totals) is some(gap) { return :wrong_total(gap) }
 
   // If the totals that fit are all in other regions, this one adds nothing to the gap.
@@ -95,6 +136,14 @@ pub fn Region.examine(self, target: Target) -> Finding {
 }
 
 fn Region.ranks(self, target: Target) -> [Rank; 4] {
+  claim every values: List<Int> {
+    if is_fit(target.summary, values) and @covers(values) {
+      layout.obey(values, target.summary.count, target.scale(), result, target.known)
+    }
+  } by {
+    target.holds_for(values)
+  }
+
   count = target.summary.count
   var largest = target.largest()
   if target.summary.range is some(range) { largest = largest.within(@smallest.shifted(range)) }
@@ -113,11 +162,31 @@ fn Region.ranks(self, target: Target) -> [Rank; 4] {
 
 // Returns the scatters of the datasets that have these free values and one of these totals.
 fn possible_scatters(target: Target, free: [Band], totals: Span) -> Ladder {
+  proved require bands.are_in_order(free)
+  proved require totals.low >= target.known_total + bands.least_total(free)
+  claim every values: List<Int> {
+    if is_fit(target.summary, values)
+        and totals.low <= values.sum() <= totals.high
+        and bands.fill(layout.free_part(values, target.known), free) {
+      result.has(scatter(values))
+    }
+  }
+
   count = target.summary.count
   free_total = totals.low - target.known_total
   level = bands.level_for(free, free_total)
   least = target.scatter(totals.low, bands.least_squares(free, free_total, level))
   most = target.scatter(totals.low, bands.most_squares(free, free_total - bands.totals(free).low))
+
+  prove every values: List<Int> {
+    if is_fit(target.summary, values)
+        and totals.low <= values.sum() <= totals.high
+        and bands.fill(layout.free_part(values, target.known), free) {
+      is_bounded(scatter(values), count, totals, level, top_of(free), least, most)
+    }
+  } by {
+    scatter_is_bounded(values, target, free, totals, level, least, most)
+  }
 
   // A square is odd exactly when its root is, so with one total, the sum of squares goes up by
   // twos.

@@ -63,6 +63,21 @@ fn scatters(spread: Spread, count: Count) -> Span {
   }
 }
 
+// Spells out what a target's claims say of a dataset that fits.
+pub proof fn Target.holds_for(self, values: [Int]) {
+  require is_fit(@summary, values)
+
+  count = @summary.count
+  claim includes(values, @known)
+  claim @totals.low <= values.sum() <= @totals.high
+  claim count * @summary.scale.low <= values.sum() <= count * @summary.scale.high
+  claim @scatters.low <= fitting.scatter(values) <= @scatters.high and fitting.scatter(values) >= 0
+  claim @middle_sums.low <= values[(count - 1) / 2] + values[count / 2] <= @middle_sums.high
+
+  fitting.sums_are_within_reach(values)
+  sum_bounds(values, value => value, @summary.scale.low, @summary.scale.high)
+}
+
 pub fn Target.scale(self) -> Span { Span { low: @summary.scale.low, high: @summary.scale.high } }
 
 // Returns what the smallest value can be, going only by the scale and the stated minimum.

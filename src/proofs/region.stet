@@ -1,0 +1,90 @@
+// Why the scatter of every dataset in a region is one that region.stet allows for.
+
+part of region
+
+spec fn top_of(free: [Band]) -> Int {
+  if free.last() is some(band) { band.high } else { 0 }
+}
+
+// What's known of the scatter of a dataset whose total is one of `totals`.
+// `least` and `most` are the bounds for the first of those.
+spec fn is_bounded(
+  scatter: Int,
+  count: Int,
+  totals: Span,
+  level: Int,
+  top: Int,
+  least: Int,
+  most: Int,
+) -> Bool {
+  width = totals.high - totals.low
+  scatter >= 0
+    and scatter >= least + min(count * (2 * level + 1) - totals.low - totals.high, 0) * width
+    and scatter <= most + max(2 * (count * top - totals.low), 0) * width
+    and (width != 0 or (scatter - least) % (2 * count) == 0)
+}
+
+proof fn scatter_is_bounded(
+  values: [Int],
+  target: Target,
+  free: [Band],
+  totals: Span,
+  level: Int,
+  least: Int,
+  most: Int,
+) {
+  count = target.summary.count
+  rest = layout.free_part(values, target.known)
+  first = totals.low
+  free_total = first - target.known_total
+  spare = free_total - bands.least_total(free)
+  least_squares = (2 * level + 1) * free_total + bands.level_cost(free, level)
+  most_squares = bands.greatest_squares(free, spare)
+
+  require is_fit(target.summary, values), first <= values.sum() <= totals.high
+  require bands.are_in_order(free), bands.fill(rest, free), spare >= 0
+  require least == count * (target.known_squares + least_squares) - first * first
+  require most == count * (target.known_squares + most_squares) - first * first
+
+  claim is_bounded(scatter(values), count, totals, level, top_of(free), least, most)
+
+  extra = values.sum() - first
+  width = totals.high - first
+  top = top_of(free)
+  squares = sum_of_squares(rest)
+  target.holds_for(values)
+  layout.free_part_is_the_rest(values, target.known)
+  prove rest.sum() == free_total + extra
+  prove scatter(values)
+    == count * (target.known_squares + squares) - (first + extra) * (first + extra)
+
+  bands.squares_are_at_least(rest, free, level)
+  above_least = squares - least_squares - (2 * level + 1) * extra
+  prove above_least >= 0 and above_least % 2 == 0
+  prove scatter(values)
+    == least + count * above_least + (count * (2 * level + 1) - 2 * first - extra) * extra
+  prove count * above_least >= 0
+  product_is_at_least(
+    count * (2 * level + 1) - 2 * first - extra,
+    count * (2 * level + 1) - first - totals.high,
+    extra,
+    width,
+  )
+  if width == 0 {
+    prove scatter(values) - least == (2 * count) * (above_least / 2)
+    prove (scatter(values) - least) % (2 * count) == 0
+  }
+
+  prove every value in rest { value <= top }
+  bands.squares_are_at_most(rest, free, spare, top, top)
+  below_most = most_squares + 2 * top * extra - squares
+  prove below_most >= 0
+  prove scatter(values) == most - count * below_most - (2 * first + extra - 2 * count * top) * extra
+  prove count * below_most >= 0
+  product_is_at_least(2 * first + extra - 2 * count * top, -2 * (count * top - first), extra, width)
+}
+
+proof fn product_is_at_least(slope: Int, least_slope: Int, extra: Int, width: Int) {
+  require least_slope <= slope, 0 <= extra <= width
+  claim slope * extra >= min(least_slope, 0) * width
+}
