@@ -97,7 +97,7 @@ fn rule_out_every_case(target: Target) -> Reason? {
     should_cut = match finding {
       :room(_) => true
       :wrong_total(_) | :wrong_scatter(_) => examined <= regions_to_sharpen
-      :crowded(_) => false
+      :crowded(_) | :elsewhere => false
     }
 
     if should_cut and region.widest_axis(target) is some(axis) {
@@ -109,6 +109,7 @@ fn rule_out_every_case(target: Target) -> Reason? {
 
     match finding {
       :room(_) => return none
+      :elsewhere => {}
       :crowded(clash) => obstacles.clashes.add(clash)
       :wrong_total(gap) => obstacles.totals = gap.shared_with(obstacles.totals else Gap {})
       :wrong_scatter(gap) => obstacles.scatters = gap.shared_with(obstacles.scatters else Gap {})

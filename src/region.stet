@@ -24,7 +24,12 @@ pub table Axis {
 // case, in that it has their least and their greatest sum of squares that could fit.
 pub data Room { bands: List<Band>, totals: Span, scatters: Span }
 
-pub type Finding = room(Room) | crowded(Clash) | wrong_total(Gap) | wrong_scatter(Gap)
+pub type Finding =
+  | room(Room)
+  | crowded(Clash)
+  | wrong_total(Gap)
+  | wrong_scatter(Gap)
+  | elsewhere  // Its values can have a total that fits, but those cases are in other regions.
 
 // The values, which are in ascending order, belong to one of the region's cases.
 pub spec fn Region.covers(self, values: [Int]) -> Bool {
@@ -126,9 +131,8 @@ pub fn Region.examine(self, target: Target) -> Finding {
 
   if Ladder { span: reach }.gap_at(target.totals) is some(gap) { return :wrong_total(gap) }
 
-  // If the totals that fit are all in other regions, this one adds nothing to the gap.
   totals = reach.within(@total)
-  if totals.is_empty() { return :wrong_total(Gap {}) }
+  if totals.is_empty() { return :elsewhere }
 
   scatters = possible_scatters(target, free, totals)
   if scatters.gap_at(target.scatters) is some(gap) { return :wrong_scatter(gap) }

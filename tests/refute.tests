@@ -137,3 +137,39 @@ test "nearly every small summary that nothing fits is refuted" {
   // have.
   expect refuted >= 2_990
 }
+
+test "a median that no pair of middle values gives is explained case by case" {
+  scale = Scale { low: 1, high: each(7, 1_000_000) }
+  expect reason_against(Summary { count: 2, scale, median: printed("3.5"), known: [1, 5] })
+    is some(:crowded([_, _, ..]))
+}
+
+// A wide scale has too many cases to settle one by one, so its reasons come from whole regions.
+test "on a wide scale, a reason's numbers hold for the values that a slip was made about" (
+  seed: Int,
+) {
+  var rng = random.new(seed)
+  scale = Scale { low: -2_000, high: 3_000 }
+  count = rng.between(2, 12)
+  values = model.draw(count, scale, edit rng)
+  other = model.describe(model.draw(count, scale, edit rng), scale, edit rng)
+  truth = model.describe(values, scale, edit rng)
+  expect reason_against(truth) is none
+
+  if reason_against(Summary { ..truth, mean: other.mean, spread: none }) is some(reason) {
+    expect reason is :mean(gap) and is_outside(gap, values.sum())
+  }
+
+  if reason_against(Summary { ..truth, spread: other.spread }) is some(reason) {
+    scatter = count * values.sum(value => value * value) - values.sum().pow(2)
+    expect reason is :spread(gap) and is_outside(gap, scatter)
+  }
+
+  misplaced =
+    reason_against(Summary { ..truth, median: other.median, range: other.range }) else return
+  match misplaced {
+    :mean(gap) | :spread(gap) => expect gap != Gap {}
+    :crowded(clashes) => expect not clashes.is_empty()
+    else => {}
+  }
+}
