@@ -47,7 +47,7 @@ fn explain_median(summary: Summary, gap: Gap) -> Text {
   median = summary.median else panic("only a stated median is blamed")
   kind = if summary.count % 2 == 1 { "a whole number" } else { "a whole number or a half" }
   limits = sides(gap, twice => decimal.text(5 * twice, 1))
-  "The median of {summary.count.with_noun("value")} is {kind}, from the minimum to the maximum. "
+  "The median of {summary.count.with_noun("value")} is {kind}, within the scale and the extremes. "
     + "So it's {limits}, and can't be {median}."
 }
 

@@ -33,7 +33,7 @@ test "a spread is explained by its limits" {
 
 test "a median, a range and known values are explained" {
   expect why_not(Summary { ..ratings(5), median: printed("3.5") })
-    == "The median of 5 values is a whole number, from the minimum to the maximum. "
+    == "The median of 5 values is a whole number, within the scale and the extremes. "
       + "So it's at most 3.0 or at least 4.0, and can't be 3.5."
 
   expect why_not(Summary { ..ratings(5), minimum: 3, range: 5 })
