@@ -157,9 +157,7 @@ proof fn edges_are_right(figure: Figure, top: Int, bottom: Int) {
     bottom,
     true,
     2 * 10.power(figure.places),
-  ) by {
-    cases figure.rounding
-  }
+  )
 }
 
 // Keeping the sign keeps a negative edge below every square.

@@ -70,7 +70,6 @@ pub proof fn scatter_is_not_negative(values: [Int]) {
   claim scatter(values) >= 0
 
   distances_are_not_negative(values, values.size, values.sum())
-  prove values.size * scatter(values) >= 0
 }
 
 // The sum of (stretch × value − center)², multiplied out.
@@ -83,7 +82,6 @@ proof fn distances_are_not_negative(values: [Int], stretch: Int, center: Int) {
   if values.last() is some(last) {
     distances_are_not_negative(values[..values.size - 1], stretch, center)
     prove sum_of_squares(values) == sum_of_squares(values[..values.size - 1]) + last * last
-    prove values.sum() == values[..values.size - 1].sum() + last
     prove (stretch * last - center) * (stretch * last - center) >= 0
   }
 }
@@ -96,7 +94,4 @@ pub proof fn sums_are_within_reach(values: [Int]) {
   claim 0 <= scatter(values) < beyond_reach
 
   scatter_is_not_negative(values)
-  sum_bounds(values, value => value, -1_000_000_000, 1_000_000_000)
-  sum_bounds(values, value => value * value, 0, 1_000_000_000_000_000_000)
-  prove values.size * sum_of_squares(values) <= 1_000_000_000 * sum_of_squares(values)
 }

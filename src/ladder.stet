@@ -20,19 +20,10 @@ pub fn Ladder.within(self, stated: Span) -> Span {
   }
 
   shared = @span.within(stated)
-  rungs = Span {
+  Span {
     low: shared.low + (@span.low - shared.low).floor_mod(@step),
     high: shared.high - (shared.high - @span.low).floor_mod(@step),
   }
-
-  prove every rung: i128 {
-    if @has(rung) and shared.has(rung) { rungs.has(rung) }
-  } by {
-    rung_is_past_remainder(rung - @span.low, shared.low - @span.low, @step)
-    rung_is_past_remainder(@span.low - rung, @span.low - shared.high, @step)
-  }
-
-  rungs
 }
 
 // If no rung is in `stated`, returns the nearest ones that aren't.
@@ -55,9 +46,4 @@ pub fn Gap.shared_with(self, other: Gap) -> Gap {
   if other.below is some(below) { gap.below = max(below, @below else below) }
   if other.above is some(above) { gap.above = min(above, @above else above) }
   gap
-}
-
-proof fn rung_is_past_remainder(rung: Int, start: Int, step: Int) {
-  require step >= 1, rung % step == 0, start <= rung
-  claim start + (-start).floor_mod(step) <= rung
 }

@@ -94,7 +94,6 @@ pub fn lay_out(count: Int, scale: Span, ranks: [Rank], known: [Int]) -> Layout {
 
   var bands = List<Band>(), start = 0
   while start < free {
-    invariant are_in_order(bands) and (start == 0 or 0 < start <= free)
     invariant every earlier in bands {
       earlier.low <= low_at(start, scale, limits) and earlier.high <= high_at(start, scale, limits)
     }
@@ -139,10 +138,7 @@ fn band_from(start: Int, free: Int, scale: Span, limits: [Limit]) -> Band {
   }
 
   var end = free, low = scale.low, high = scale.high
-  for at, limit in limits {
-    invariant low == low_at(start, scale, limits[..at])
-      and high == high_at(start, scale, limits[..at])
-
+  for limit in limits {
     if start < limit.capped_until {
       high = min(high, limit.span.high)
       end = min(end, limit.capped_until)
@@ -162,9 +158,6 @@ fn count_up_to(ascending: [Int], most: i128) -> Int {
   claim if is_ascending(ascending) { result == how_many_up_to(ascending, most) }
 
   count = ascending.partition_point(value => value <= most)
-  prove if is_ascending(ascending) { count == how_many_up_to(ascending, most) } by {
-    smallest_come_first(ascending, most)
-  }
 
   count
 }

@@ -75,7 +75,6 @@ pub proof fn Target.holds_for(self, values: [Int]) {
   claim @middle_sums.low <= values[(count - 1) / 2] + values[count / 2] <= @middle_sums.high
 
   fitting.sums_are_within_reach(values)
-  sum_bounds(values, value => value, @summary.scale.low, @summary.scale.high)
 }
 
 pub fn Target.scale(self) -> Span { Span { low: @summary.scale.low, high: @summary.scale.high } }

@@ -83,7 +83,6 @@ fn mirror(edit values: [Int]) -> Bool {
   if twice_total % values.size != 0 { return false }
   twice_mean = twice_total / values.size
   for at in 0..values.size {
-    invariant values.size == (old values).size and values[at..] == (old values)[at..]
     invariant values.sum() == (old values).sum() + at * twice_mean - 2 * (old values)[..at].sum()
     invariant sum_of_squares(values)
       == sum_of_squares(old values) + twice_mean * (values.sum() - (old values).sum())

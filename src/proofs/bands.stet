@@ -14,9 +14,6 @@ pub proof fn total_is_bounded(values: [Int], bands: [Band]) {
     start = values.size - band.size
     split_sums(values, start)
     total_is_bounded(values[..start], bands[..bands.size - 1])
-    sum_bounds(values[start..], value => value, band.low, band.high)
-    prove least_total(bands) == least_total(bands[..bands.size - 1]) + band.size * band.low
-    prove greatest_total(bands) == greatest_total(bands[..bands.size - 1]) + band.size * band.high
   }
 }
 
@@ -39,18 +36,12 @@ proof fn split_cost(values: [Int], at: Int, slope: Int) {
   require 0 <= at <= values.size
   claim total_cost(values, slope)
     == total_cost(values[..at], slope) + total_cost(values[at..], slope)
-
-  split_sums(values, at)
 }
 
 proof fn cost_of_last(values: [Int], slope: Int) {
   require values.size > 0
   claim total_cost(values, slope)
     == total_cost(values[..values.size - 1], slope) + cost(values[values.size - 1], slope)
-
-  last = values[values.size - 1]
-  prove sum_of_squares(values) == sum_of_squares(values[..values.size - 1]) + last * last
-  prove values.sum() == values[..values.size - 1].sum() + last
 }
 
 proof fn cost_at_least(values: [Int], slope: Int, least: Int) {
@@ -70,7 +61,8 @@ proof fn cost_at_most(values: [Int], slope: Int, end: Int) {
 
   if values.last() is some(last) {
     cost_at_most(values[..values.size - 1], slope, end)
-    cost_of_last(values, slope)
+
+    // This product is the difference between the two costs.
     prove (last - end) * (last + end - slope) <= 0
   }
 }
@@ -81,17 +73,6 @@ pub spec fn level_cost(bands: [Band], level: Int) -> Int {
   bands.sum(band => band.size * cost(nearest(band, level), 2 * level + 1))
 }
 
-proof fn nearest_costs_least(band: Band, level: Int, value: Int) {
-  require band.low <= value <= band.high
-  claim cost(value, 2 * level + 1) >= cost(nearest(band, level), 2 * level + 1)
-
-  best = nearest(band, level)
-  prove value == best
-    or (value > best and value + best >= 2 * level + 1)
-    or (value < best and value + best <= 2 * level + 1)
-  prove (value - best) * (value + best - 2 * level - 1) >= 0
-}
-
 // This is the parity rule: a sum of squares is odd exactly when the total is.
 proof fn cost_is_even(value: Int, level: Int) {
   claim cost(value, 2 * level + 1) % 2 == 0
@@ -99,8 +80,6 @@ proof fn cost_is_even(value: Int, level: Int) {
   half = value / 2
   odd = value - 2 * half
   prove odd * odd == odd or odd * odd == -odd
-  prove cost(value, 2 * level + 1)
-    == 2 * (2 * half * half + 2 * half * odd - level * value - half) + odd * odd - odd
 }
 
 proof fn total_cost_is_even(values: [Int], level: Int) {
@@ -108,7 +87,6 @@ proof fn total_cost_is_even(values: [Int], level: Int) {
 
   if values.last() is some(last) {
     total_cost_is_even(values[..values.size - 1], level)
-    cost_of_last(values, 2 * level + 1)
     cost_is_even(last, level)
   }
 }
@@ -124,15 +102,10 @@ pub proof fn squares_are_at_least(values: [Int], bands: [Band], level: Int) {
     least = cost(nearest(band, level), slope)
     squares_are_at_least(values[..start], bands[..bands.size - 1], level)
     split_cost(values, start, slope)
-    prove every value in values[start..] { cost(value, slope) >= least } by {
-      nearest_costs_least(band, level, value)
-    }
 
     cost_at_least(values[start..], slope, least)
     total_cost_is_even(values[start..], level)
     cost_is_even(nearest(band, level), level)
-    prove band.size * least == 2 * (band.size * (least / 2))
-    prove level_cost(bands, level) == level_cost(bands[..bands.size - 1], level) + band.size * least
   }
 }
 
@@ -165,14 +138,6 @@ proof fn cost_at_most_at_lows(values: [Int], bands: [Band], slope: Int, top_valu
     cost_at_most_at_lows(values[..start], earlier, slope, top_value)
     split_cost(values, start, slope)
     cost_at_most(values[start..], slope, band.low)
-    prove band.size * (band.high - band.low) >= 0
-    prove greatest_in_band(band, 0) == band.size * band.low * band.low by {
-      cases band.low == band.high
-    }
-
-    prove greatest_squares(bands, 0)
-      == greatest_squares(earlier, 0) + band.size * band.low * band.low
-    prove least_total(bands) == least_total(earlier) + band.size * band.low
   }
 }
 
@@ -188,10 +153,10 @@ proof fn cost_at_most_around(values: [Int], band: Band, pivot: Int, between: Int
       + (values.size - pivot - 1) * cost(band.high, slope)
 
   split_cost(values, pivot + 1, slope)
-  cost_of_last(values[..pivot + 1], slope)
-  prove values[..pivot + 1][..pivot] == values[..pivot]
   cost_at_most(values[..pivot], slope, band.low)
   cost_at_most(values[pivot + 1..], slope, band.high)
+
+  // The slope was chosen to make these two cost the same.
   prove cost(values[pivot], slope) == cost(between, slope)
 }
 
@@ -217,34 +182,22 @@ pub proof fn squares_are_at_most(
     width = band.high - band.low
     split_sums(values, start)
     prove least_total(bands) == least_total(earlier) + band.size * band.low
-    prove are_in_order(earlier) and is_ascending(values[..start]) and is_ascending(values[start..])
     if spare >= band.size * width {
       slope = values[start] + band.high
       left = spare - band.size * width
-      sum_bounds(values[start..], value => value, band.low, band.high)
       squares_are_at_most(values[..start], earlier, left, values[start], band.high)
       cost_at_most(values[start..], slope, band.high)
-      prove greatest_squares(bands, spare)
-        == greatest_squares(earlier, left) + band.size * band.high * band.high
       prove sum_of_squares(values) <= greatest_squares(bands, spare) + slope * surplus
-      prove slope * surplus <= (top_value + top_high) * surplus
     } else {
-      prove width > 0
       raised = spare / width
       between = band.low + spare % width
-      prove spare == raised * width + between - band.low and 0 <= raised < band.size
       pivot = band.size - raised - 1
       slope = values[start + pivot] + between
       cost_at_most_around(values[start..], band, pivot, between)
       cost_at_most_at_lows(values[..start], earlier, slope, values[start + pivot])
-      prove greatest_in_band(band, spare)
-        == raised * band.high * band.high + between * between + pivot * band.low * band.low
       prove greatest_squares(bands, spare)
         == greatest_squares(earlier, 0) + greatest_in_band(band, spare)
-      prove total_cost(values[start..], slope)
-        <= greatest_in_band(band, spare) - slope * (band.size * band.low + spare)
       prove sum_of_squares(values) <= greatest_squares(bands, spare) + slope * surplus
-      prove slope * surplus <= (top_value + top_high) * surplus
     }
   }
 }

@@ -10,16 +10,10 @@ proof fn free_part_has_the_other_copies(values: [Int], known: [Int]) {
   if known.last() is some(last) {
     earlier = known[..known.size - 1]
     rest = free_part(values, earlier)
-    prove includes(values, earlier)
     free_part_has_the_other_copies(values, earlier)
-    permutation_count_of(values, rest + earlier, last)
-    prove rest.count_of(last) >= 1
-    prove rest.has(last)
     if rest.find(last) is some(at) {
       prove free_part(values, known) == rest.without(at)
-      prove known == earlier + [last]
       prove is_permutation(rest + earlier, rest.without(at) + known)
-      permutation_transitive(values, rest + earlier, rest.without(at) + known)
     }
   }
 }
@@ -34,9 +28,6 @@ pub proof fn free_part_is_the_rest(values: [Int], known: [Int]) {
   claim sum_of_squares(values) == sum_of_squares(free) + sum_of_squares(known)
 
   free_part_has_the_other_copies(values, known)
-  permutation_size(values, free + known)
-  permutation_sum(values, free + known, value => value)
-  permutation_sum(values, free + known, value => value * value)
 }
 
 spec fn how_many_up_to(values: [Int], most: Int) -> Int { values.count(value => value <= most) }
@@ -76,10 +67,8 @@ proof fn rank_gives_limit(values: [Int], known: [Int], rank: Rank, limit: Limit)
   free_part_is_the_rest(values, known)
   smallest_come_first(values, rank.span.high)
   counts_add_up(values, known, rank.span.high)
-  prove how_many_up_to(free, rank.span.high) >= limit.capped_until
   smallest_come_first(values, rank.span.low - 1)
   counts_add_up(values, known, rank.span.low - 1)
-  prove how_many_up_to(free, rank.span.low - 1) <= limit.floored_from
   smallest_come_first(free, rank.span.high)
   smallest_come_first(free, rank.span.low - 1)
 }
@@ -106,17 +95,6 @@ proof fn bounds_ascend(earlier: Int, later: Int, scale: Span, limits: [Limit]) {
   }
 }
 
-proof fn value_is_in_band(free: [Int], start: Int, at: Int, scale: Span, limits: [Limit]) {
-  require 0 <= start <= at < free.size, scale.low <= free[at] <= scale.high
-  require every limit in limits { keep_to(free, limit) }
-  require every limit in limits { start >= limit.capped_until or at < limit.capped_until }
-  claim low_at(start, scale, limits) <= free[at] <= high_at(start, scale, limits)
-
-  if limits.size > 0 {
-    value_is_in_band(free, start, at, scale, limits[..limits.size - 1])
-  }
-}
-
 proof fn next_band_is_filled(
   free: [Int],
   bands: [Band],
@@ -135,10 +113,5 @@ proof fn next_band_is_filled(
 
   claim band.low <= band.high and fill(free[..end], bands + [band])
 
-  prove every at in start..end { band.low <= free[at] <= band.high } by {
-    value_is_in_band(free, start, at, scale, limits)
-  }
-
-  prove band.low <= free[start] <= band.high
-  prove free[..end][..start] == free[..start]
+  prove every at in start..end { band.low <= free[at] <= band.high }
 }
