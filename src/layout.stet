@@ -157,7 +157,5 @@ fn band_from(start: Int, free: Int, scale: Span, limits: [Limit]) -> Band {
 fn count_up_to(ascending: [Int], most: i128) -> Int {
   claim if is_ascending(ascending) { result == how_many_up_to(ascending, most) }
 
-  count = ascending.partition_point(value => value <= most)
-
-  count
+  ascending.partition_point(value => value <= most)
 }
