@@ -14,3 +14,12 @@
 5. When a summary is called impossible, I get an arithmetic reason, and its numbers are true.
 6. A search that finds nothing is called inconclusive.
 7. The range of shapes describes exactly the datasets that I got.
+
+## Other rules
+- A summary that contradicts itself, such as by a known value off the scale, is impossible with a reason. It isn't an error.
+- One value has no sample spread, so stating one is impossible. Its population spread is 0.
+- A negative spread or range is impossible, unless the spread could be 0 at its rounding.
+- A figure has up to 18 places, and its digits have to fit in an Int. One such as "1.2e3" is refused, since it doesn't say its rounding in decimal places.
+- If several figures are wrong, the reason names just one. A value off the scale, or a range or median that can't be, is named before the mean, and the mean before the size of the spread.
+- A reason's limits are always true. With more than about a thousand cases, they may be looser than the tightest ones.
+- The arithmetic stops after a million blocks of cases, and the summary then goes to the search. In practice that only happens on a very wide scale.

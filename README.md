@@ -1,3 +1,93 @@
 # fitdata
 
-Draws whole-number datasets that match a stated mean, spread, median and range, or shows why rounded summary figures cannot all be true.
+A Stet package that draws whole-number datasets to match a stated mean, spread, median and range, or shows why rounded summary figures cannot all be true. A teacher can get fresh exercise data with a tidy mean, and a reviewer can see what ratings could lie behind a published summary.
+
+Add it to your project with `stet add PATH/TO/THIS/FOLDER stats/fitdata`.
+
+```stet
+import stats/fitdata { Figure, Options, Scale, Summary }
+
+fn main() {
+  summary = Summary {
+    count: 20,
+    scale: Scale { low: 1, high: 7 },
+    mean: Figure("3.45", :half_either),
+    spread: :sample_sd(Figure("1.64", :half_either)),
+    median: Figure("3", :exact),
+    known: [7],
+  }
+
+  match fitdata.fit(summary, Options { wanted: 3, seed: 1 }) {
+    :found(findings) => for values in findings.datasets { Console.print("{values}") }
+    :impossible(refutation) => Console.print("Impossible. {refutation}")
+    :inconclusive(_) => Console.print("Inconclusive: nothing was found, but something may fit.")
+  }
+}
+```
+
+That prints three datasets. With a mean of "3.47" it prints:
+
+> Impossible. The total is a whole number, and the other figures make it at most 69 or at least 70. Divided by 20, that gives a mean of at most 3.4500 or at least 3.5000, which can't be 3.47.
+
+demo/main.stet has an example for a teacher and one for a reviewer. Run it with `stet run demo/main.stet`.
+
+## The summary
+
+Only `count` and `scale` are needed. A statistic that's left out can be anything.
+
+| Field | What it says |
+|-|-|
+| `count` | How many values there are, from 1 to a billion. |
+| `scale` | The lowest and the highest that's allowed, within a billion of 0. Neither has to occur. |
+| `mean`, `median` | A `Figure`. The median of an even count is halfway between the two middle values. |
+| `spread` | A `Figure` in `:sample_sd`, `:population_sd`, `:sample_variance` or `:population_variance`. |
+| `minimum`, `maximum`, `range` | The smallest value, the largest, and the distance between them. |
+| `known` | Values that are in the data. One that's listed twice occurs at least twice. |
+
+A number outside those limits panics, so check outside input with `Count.of(n)` and `Value.of(n)`, and that a scale's `low` isn't above its `high`.
+
+Give a `Figure` as it was printed, since "3.50" says more than "3.5", along with how it was rounded. It fails with `NotAFigure` unless the text is a plain decimal number.
+
+| Rounding | Use it for |
+|-|-|
+| `:exact` | A tidy answer that needs no rounding. |
+| `:half_up`, `:half_even` | Rounding to the nearest, with ties going away from zero or to the even digit. |
+| `:half_either` | Someone else's figure, when you don't know which way their ties went. |
+| `:truncated` | A figure whose later digits were dropped. |
+
+## The calls
+
+`fit(summary, options)` has three outcomes:
+
+- **`:found`** has from one to `wanted` datasets, each in ascending order, and their `shapes`: the least and the greatest skewness and kurtosis, and the fewest and the most times that each value occurs. These are the shapes that were found. They aren't the limits of what's possible, and the datasets aren't a uniform sample, since all but the first are pulled toward unusual shapes.
+- **`:impossible`** has a `reason` to match on, and an `explanation` to print.
+- **`:inconclusive`** means that the arithmetic didn't rule the summary out, and the search found nothing. It's no evidence against the summary. Try more `patience`, or state the mean.
+
+`Options` has `wanted` (10 by default), `seed` and `patience`, which is how many attempts in a row may find nothing new. The same seed gives the same datasets, so change it for fresh ones.
+
+`refute(summary)` does just the arithmetic, and `fits(summary, values)` checks data that you already have.
+
+A dataset of a thousand values takes about a millisecond, and one of a million takes about two seconds. Building one needs about 80 bytes for each value, so memory limits the count before `Count` does. `refute` builds nothing, and takes any count.
+
+## How it works
+
+Each figure is converted exactly to the whole totals, or sums of squares, that round to it. The median, the extremes and the known values confine the other values to bands, which limits both sums. If no case is left, that's the reason. Otherwise values are built for a random case, and varied by mirroring three or four at a time in their own mean, which keeps both sums.
+
+## What's proved
+
+src/fitting.stet says what it means for a dataset to fit a summary.
+
+- A summary that some dataset fits is never called impossible, by `fit` or by `refute`.
+- `fits` is true exactly when the values have the stated size, stay on the scale, contain the known values and reproduce each figure at its rounding.
+- No two datasets in a result have the same values, in any order.
+- Mirroring some values keeps their total and their sum of squares.
+
+**Checked on every call:** each dataset passes that same proved check before `fit` returns it. One that failed would be a bug, and would panic.
+
+**Only tested:**
+
+- Reading a figure from its text.
+- Which reason is given, its numbers and its wording. For small summaries, the limits that it gives are compared with a list of every dataset.
+- That the search finds a dataset when there is one. It can miss, mostly when a handful of values on a very wide scale have to give a spread to many digits.
+- That a false summary is refuted, and not left inconclusive. Of 3,000 small false ones, 2,990 are.
+- The shapes, and that nothing overflows within the limits.
