@@ -63,6 +63,11 @@ pub fn fit(summary: Summary, options: Options = Options {}) -> Outcome {
     if is_fit(summary, values) { result is not :impossible(_) }
   }
 
+  // Only the arithmetic calls a summary impossible. A search never does, even if nothing fits.
+  claim if refute(summary) returns verdict {
+    if result is :impossible(refutation) { verdict == refutation } else { verdict is none }
+  }
+
   target = Target(summary)
   if refuting.refute(target) is some(refutation) { return :impossible(refutation) }
 
@@ -91,6 +96,8 @@ pub fn refute(summary: Summary) -> Refutation? {
   claim every values: List<Int> {
     if is_fit(summary, values) { result is none }
   }
+
+  claim search.search never called
 
   refuting.refute(Target(summary))
 }
