@@ -13,6 +13,7 @@ import ./src/search
 import ./src/shapes
 import ./src/summary
 import ./src/target { Target }
+import ./src/truth { is_true_of }
 
 pub type Figure = figure.Figure
 pub type Rounding = figure.Rounding
@@ -68,6 +69,9 @@ pub fn fit(summary: Summary, options: Options = Options {}) -> Outcome {
     if result is :impossible(refutation) { verdict == refutation } else { verdict is none }
   }
 
+  // The reason's numbers are true of the summary.
+  claim if result is :impossible(refutation) { is_true_of(refutation.reason, summary) }
+
   target = Target(summary)
   if refuting.refute(target) is some(refutation) { return :impossible(refutation) }
 
@@ -97,6 +101,7 @@ pub fn refute(summary: Summary) -> Refutation? {
     if is_fit(summary, values) { result is none }
   }
 
+  claim if result is some(refutation) { is_true_of(refutation.reason, summary) }
   claim search.search never called
 
   refuting.refute(Target(summary))

@@ -73,6 +73,7 @@ internal const beyond_reach: i128 = 10_000_000_000_000_000_000_000_000_000_000_0
 // the span's ends are the nearest on either side, with `high` just below `low`.
 internal fn Figure.numerators(self, denominator: Int) -> Span {
   require denominator >= 1
+  claim result.marks_a_place()
   claim every n: i128 {
     if -beyond_reach < n < beyond_reach { result.has(n) == @is_rounding_of(n, denominator, false) }
   }
@@ -83,6 +84,7 @@ internal fn Figure.numerators(self, denominator: Int) -> Span {
 // Does the same for the square root of n / `denominator`.
 internal fn Figure.numerators_under_root(self, denominator: Int) -> Span {
   require denominator >= 1
+  claim result.marks_a_place()
   claim every n: i128 {
     if 0 <= n < beyond_reach { result.has(n) == @is_rounding_of(n, denominator, true) }
   }
@@ -134,6 +136,11 @@ fn Figure.edge(self, offset: Int, is_included: Bool) -> Edge {
   Edge { halves: Integer.from_int(@units).mul_int(2).add_int(offset), is_included }
 }
 
+spec fn are_in_order(lower: Edge, upper: Edge) -> Bool {
+  lower.halves.value() < upper.halves.value()
+    or (lower.halves.value() == upper.halves.value() and lower.is_included and upper.is_included)
+}
+
 spec fn are_around(
   lower: Edge,
   upper: Edge,
@@ -164,7 +171,7 @@ proof fn edges_are_right(figure: Figure, top: Int, bottom: Int) {
 fn Edge.signed_square(self) -> Edge {
   claim result.is_included == @is_included
   claim if @halves.value() < 0 {
-    result.halves.value() < 0
+    result.halves.value() == -(@halves.value() * @halves.value()) and result.halves.value() < 0
   } else {
     result.halves.value() == @halves.value() * @halves.value()
   }
@@ -174,7 +181,8 @@ fn Edge.signed_square(self) -> Edge {
 
 // Returns the n for which n / `denominator` is between `lower` / `one` and `upper` / `one`.
 fn whole_numbers_between(lower: Edge, upper: Edge, denominator: Int, one: Integer) -> Span {
-  proved require one.value() > 0
+  proved require one.value() > 0 and denominator >= 1 and are_in_order(lower, upper)
+  claim result.marks_a_place()
   claim every n: i128 {
     if -beyond_reach < n < beyond_reach {
       result.has(n) == are_around(lower, upper, n, denominator, false, one.value())
@@ -188,6 +196,7 @@ fn whole_numbers_between(lower: Edge, upper: Edge, denominator: Int, one: Intege
 
 fn quotient(dividend: Integer, divisor: Integer, rounding: Round) -> i128 {
   proved require divisor.value() > 0
+  claim -beyond_reach <= result <= beyond_reach
   claim every n: i128 {
     if -beyond_reach < n < beyond_reach {
       (rounding != :ceiling or (result <= n) == (dividend.value() <= n * divisor.value()))

@@ -6,17 +6,29 @@ import ./summary { Summary }
 
 // The values are in ascending order, and everything that the summary says is true of them.
 pub spec fn is_fit(summary: Summary, values: [Int]) -> Bool {
+  fits_all_but_spread(summary, values) and gives_spread(summary, scatter(values))
+}
+
+// A reason takes some of the figures as given, so each of these leaves out more of them.
+pub spec fn fits_all_but_spread(summary: Summary, values: [Int]) -> Bool {
+  fits_positions(summary, values) and gives_mean(summary, values.sum())
+}
+
+pub spec fn fits_positions(summary: Summary, values: [Int]) -> Bool {
+  count = summary.count
+  fits_extremes(summary, values)
+    and includes(values, summary.known)
+    and (summary.range is none or summary.range == values[count - 1] - values[0])
+    and gives_median(summary, values[(count - 1) / 2] + values[count / 2])
+}
+
+pub spec fn fits_extremes(summary: Summary, values: [Int]) -> Bool {
   count = summary.count
   values.size == count
     and is_ascending(values)
     and (every value in values { summary.scale.low <= value <= summary.scale.high })
-    and includes(values, summary.known)
     and (summary.minimum is none or summary.minimum == values[0])
     and (summary.maximum is none or summary.maximum == values[count - 1])
-    and (summary.range is none or summary.range == values[count - 1] - values[0])
-    and gives_mean(summary, values.sum())
-    and gives_spread(summary, scatter(values))
-    and gives_median(summary, values[(count - 1) / 2] + values[count / 2])
 }
 
 pub spec fn is_ascending(values: [Int]) -> Bool {

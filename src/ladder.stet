@@ -13,6 +13,15 @@ pub spec fn Ladder.has(self, number: Int) -> Bool {
 // the statistic is at most `below` or at least `above`. A side that it can't be on is none.
 pub data Gap { below: i128? = none, above: i128? = none }
 
+internal spec fn Gap.allows(self, number: Int) -> Bool {
+  (@below is some(below) and number <= below) or (@above is some(above) and number >= above)
+}
+
+// Nothing that the gap allows is in `stated`.
+internal spec fn Gap.rules_out(self, stated: Span) -> Bool {
+  stated.low > stated.high or not (@allows(stated.low) or @allows(stated.high))
+}
+
 // Returns the first and the last rung that are in `stated`, or an empty span if no rung is.
 pub fn Ladder.within(self, stated: Span) -> Span {
   claim every rung: i128 {
@@ -30,6 +39,11 @@ pub fn Ladder.within(self, stated: Span) -> Span {
 pub fn Ladder.gap_at(self, stated: Span) -> Gap? {
   claim every rung: i128 {
     if @has(rung) and stated.has(rung) { result is none }
+  }
+
+  claim if result is some(gap) { gap.rules_out(stated) }
+  claim every rung: i128 {
+    if result is some(gap) and stated.marks_a_place() and @has(rung) { gap.allows(rung) }
   }
 
   rungs = @within(stated)

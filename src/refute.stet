@@ -1,12 +1,13 @@
 // Looks for an arithmetic reason why no dataset can fit a summary. Nothing here builds a dataset.
 
-import ./fitting { is_fit }
+import ./fitting { fits_extremes, is_fit }
 import ./ladder { Gap, Ladder }
 import ./layout { Clash }
 import ./reason { Reason, Refutation, explain }
 import ./region { Finding, Region }
 import ./span { Span }
 import ./target { Target }
+import ./truth { is_true_of }
 
 // This many regions are cut up even if they're already ruled out. That's enough to settle each case
 // of an ordinary summary, which gives the reason its tightest numbers.
@@ -17,6 +18,7 @@ const regions_to_examine = 1_000_000
 
 // Returns none if the arithmetic leaves room for a dataset, which doesn't show that there is one.
 pub fn refute(target: Target) -> Refutation? {
+  claim if result is some(refutation) { is_true_of(refutation.reason, target.summary) }
   claim every values: List<Int> {
     if is_fit(target.summary, values) { result is none }
   }
@@ -27,6 +29,7 @@ pub fn refute(target: Target) -> Refutation? {
 
 // Finds a figure that's wrong by itself, or against the scale and the stated extremes.
 fn direct_conflict(target: Target) -> Reason? {
+  claim if result is some(reason) { is_true_of(reason, target.summary) }
   claim every values: List<Int> {
     if is_fit(target.summary, values) { result is none }
   } by {
@@ -68,6 +71,10 @@ fn direct_conflict(target: Target) -> Reason? {
 }
 
 fn possible_ranges(target: Target) -> Ladder {
+  claim every values: List<Int> {
+    if fits_extremes(target.summary, values) { result.has(values[values.size - 1] - values[0]) }
+  }
+
   if target.summary.count == 1 { return Ladder { span: Span.only(0) } }
   smallest = target.smallest()
   largest = target.largest()
@@ -77,6 +84,7 @@ fn possible_ranges(target: Target) -> Ladder {
 }
 
 fn rule_out_every_case(target: Target) -> Reason? {
+  claim if result is some(reason) { is_true_of(reason, target.summary) }
   claim every values: List<Int> {
     if is_fit(target.summary, values) { result is none }
   }

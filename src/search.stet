@@ -45,6 +45,8 @@ pub fn search(target: Target, options: Options) -> Search {
   patience = options.patience else max(200_000 / (target.summary.count + 100), 20)
   var rng = random.new(options.seed), found = Set<List<Int>>(), attempts = 0, fruitless = 0
   while found.size < options.wanted and fruitless < patience {
+    invariant every values in found { is_fit(target.summary, values) }
+
     attempts += 1
     fruitless += 1
 

@@ -9,6 +9,9 @@ pub fn Span.has(self, number: i128) -> Bool { @low <= number <= @high }
 
 pub fn Span.is_empty(self) -> Bool { @low > @high }
 
+// An empty span can still mark a place, which is between two neighboring numbers.
+pub spec fn Span.marks_a_place(self) -> Bool { @low <= @high + 1 }
+
 // Returns the distance between the ends, which is 0 if the span has one number.
 pub fn Span.width(self) -> i128 { @high - @low }
 

@@ -2,7 +2,8 @@
 
 import ./figure { beyond_reach }
 import ./fitting {
-  gives_mean, gives_median, gives_spread, includes, is_ascending, is_fit, sum_of_squares,
+  fits_extremes, gives_mean, gives_median, gives_spread, includes, is_ascending, is_fit,
+  sum_of_squares,
 }
 import ./ladder { Ladder }
 import ./span { Span }
@@ -21,6 +22,7 @@ pub type Target {
 }
   claim is_ascending(@known) and is_permutation(@known, @summary.known)
   claim @known_total == @known.sum() and @known_squares == sum_of_squares(@known)
+  claim @totals.marks_a_place() and @scatters.marks_a_place() and @middle_sums.marks_a_place()
   claim every total: i128 {
     if -beyond_reach < total < beyond_reach { @totals.has(total) == gives_mean(@summary, total) }
   }
@@ -90,6 +92,12 @@ pub fn Target.largest(self) -> Span {
 
 // With an odd count, the two middle values are the same one, so their sum is even.
 pub fn Target.possible_middle_sums(self) -> Ladder {
+  claim every values: List<Int> {
+    if fits_extremes(@summary, values) {
+      result.has(values[(values.size - 1) / 2] + values[values.size / 2])
+    }
+  }
+
   span = Span { low: 2 * @smallest().low, high: 2 * @largest().high }
   Ladder { span, step: if @summary.count % 2 == 1 { 2 } else { 1 } }
 }

@@ -45,6 +45,7 @@ test "figures that are wrong without any totals" {
   expect reason_against(Summary { ..ratings(2), known: [1, 2, 3] }) == :too_many_known
   expect reason_against(Summary { ..ratings(5), known: [1, 9] }) == :off_scale(9)
   expect reason_against(Summary { ..ratings(5), minimum: 0 }) == :off_scale(0)
+  expect reason_against(Summary { ..ratings(5), maximum: 9 }) == :off_scale(9)
   expect reason_against(Summary { ..ratings(5), minimum: 4, maximum: 3 }) == :minimum_above_maximum
   expect reason_against(Summary { ..ratings(1), spread: :sample_sd(printed("0")) })
     == :sample_of_one
@@ -89,7 +90,12 @@ fn expect_true_numbers(summary: Summary, reason: Reason) {
   positions = Summary { ..summary, mean: none, spread: none }
   match reason {
     :too_many_known => expect summary.known.size > count
-    :off_scale(value) => expect not (summary.scale.low <= value <= summary.scale.high)
+    :off_scale(value) => {
+      expect not (summary.scale.low <= value <= summary.scale.high)
+      expect summary.known.any(known => known == value)
+        or (summary.minimum is some(minimum) and minimum == value)
+        or (summary.maximum is some(maximum) and maximum == value)
+    }
     :minimum_above_maximum => expect model.all_that_fit(extremes).is_empty()
     :sample_of_one => expect count == 1
     :range(gap) => expect model.all_that_fit(extremes)
