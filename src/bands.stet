@@ -19,6 +19,10 @@ pub spec fn are_in_order(bands: [Band]) -> Bool {
   }
 }
 
+pub spec fn stay_on(bands: [Band], scale: Span) -> Bool {
+  every band in bands { scale.low <= band.low and band.high <= scale.high }
+}
+
 // The values fill the bands, one after another.
 pub spec fn fill(values: [Int], bands: [Band]) -> Bool {
   band = bands.last() else return values.size == 0

@@ -107,3 +107,8 @@ pub proof fn sums_are_within_reach(values: [Int]) {
 
   scatter_is_not_negative(values)
 }
+
+pub proof fn total_is_on_scale(values: [Int], low: Int, high: Int) {
+  require every value in values { low <= value <= high }
+  claim values.size * low <= values.sum() <= values.size * high
+}

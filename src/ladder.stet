@@ -41,6 +41,7 @@ pub fn Ladder.gap_at(self, stated: Span) -> Gap? {
     if @has(rung) and stated.has(rung) { result is none }
   }
 
+  claim if result is none { not @span.within(stated).is_empty() }
   claim if result is some(gap) { gap.rules_out(stated) }
   claim every rung: i128 {
     if result is some(gap) and stated.marks_a_place() and @has(rung) { gap.allows(rung) }
@@ -56,6 +57,10 @@ pub fn Ladder.gap_at(self, stated: Span) -> Gap? {
 
 // Returns the gap that two cases leave between them.
 pub fn Gap.shared_with(self, other: Gap) -> Gap {
+  claim every number: i128 {
+    result.allows(number) == (@allows(number) or other.allows(number))
+  }
+
   var gap = self
   if other.below is some(below) { gap.below = max(below, @below else below) }
   if other.above is some(above) { gap.above = min(above, @above else above) }

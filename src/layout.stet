@@ -3,7 +3,7 @@
 
 part proofs/layout
 
-import ./bands { Band, are_in_order, fill }
+import ./bands { Band, are_in_order, fill, stay_on }
 import ./fitting { includes, is_ascending, sum_of_squares }
 import ./span { Span }
 
@@ -41,7 +41,7 @@ pub spec fn free_part(values: [Int], known: [Int]) -> [Int] {
 
 // `known` is in ascending order, and has at most `count` values.
 pub fn lay_out(count: Int, scale: Span, ranks: [Rank], known: [Int]) -> Layout {
-  claim if result is :bands(found) { are_in_order(found) }
+  claim if result is :bands(found) { are_in_order(found) and stay_on(found, scale) }
   claim every values: List<Int> {
     if is_ascending(known) and obey(values, count, scale, ranks, known) {
       result is :bands(found) and fill(free_part(values, known), found)

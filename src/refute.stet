@@ -1,6 +1,6 @@
 // Looks for an arithmetic reason why no dataset can fit a summary. Nothing here builds a dataset.
 
-import ./fitting { fits_extremes, is_fit }
+import ./fitting { fits_all_but_spread, fits_extremes, fits_positions, is_fit, scatter }
 import ./ladder { Gap, Ladder }
 import ./layout { Clash }
 import ./reason { Reason, Refutation, explain }
@@ -94,7 +94,24 @@ fn rule_out_every_case(target: Target) -> Reason? {
     decreases regions_to_examine - examined
     invariant every values: List<Int> {
       if is_fit(target.summary, values) {
-        any open in pending { open.covers(values) }
+        any open in pending { open.covers(target, values) }
+      }
+    }
+
+    invariant if obstacles.scatters is some(gap) { gap.rules_out(target.scatters) }
+    invariant every values: List<Int> {
+      if fits_all_but_spread(target.summary, values) {
+        (any open in pending { open.covers(target, values) })
+          or (obstacles.scatters is some(gap) and gap.allows(scatter(values)))
+      }
+    }
+
+    invariant if obstacles.totals is some(gap) { gap.rules_out(target.totals) }
+    invariant every values: List<Int> {
+      if fits_positions(target.summary, values) {
+        (any open in pending { open.covers(target, values) })
+          or obstacles.scatters is not none
+          or (obstacles.totals is some(gap) and gap.allows(values.sum()))
       }
     }
 

@@ -5,7 +5,10 @@
 part proofs/region
 
 import ./bands { Band }
-import ./fitting { is_ascending, is_fit, scatter, sum_of_squares }
+import ./figure { beyond_reach }
+import ./fitting {
+  fits_positions, gives_mean, gives_spread, is_ascending, is_fit, scatter, sum_of_squares,
+}
 import ./ladder { Gap, Ladder }
 import ./layout { Clash, Rank }
 import ./span { Span }
@@ -31,20 +34,35 @@ pub type Finding =
   | wrong_scatter(Gap)
   | elsewhere  // Its values can have a total that fits, but those cases are in other regions.
 
-// The values, which are in ascending order, belong to one of the region's cases.
-pub spec fn Region.covers(self, values: [Int]) -> Bool {
+// What a finding says of a dataset in its region, which may have the wrong mean or spread.
+pub spec fn Finding.is_true_of(self, target: Target, values: [Int]) -> Bool {
+  has_mean = gives_mean(target.summary, values.sum())
+  match self {
+    :room(_) => true
+    :crowded(_) | :elsewhere => false
+    :wrong_total(gap) => gap.allows(values.sum()) and not has_mean
+    :wrong_scatter(gap) => not has_mean or gap.allows(scatter(values))
+  }
+}
+
+// The values, which are in ascending order, belong to one of the region's cases. Values whose mean
+// is wrong count as having the nearest total that's right, since a reason has to be true of them
+// too.
+pub spec fn Region.covers(self, target: Target, values: [Int]) -> Bool {
   if values.size == 0 { return false }
   lower_middle = values[(values.size - 1) / 2]
+  least = max(target.totals.low, target.summary.count * target.summary.scale.low)
+  most = min(target.totals.high, target.summary.count * target.summary.scale.high)
   @smallest.low <= values[0] <= @smallest.high
     and @lower_middle.low <= lower_middle <= @lower_middle.high
     and @middle_sum.low <= lower_middle + values[values.size / 2] <= @middle_sum.high
-    and @total.low <= values.sum() <= @total.high
+    and (least > most or @total.low <= max(least, min(values.sum(), most)) <= @total.high)
 }
 
 // Returns the region that has every case.
 pub fn Region.whole(target: Target) -> Region {
   claim every values: List<Int> {
-    if is_fit(target.summary, values) { result.covers(values) }
+    if fits_positions(target.summary, values) { result.covers(target, values) }
   } by {
     target.holds_for(values)
   }
@@ -88,8 +106,12 @@ pub fn Region.widest_axis(self, target: Target) -> Axis? {
 
 // Returns the lower half and the upper half.
 pub fn Region.halves(self, axis: Axis) -> (Region, Region) {
-  claim every values: List<Int> {
-    if @covers(values) { result.0.covers(values) or result.1.covers(values) }
+  claim every target: Target {
+    every values: List<Int> {
+      if @covers(target, values) {
+        result.0.covers(target, values) or result.1.covers(target, values)
+      }
+    }
   }
 
   var lower = self, upper = self
@@ -106,7 +128,15 @@ pub fn Region.halves(self, axis: Axis) -> (Region, Region) {
 // Returns why no dataset in the region fits, or else the room that's left for one.
 pub fn Region.examine(self, target: Target) -> Finding {
   claim every values: List<Int> {
-    if is_fit(target.summary, values) and @covers(values) { result is :room(_) }
+    if is_fit(target.summary, values) and @covers(target, values) { result is :room(_) }
+  }
+
+  claim if result is :wrong_total(gap) { gap.rules_out(target.totals) }
+  claim if result is :wrong_scatter(gap) { gap.rules_out(target.scatters) }
+  claim every values: List<Int> {
+    if fits_positions(target.summary, values) and @covers(target, values) {
+      result.is_true_of(target, values)
+    }
   }
 
   ranks = @ranks(target)
@@ -117,16 +147,21 @@ pub fn Region.examine(self, target: Target) -> Finding {
 
   reach = bands.totals(free).shifted(target.known_total)
   prove every values: List<Int> {
-    if is_fit(target.summary, values) and @covers(values) {
+    if fits_positions(target.summary, values) and @covers(target, values) {
       bands.fill(layout.free_part(values, target.known), free)
-        and reach.low <= values.sum() <= reach.high
-        and target.totals.low <= values.sum() <= target.totals.high
-        and target.scatters.low <= scatter(values) <= target.scatters.high
+        and target.summary.count * target.summary.scale.low <= reach.low <= values.sum()
+        and values.sum() <= reach.high <= target.summary.count * target.summary.scale.high
+        and target.totals.has(i128(values.sum())) == gives_mean(target.summary, values.sum())
+        and 0 <= scatter(values) < beyond_reach
+        and target.scatters.has(i128(scatter(values)))
+          == gives_spread(target.summary, scatter(values))
     }
   } by {
     target.holds_for(values)
     layout.free_part_is_the_rest(values, target.known)
     bands.total_is_bounded(layout.free_part(values, target.known), free)
+    bands.totals_are_on_scale(layout.free_part(values, target.known), free, target.scale())
+    fitting.total_is_on_scale(target.known, target.summary.scale.low, target.summary.scale.high)
   }
 
   if Ladder { span: reach }.gap_at(target.totals) is some(gap) { return :wrong_total(gap) }
@@ -141,7 +176,7 @@ pub fn Region.examine(self, target: Target) -> Finding {
 
 fn Region.ranks(self, target: Target) -> [Rank; 4] {
   claim every values: List<Int> {
-    if is_fit(target.summary, values) and @covers(values) {
+    if fits_positions(target.summary, values) and @covers(target, values) {
       layout.obey(values, target.summary.count, target.scale(), result, target.known)
     }
   } by {
@@ -169,7 +204,7 @@ fn possible_scatters(target: Target, free: [Band], totals: Span) -> Ladder {
   proved require bands.are_in_order(free)
   proved require totals.low >= target.known_total + bands.least_total(free)
   claim every values: List<Int> {
-    if is_fit(target.summary, values)
+    if fits_positions(target.summary, values)
         and totals.low <= values.sum() <= totals.high
         and bands.fill(layout.free_part(values, target.known), free) {
       result.has(scatter(values))
@@ -183,7 +218,7 @@ fn possible_scatters(target: Target, free: [Band], totals: Span) -> Ladder {
   most = target.scatter(totals.low, bands.most_squares(free, free_total - bands.totals(free).low))
 
   prove every values: List<Int> {
-    if is_fit(target.summary, values)
+    if fits_positions(target.summary, values)
         and totals.low <= values.sum() <= totals.high
         and bands.fill(layout.free_part(values, target.known), free) {
       is_bounded(scatter(values), count, totals, level, top_of(free), least, most)

@@ -2,8 +2,8 @@
 
 import ./figure { beyond_reach }
 import ./fitting {
-  fits_extremes, gives_mean, gives_median, gives_spread, includes, is_ascending, is_fit,
-  sum_of_squares,
+  fits_extremes, fits_positions, gives_mean, gives_median, gives_spread, includes, is_ascending,
+  is_fit, sum_of_squares,
 }
 import ./ladder { Ladder }
 import ./span { Span }
@@ -65,15 +65,18 @@ fn scatters(spread: Spread, count: Count) -> Span {
   }
 }
 
-// Spells out what a target's claims say of a dataset that fits.
+// Spells out what a target's claims say of a dataset, whether or not it has the mean and the
+// spread.
 pub proof fn Target.holds_for(self, values: [Int]) {
-  require is_fit(@summary, values)
+  require fits_positions(@summary, values)
 
   count = @summary.count
   claim includes(values, @known)
-  claim @totals.low <= values.sum() <= @totals.high
+  claim (@totals.low <= values.sum() <= @totals.high) == gives_mean(@summary, values.sum())
   claim count * @summary.scale.low <= values.sum() <= count * @summary.scale.high
-  claim @scatters.low <= fitting.scatter(values) <= @scatters.high and fitting.scatter(values) >= 0
+  claim 0 <= fitting.scatter(values) < beyond_reach
+  claim (@scatters.low <= fitting.scatter(values) <= @scatters.high)
+    == gives_spread(@summary, fitting.scatter(values))
   claim @middle_sums.low <= values[(count - 1) / 2] + values[count / 2] <= @middle_sums.high
 
   fitting.sums_are_within_reach(values)

@@ -2,7 +2,10 @@
 // the code that they judge.
 
 import ./figure { beyond_reach }
-import ./fitting { fits_extremes, gives_median }
+import ./fitting {
+  fits_all_but_spread, fits_extremes, fits_positions, gives_mean, gives_median, gives_spread,
+  scatter,
+}
 import ./ladder { Gap }
 import ./reason { Reason }
 import ./summary { Summary }
@@ -19,7 +22,9 @@ pub spec fn is_true_of(reason: Reason, summary: Summary) -> Bool {
     :range(gap) =>
       limits_range(gap, summary) and summary.range is some(range) and not gap.allows(range)
     :median(gap) => limits_middle_sum(gap, summary) and misses_median(gap, summary)
-    :crowded(_) | :mean(_) | :spread(_) => true  // These are only tested.
+    :crowded(_) => true  // This is only tested.
+    :mean(gap) => limits_total(gap, summary) and misses_mean(gap, summary)
+    :spread(gap) => limits_scatter(gap, summary) and misses_spread(gap, summary)
   }
 }
 
@@ -44,9 +49,33 @@ pub spec fn limits_middle_sum(gap: Gap, summary: Summary) -> Bool {
   }
 }
 
+pub spec fn limits_total(gap: Gap, summary: Summary) -> Bool {
+  every values: List<Int> {
+    if fits_positions(summary, values) { gap.allows(values.sum()) }
+  }
+}
+
+pub spec fn limits_scatter(gap: Gap, summary: Summary) -> Bool {
+  every values: List<Int> {
+    if fits_all_but_spread(summary, values) { gap.allows(scatter(values)) }
+  }
+}
+
 // Each of these says that nothing within a gap's limits is printed as the stated figure.
 pub spec fn misses_median(gap: Gap, summary: Summary) -> Bool {
   every sum: i128 {
     if -beyond_reach < sum < beyond_reach and gap.allows(sum) { not gives_median(summary, sum) }
+  }
+}
+
+pub spec fn misses_mean(gap: Gap, summary: Summary) -> Bool {
+  every total: i128 {
+    if -beyond_reach < total < beyond_reach and gap.allows(total) { not gives_mean(summary, total) }
+  }
+}
+
+pub spec fn misses_spread(gap: Gap, summary: Summary) -> Bool {
+  every scatter: i128 {
+    if 0 <= scatter < beyond_reach and gap.allows(scatter) { not gives_spread(summary, scatter) }
   }
 }

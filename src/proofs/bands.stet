@@ -17,6 +17,18 @@ pub proof fn total_is_bounded(values: [Int], bands: [Band]) {
   }
 }
 
+pub proof fn totals_are_on_scale(values: [Int], bands: [Band], scale: Span) {
+  require fill(values, bands), stay_on(bands, scale)
+  claim values.size * scale.low <= least_total(bands)
+  claim greatest_total(bands) <= values.size * scale.high
+
+  if bands.last() is some(band) {
+    totals_are_on_scale(values[..values.size - band.size], bands[..bands.size - 1], scale)
+    prove band.size * scale.low <= band.size * band.low
+    prove band.size * band.high <= band.size * scale.high
+  }
+}
+
 proof fn split_sums(values: [Int], at: Int) {
   require 0 <= at <= values.size
   claim values.sum() == values[..at].sum() + values[at..].sum()

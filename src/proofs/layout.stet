@@ -74,12 +74,16 @@ proof fn rank_gives_limit(values: [Int], known: [Int], rank: Rank, limit: Limit)
 }
 
 spec fn low_at(at: Int, scale: Span, limits: [Limit]) -> Int {
+  claim result >= scale.low
+
   limit = limits.last() else return scale.low
   low = low_at(at, scale, limits[..limits.size - 1])
   if at >= limit.floored_from { max(low, limit.span.low) } else { low }
 }
 
 spec fn high_at(at: Int, scale: Span, limits: [Limit]) -> Int {
+  claim result <= scale.high
+
   limit = limits.last() else return scale.high
   high = high_at(at, scale, limits[..limits.size - 1])
   if at < limit.capped_until { min(high, limit.span.high) } else { high }

@@ -41,7 +41,7 @@ proof fn scatter_is_bounded(
   least_squares = (2 * level + 1) * free_total + bands.level_cost(free, level)
   most_squares = bands.greatest_squares(free, spare)
 
-  require is_fit(target.summary, values), first <= values.sum() <= totals.high
+  require fits_positions(target.summary, values), first <= values.sum() <= totals.high
   require bands.are_in_order(free), bands.fill(rest, free), spare >= 0
   require least == count * (target.known_squares + least_squares) - first * first
   require most == count * (target.known_squares + most_squares) - first * first
