@@ -23,7 +23,7 @@ pub fn refute(target: Target) -> Refutation? {
     if is_fit(target.summary, values) { result is none }
   }
 
-  reason = try (direct_conflict(target) else rule_out_every_case(target))
+  reason = try (direct_conflict(target) else crowding(target) else rule_out_every_case(target))
   Refutation { reason, explanation: explain(target.summary, reason) }
 }
 
@@ -83,6 +83,37 @@ fn possible_ranges(target: Target) -> Ladder {
   }
 }
 
+// Finds that the known values, the median and the extremes clash, wherever the last two go.
+fn crowding(target: Target) -> Reason? {
+  claim if result is some(reason) { is_true_of(reason, target.summary) }
+  claim every values: List<Int> {
+    if fits_positions(target.summary, values) { result is none }
+  }
+
+  // A clash doesn't depend on the total, so cutting along that would only repeat the work.
+  var pending: List<Region> = [Region { ..Region.whole(target), total: Span.only(0) }]
+  var clashes = Set<Clash>()
+  for _ in 0..regions_to_examine {
+    invariant every values: List<Int> {
+      if fits_positions(target.summary, values) {
+        any open in pending { open.covers_positions(values) }
+      }
+    }
+
+    region = pending.pop() else return :crowded(clashes.keys())
+    if region.lay_out(target) is :clash(clash) {
+      clashes.add(clash)
+      continue
+    }
+
+    (lower, upper) = region.halves(try region.widest_axis(target))
+    pending.push(lower)
+    pending.push(upper)
+  }
+
+  none
+}
+
 fn rule_out_every_case(target: Target) -> Reason? {
   claim if result is some(reason) { is_true_of(reason, target.summary) }
   claim every values: List<Int> {
@@ -122,7 +153,7 @@ fn rule_out_every_case(target: Target) -> Reason? {
     should_cut = match finding {
       :room(_) => true
       :wrong_total(_) | :wrong_scatter(_) => examined <= regions_to_sharpen
-      :crowded(_) | :elsewhere => false
+      :crowded | :elsewhere => false
     }
 
     if should_cut and region.widest_axis(target) is some(axis) {
@@ -134,8 +165,7 @@ fn rule_out_every_case(target: Target) -> Reason? {
 
     match finding {
       :room(_) => return none
-      :elsewhere => {}
-      :crowded(clash) => obstacles.clashes.add(clash)
+      :crowded | :elsewhere => {}
       :wrong_total(gap) => obstacles.totals = gap.shared_with(obstacles.totals else Gap {})
       :wrong_scatter(gap) => obstacles.scatters = gap.shared_with(obstacles.scatters else Gap {})
     }
@@ -145,11 +175,10 @@ fn rule_out_every_case(target: Target) -> Reason? {
 }
 
 // What ruled out the regions so far.
-data Obstacles { clashes: Set<Clash> = Set(), totals: Gap? = none, scatters: Gap? = none }
+data Obstacles { totals: Gap? = none, scatters: Gap? = none }
 
 // Blames the figure that stopped the cases which got furthest.
-fn Obstacles.reason(self) -> Reason {
+fn Obstacles.reason(self) -> Reason? {
   if @scatters is some(gap) { return :spread(gap) }
-  if @totals is some(gap) { return :mean(gap) }
-  :crowded(@clashes.keys())
+  :mean(try @totals)
 }

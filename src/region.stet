@@ -10,7 +10,7 @@ import ./fitting {
   fits_positions, gives_mean, gives_spread, is_ascending, is_fit, scatter, sum_of_squares,
 }
 import ./ladder { Gap, Ladder }
-import ./layout { Clash, Rank }
+import ./layout { Layout, Rank }
 import ./span { Span }
 import ./target { Target }
 
@@ -29,7 +29,7 @@ pub data Room { bands: List<Band>, totals: Span, scatters: Span }
 
 pub type Finding =
   | room(Room)
-  | crowded(Clash)
+  | crowded
   | wrong_total(Gap)
   | wrong_scatter(Gap)
   | elsewhere  // Its values can have a total that fits, but those cases are in other regions.
@@ -39,7 +39,7 @@ pub spec fn Finding.is_true_of(self, target: Target, values: [Int]) -> Bool {
   has_mean = gives_mean(target.summary, values.sum())
   match self {
     :room(_) => true
-    :crowded(_) | :elsewhere => false
+    :crowded | :elsewhere => false
     :wrong_total(gap) => gap.allows(values.sum()) and not has_mean
     :wrong_scatter(gap) => not has_mean or gap.allows(scatter(values))
   }
@@ -49,14 +49,18 @@ pub spec fn Finding.is_true_of(self, target: Target, values: [Int]) -> Bool {
 // is wrong count as having the nearest total that's right, since a reason has to be true of them
 // too.
 pub spec fn Region.covers(self, target: Target, values: [Int]) -> Bool {
-  if values.size == 0 { return false }
-  lower_middle = values[(values.size - 1) / 2]
   least = max(target.totals.low, target.summary.count * target.summary.scale.low)
   most = min(target.totals.high, target.summary.count * target.summary.scale.high)
+  @covers_positions(values)
+    and (least > most or @total.low <= max(least, min(values.sum(), most)) <= @total.high)
+}
+
+pub spec fn Region.covers_positions(self, values: [Int]) -> Bool {
+  if values.size == 0 { return false }
+  lower_middle = values[(values.size - 1) / 2]
   @smallest.low <= values[0] <= @smallest.high
     and @lower_middle.low <= lower_middle <= @lower_middle.high
     and @middle_sum.low <= lower_middle + values[values.size / 2] <= @middle_sum.high
-    and (least > most or @total.low <= max(least, min(values.sum(), most)) <= @total.high)
 }
 
 // Returns the region that has every case.
@@ -114,6 +118,12 @@ pub fn Region.halves(self, axis: Axis) -> (Region, Region) {
     }
   }
 
+  claim every values: List<Int> {
+    if @covers_positions(values) {
+      result.0.covers_positions(values) or result.1.covers_positions(values)
+    }
+  }
+
   var lower = self, upper = self
   match axis {
     :smallest => (lower.smallest, upper.smallest) = @smallest.halves()
@@ -139,10 +149,9 @@ pub fn Region.examine(self, target: Target) -> Finding {
     }
   }
 
-  ranks = @ranks(target)
-  free = match layout.lay_out(target.summary.count, target.scale(), ranks, target.known) {
+  free = match @lay_out(target) {
     :bands(found) => found
-    :clash(clash) => return :crowded(clash)
+    :clash(_) => return :crowded
   }
 
   reach = bands.totals(free).shifted(target.known_total)
@@ -174,9 +183,14 @@ pub fn Region.examine(self, target: Target) -> Finding {
   :room(Room { bands: free, totals, scatters: scatters.within(target.scatters) })
 }
 
+// Returns the bands of the free values, or why there's no place for them. The total plays no part.
+pub fn Region.lay_out(self, target: Target) -> Layout {
+  layout.lay_out(target.summary.count, target.scale(), @ranks(target), target.known)
+}
+
 fn Region.ranks(self, target: Target) -> [Rank; 4] {
   claim every values: List<Int> {
-    if fits_positions(target.summary, values) and @covers(target, values) {
+    if fits_positions(target.summary, values) and @covers_positions(values) {
       layout.obey(values, target.summary.count, target.scale(), result, target.known)
     }
   } by {

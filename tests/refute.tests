@@ -1,4 +1,4 @@
-import fitdata { Clash, Figure, Gap, Reason, Scale, Summary, refute }
+import fitdata { Clash, Figure, Gap, Reason, Scale, Summary, Value, refute }
 import random
 import ./model
 
@@ -178,4 +178,12 @@ test "on a wide scale, a reason's numbers hold for the values that a slip was ma
     :crowded(clashes) => expect not clashes.is_empty()
     else => {}
   }
+}
+
+test "known values that are further apart than the range are refuted, however wide the scale" {
+  range = each(10, 1_000_000, 100_000_000)
+  scale = Scale { low: -1_000_000_000, high: 1_000_000_000 }
+  expect reason_against(Summary { count: 30, scale, range, known: [0, Value(range)] }) is none
+  expect reason_against(Summary { count: 30, scale, range, known: [0, Value(range + 1)] })
+    is some(:crowded(_))
 }
