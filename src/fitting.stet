@@ -42,6 +42,8 @@ pub spec fn includes(values: [Int], some_values: [Int]) -> Bool {
   every value in some_values { some_values.count_of(value) <= values.count_of(value) }
 }
 
+pub spec fn how_many_up_to(values: [Int], most: Int) -> Int { values.count(value => value <= most) }
+
 pub spec fn sum_of_squares(values: [Int]) -> Int { values.sum(value => value * value) }
 
 // This is the count times the sum of the squared distances from the mean.

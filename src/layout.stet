@@ -4,8 +4,9 @@
 part proofs/layout
 
 import ./bands { Band, are_in_order, fill, stay_on }
-import ./fitting { includes, is_ascending, sum_of_squares }
+import ./fitting { how_many_up_to, includes, is_ascending, sum_of_squares }
 import ./span { Span }
+import ./truth { needs_above, needs_at_or_below }
 
 // Says that the value at `position`, in ascending order and counting from 0, is in `span`.
 pub data Rank { position: Int, span: Span }
@@ -31,6 +32,17 @@ pub spec fn obey(values: [Int], count: Int, scale: Span, ranks: [Rank], known: [
     }
 }
 
+// Each side of the clash is needed by one of the ranks or by the scale, along with the known
+// values.
+pub spec fn follows(clash: Clash, count: Int, scale: Span, ranks: [Rank], known: [Int]) -> Bool {
+  (needs_at_or_below(clash, known, count, scale.high) or any rank in ranks {
+    needs_at_or_below(clash, known, rank.position + 1, rank.span.high)
+  })
+    and (needs_above(clash, known, count, scale.low) or any rank in ranks {
+      needs_above(clash, known, count - rank.position, rank.span.low)
+    })
+}
+
 // Returns what's left when the known values are taken out.
 pub spec fn free_part(values: [Int], known: [Int]) -> [Int] {
   last = known.last() else return values
@@ -42,6 +54,10 @@ pub spec fn free_part(values: [Int], known: [Int]) -> [Int] {
 // `known` is in ascending order, and has at most `count` values.
 pub fn lay_out(count: Int, scale: Span, ranks: [Rank], known: [Int]) -> Layout {
   claim if result is :bands(found) { are_in_order(found) and stay_on(found, scale) }
+  claim if result is :clash(clash) and is_ascending(known) {
+    clash.at_or_below + clash.above > count and follows(clash, count, scale, ranks, known)
+  }
+
   claim every values: List<Int> {
     if is_ascending(known) and obey(values, count, scale, ranks, known) {
       result is :bands(found) and fill(free_part(values, known), found)
@@ -51,6 +67,12 @@ pub fn lay_out(count: Int, scale: Span, ranks: [Rank], known: [Int]) -> Layout {
   free = count - known.size
   var limits = List<Limit>()
   for rank in ranks {
+    invariant if is_ascending(known) {
+      every earlier in limits {
+        any source in ranks { is_limit_of(earlier, source, known) }
+      }
+    }
+
     invariant every values: List<Int> {
       if is_ascending(known) and obey(values, count, scale, ranks, known) {
         every earlier in limits { keep_to(free_part(values, known), earlier) }
@@ -117,7 +139,12 @@ pub fn lay_out(count: Int, scale: Span, ranks: [Rank], known: [Int]) -> Layout {
 
     if band.low > band.high {
       at_or_below = start + 1 + count_up_to(known, band.high)
-      return :clash(Clash { threshold: band.high, at_or_below, above: count + 1 - at_or_below })
+      clash = Clash { threshold: band.high, at_or_below, above: count + 1 - at_or_below }
+      prove if is_ascending(known) { follows(clash, count, scale, ranks, known) } by {
+        empty_band_is_a_clash(clash, start, count, scale, ranks, known, limits)
+      }
+
+      return :clash(clash)
     }
 
     bands.push(band)

@@ -7,7 +7,7 @@ import ./reason { Reason, Refutation, explain }
 import ./region { Finding, Region }
 import ./span { Span }
 import ./target { Target }
-import ./truth { is_true_of }
+import ./truth { Placing, is_true_of }
 
 // This many regions are cut up even if they're already ruled out. That's enough to settle each case
 // of an ordinary summary, which gives the reason its tightest numbers.
@@ -97,6 +97,14 @@ fn crowding(target: Target) -> Reason? {
     invariant every values: List<Int> {
       if fits_positions(target.summary, values) {
         any open in pending { open.covers_positions(values) }
+      }
+    }
+
+    invariant every clash in clashes { clash.at_or_below + clash.above > target.summary.count }
+    invariant every placing: Placing {
+      if placing.suits(target.summary) {
+        (any open in pending { open.has(placing) })
+          or any clash in clashes { placing.forces(clash, target.summary) }
       }
     }
 

@@ -7,12 +7,14 @@ part proofs/region
 import ./bands { Band }
 import ./figure { beyond_reach }
 import ./fitting {
-  fits_positions, gives_mean, gives_spread, is_ascending, is_fit, scatter, sum_of_squares,
+  fits_positions, gives_mean, gives_spread, how_many_up_to, is_ascending, is_fit, scatter,
+  sum_of_squares,
 }
 import ./ladder { Gap, Ladder }
-import ./layout { Layout, Rank }
+import ./layout { Clash, Layout, Rank }
 import ./span { Span }
 import ./target { Target }
+import ./truth { Placing, needs_above }
 
 pub data Region { smallest: Span, lower_middle: Span, middle_sum: Span, total: Span }
 
@@ -63,8 +65,18 @@ pub spec fn Region.covers_positions(self, values: [Int]) -> Bool {
     and @middle_sum.low <= lower_middle + values[values.size / 2] <= @middle_sum.high
 }
 
+pub spec fn Region.has(self, placing: Placing) -> Bool {
+  @smallest.low <= placing.smallest <= @smallest.high
+    and @lower_middle.low <= placing.lower_middle <= @lower_middle.high
+    and @middle_sum.low <= placing.lower_middle + placing.upper_middle <= @middle_sum.high
+}
+
 // Returns the region that has every case.
 pub fn Region.whole(target: Target) -> Region {
+  claim every placing: Placing {
+    if placing.suits(target.summary) { result.has(placing) }
+  }
+
   claim every values: List<Int> {
     if fits_positions(target.summary, values) { result.covers(target, values) }
   } by {
@@ -122,6 +134,10 @@ pub fn Region.halves(self, axis: Axis) -> (Region, Region) {
     if @covers_positions(values) {
       result.0.covers_positions(values) or result.1.covers_positions(values)
     }
+  }
+
+  claim every placing: Placing {
+    if @has(placing) { result.0.has(placing) or result.1.has(placing) }
   }
 
   var lower = self, upper = self
@@ -185,7 +201,24 @@ pub fn Region.examine(self, target: Target) -> Finding {
 
 // Returns the bands of the free values, or why there's no place for them. The total plays no part.
 pub fn Region.lay_out(self, target: Target) -> Layout {
-  layout.lay_out(target.summary.count, target.scale(), @ranks(target), target.known)
+  claim if result is :clash(clash) { clash.at_or_below + clash.above > target.summary.count }
+  claim every placing: Placing {
+    if result is :clash(clash) and placing.suits(target.summary) and @has(placing) {
+      placing.forces(clash, target.summary)
+    }
+  }
+
+  ranks = @ranks(target)
+  laid_out = layout.lay_out(target.summary.count, target.scale(), ranks, target.known)
+  prove every placing: Placing {
+    if laid_out is :clash(clash) and placing.suits(target.summary) and @has(placing) {
+      placing.forces(clash, target.summary)
+    }
+  } by {
+    if laid_out is :clash(found) { clash_is_forced(found, target, ranks, placing) }
+  }
+
+  laid_out
 }
 
 fn Region.ranks(self, target: Target) -> [Rank; 4] {

@@ -4,11 +4,12 @@
 import ./figure { beyond_reach }
 import ./fitting {
   fits_all_but_spread, fits_extremes, fits_positions, gives_mean, gives_median, gives_spread,
-  scatter,
+  how_many_up_to, scatter,
 }
 import ./ladder { Gap }
+import ./layout { Clash }
 import ./reason { Reason }
-import ./summary { Summary }
+import ./summary { Summary, Value }
 
 pub spec fn is_true_of(reason: Reason, summary: Summary) -> Bool {
   match reason {
@@ -22,7 +23,7 @@ pub spec fn is_true_of(reason: Reason, summary: Summary) -> Bool {
     :range(gap) =>
       limits_range(gap, summary) and summary.range is some(range) and not gap.allows(range)
     :median(gap) => limits_middle_sum(gap, summary) and misses_median(gap, summary)
-    :crowded(_) => true  // This is only tested.
+    :crowded(clashes) => crowd_every_placing(clashes, summary)
     :mean(gap) => limits_total(gap, summary) and misses_mean(gap, summary)
     :spread(gap) => limits_scatter(gap, summary) and misses_spread(gap, summary)
   }
@@ -78,4 +79,61 @@ pub spec fn misses_spread(gap: Gap, summary: Summary) -> Bool {
   every scatter: i128 {
     if 0 <= scatter < beyond_reach and gap.allows(scatter) { not gives_spread(summary, scatter) }
   }
+}
+
+// Where the extremes and the middle of a dataset might be. No dataset has to have them.
+pub data Placing { smallest: Value, lower_middle: Value, upper_middle: Value, largest: Value }
+
+pub spec fn crowd_every_placing(clashes: [Clash], summary: Summary) -> Bool {
+  (every clash in clashes { clash.at_or_below + clash.above > summary.count })
+    and every placing: Placing {
+      if placing.suits(summary) {
+        any clash in clashes { placing.forces(clash, summary) }
+      }
+    }
+}
+
+// The placing gives the stated extremes, range and median. The middle is only held to the extremes
+// that were stated, so a summary whose median is beyond its range still has placings.
+pub spec fn Placing.suits(self, summary: Summary) -> Bool {
+  lowest = summary.minimum else summary.scale.low
+  highest = summary.maximum else summary.scale.high
+  summary.scale.low <= @smallest <= @largest <= summary.scale.high
+    and lowest <= @lower_middle <= @upper_middle <= highest
+    and summary.scale.low <= lowest
+    and highest <= summary.scale.high
+    and (summary.count % 2 == 0 or @lower_middle == @upper_middle)
+    and (summary.minimum is none or summary.minimum == @smallest)
+    and (summary.maximum is none or summary.maximum == @largest)
+    and (summary.range is none or summary.range == @largest - @smallest)
+    and gives_median(summary, @lower_middle + @upper_middle)
+}
+
+// With this placing, there have to be as many values as the clash says on each side of its
+// threshold.
+pub spec fn Placing.forces(self, clash: Clash, summary: Summary) -> Bool {
+  count = summary.count
+  known = summary.known
+  (needs_at_or_below(clash, known, 1, @smallest)
+      or needs_at_or_below(clash, known, (count + 1) / 2, @lower_middle)
+      or needs_at_or_below(clash, known, count / 2 + 1, @upper_middle)
+      or needs_at_or_below(clash, known, count, @largest))
+    and (needs_above(clash, known, 1, @largest)
+      or needs_above(clash, known, (count + 1) / 2, @upper_middle)
+      or needs_above(clash, known, count / 2 + 1, @lower_middle)
+      or needs_above(clash, known, count, @smallest))
+}
+
+// The clash's lower side follows from the known values, and from `many` values being at most
+// `value`.
+pub spec fn needs_at_or_below(clash: Clash, known: [Int], many: Int, value: Int) -> Bool {
+  clash.at_or_below <= how_many_up_to(known, clash.threshold)
+    or (value <= clash.threshold and clash.at_or_below <= many)
+}
+
+// Its upper side follows from the known values, and from `many` values being at least `value`.
+pub spec fn needs_above(clash: Clash, known: [Int], many: Int, value: Int) -> Bool {
+  known_between = how_many_up_to(known, value - 1) - how_many_up_to(known, clash.threshold)
+  clash.above <= known.size - how_many_up_to(known, clash.threshold)
+    or (value > clash.threshold and clash.above <= many + known_between)
 }

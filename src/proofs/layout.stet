@@ -30,8 +30,6 @@ pub proof fn free_part_is_the_rest(values: [Int], known: [Int]) {
   free_part_has_the_other_copies(values, known)
 }
 
-spec fn how_many_up_to(values: [Int], most: Int) -> Int { values.count(value => value <= most) }
-
 proof fn smallest_come_first(values: [Int], most: Int) {
   require is_ascending(values)
   claim every at in 0..values.size { (values[at] <= most) == (at < how_many_up_to(values, most)) }
@@ -118,4 +116,43 @@ proof fn next_band_is_filled(
   claim band.low <= band.high and fill(free[..end], bands + [band])
 
   prove every at in start..end { band.low <= free[at] <= band.high }
+}
+
+spec fn is_limit_of(limit: Limit, rank: Rank, known: [Int]) -> Bool {
+  limit.span == rank.span
+    and limit.capped_until == rank.position + 1 - how_many_up_to(known, rank.span.high)
+    and limit.floored_from == rank.position - how_many_up_to(known, rank.span.low - 1)
+}
+
+proof fn bounds_have_a_source(at: Int, scale: Span, limits: [Limit]) {
+  low = low_at(at, scale, limits)
+  high = high_at(at, scale, limits)
+  claim low == scale.low
+    or any limit in limits { at >= limit.floored_from and limit.span.low == low }
+  claim high == scale.high
+    or any limit in limits { at < limit.capped_until and limit.span.high == high }
+
+  if limits.size > 0 { bounds_have_a_source(at, scale, limits[..limits.size - 1]) }
+}
+
+proof fn empty_band_is_a_clash(
+  clash: Clash,
+  start: Int,
+  count: Int,
+  scale: Span,
+  ranks: [Rank],
+  known: [Int],
+  limits: [Limit],
+) {
+  require 0 <= start < count - known.size
+  require every limit in limits {
+    any rank in ranks { is_limit_of(limit, rank, known) }
+  }
+
+  require clash.threshold == high_at(start, scale, limits) < low_at(start, scale, limits)
+  require clash.at_or_below == start + 1 + how_many_up_to(known, clash.threshold)
+  require clash.above == count + 1 - clash.at_or_below
+  claim follows(clash, count, scale, ranks, known)
+
+  bounds_have_a_source(start, scale, limits)
 }

@@ -88,3 +88,39 @@ proof fn product_is_at_least(slope: Int, least_slope: Int, extra: Int, width: In
   require least_slope <= slope, 0 <= extra <= width
   claim slope * extra >= min(least_slope, 0) * width
 }
+
+spec fn pins(rank: Rank, position: Int, value: Int) -> Bool {
+  rank.position == position and rank.span.low <= value <= rank.span.high
+}
+
+proof fn clash_is_forced(clash: Clash, target: Target, ranks: [Rank], placing: Placing) {
+  count = target.summary.count
+  known = target.summary.known
+
+  require layout.follows(clash, count, target.scale(), ranks, target.known), ranks.size == 4
+  require pins(ranks[0], 0, placing.smallest), pins(ranks[1], count - 1, placing.largest)
+  require pins(ranks[2], (count - 1) / 2, placing.lower_middle)
+  require pins(ranks[3], count / 2, placing.upper_middle)
+  require target.summary.scale.low <= placing.smallest, placing.largest <= target.summary.scale.high
+
+  claim placing.forces(clash, target.summary)
+
+  prove how_many_up_to(target.known, clash.threshold) == how_many_up_to(known, clash.threshold)
+  higher_needs_more(clash, target, count, target.summary.scale.low, placing.smallest)
+  higher_needs_more(clash, target, count, ranks[0].span.low, placing.smallest)
+  higher_needs_more(clash, target, 1, ranks[1].span.low, placing.largest)
+  higher_needs_more(clash, target, count / 2 + 1, ranks[2].span.low, placing.lower_middle)
+  higher_needs_more(clash, target, (count + 1) / 2, ranks[3].span.low, placing.upper_middle)
+}
+
+proof fn higher_needs_more(clash: Clash, target: Target, many: Int, low: Int, value: Int) {
+  require low <= value
+  claim if needs_above(clash, target.known, many, low) {
+    needs_above(clash, target.summary.known, many, value)
+  }
+
+  prove how_many_up_to(target.known, clash.threshold)
+    == how_many_up_to(target.summary.known, clash.threshold)
+  prove how_many_up_to(target.known, value - 1) == how_many_up_to(target.summary.known, value - 1)
+  prove how_many_up_to(target.known, low - 1) <= how_many_up_to(target.known, value - 1)
+}
