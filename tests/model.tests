@@ -34,7 +34,7 @@ pub fn Exact.printed(self, places: Int, rounding: Rounding) -> List<Int> {
   sizes.map(size => if @top < 0 { -size } else { size })
 }
 
-fn Exact.rounds_to(self, figure: Figure) -> Bool {
+pub fn Exact.rounds_to(self, figure: Figure) -> Bool {
   @printed(figure.places, figure.rounding).has(figure.units)
 }
 
