@@ -1,4 +1,6 @@
-import fitdata { Figure, Scale, Summary, refute }
+import fitdata { Figure, Gap, Refutation, Scale, Spread, Summary, refute }
+import random
+import ./model { Exact }
 
 fn ratings(count: fitdata.Count) -> Summary { Summary { count, scale: Scale { low: 1, high: 7 } } }
 
@@ -45,4 +47,139 @@ test "a median, a range and known values are explained" {
 
   expect why_not(Summary { ..ratings(5), known: [9] })
     == "The value 9 isn't on the scale from 1 to 7."
+}
+
+test "a summary that contradicts itself is explained" {
+  expect why_not(Summary { ..ratings(2), known: [1, 2, 3] })
+    == "There are 3 known values, but the count is 2."
+
+  expect why_not(Summary { ..ratings(5), maximum: 9 })
+    == "The value 9 isn't on the scale from 1 to 7."
+
+  expect why_not(Summary { ..ratings(5), minimum: 4, maximum: 3 })
+    == "The minimum is above the maximum."
+
+  expect why_not(Summary { ..ratings(1), spread: :sample_variance(printed("0")) })
+    == "A sample's spread divides by the count minus 1, so one value has none."
+}
+
+test "each of several clashes is explained" {
+  expect why_not(Summary { ..ratings(7), range: 0, known: [1, 1, 7] })
+    == "The known values, the median and the extremes need more than 7 values: "
+      + "2 at or below 4 and 7 above it, or 7 at or below 4 and 1 above it."
+}
+
+test "a limit that was cut off isn't shown as if it were exact" {
+  // 1, 4 and 7 have a variance of exactly 6, whose root is 2.449….
+  summary = Summary { ..ratings(3), mean: Figure("4", :exact) }
+  expect why_not(Summary { ..summary, spread: :population_sd(printed("9")) })
+    .ends_with("the standard deviation is at most 2.44…, which can't be 9.")
+
+  expect why_not(Summary { ..summary, spread: :population_variance(printed("9")) })
+    .ends_with("the variance is at most 6.00, which can't be 9.")
+
+  // The digits that are shown are all 0, so only the sign and the dots tell this from the figure.
+  one_below = Summary { count: 1_000, scale: Scale { low: -1, high: 0 }, minimum: -1 }
+  expect why_not(Summary { ..one_below, mean: Figure("0", :exact) })
+    .ends_with("a mean of at most -0.00…, which can't be 0.")
+}
+
+fn fixed_point(units: Int, places: Int) -> Text {
+  one = 10.pow(places)
+  fraction = if places == 0 { "" } else { ".{(units.abs() % one).zero_pad(places)}" }
+  "{if units < 0 { "-" } else { "" }}{units.abs() / one}{fraction}"
+}
+
+fn as_given(figure: Figure) -> Text { fixed_point(figure.units, figure.places) }
+
+// A limit has two more places than the figure that it's compared with, and dots if that isn't all.
+fn as_limit(exact: Exact, stated: Figure) -> Text {
+  places = stated.places + 2
+  units = exact.printed(places, :truncated)[0].abs()
+  dots = if exact.printed(places, :exact).is_empty() { "…" } else { "" }
+  "{if exact.top < 0 { "-" } else { "" }}{fixed_point(units, places)}{dots}"
+}
+
+fn limits(gap: Gap, show: fn(Int) -> Text) -> Text {
+  match (gap.below, gap.above) {
+    (some(below), some(above)) => "at most {show(Int(below))} or at least {show(Int(above))}"
+    (some(below), none) => "at most {show(Int(below))}"
+    (none, some(above)) => "at least {show(Int(above))}"
+    (none, none) => panic("a reason has no limits")
+  }
+}
+
+fn expect_spread_explained(text: Str, count: Int, spread: Spread, gap: Gap) {
+  (name, figure, divisor, is_root) = match spread {
+    :sample_sd(figure) => ("standard deviation", figure, count - 1, true)
+    :population_sd(figure) => ("standard deviation", figure, count, true)
+    :sample_variance(figure) => ("variance", figure, count - 1, false)
+    :population_variance(figure) => ("variance", figure, count, false)
+  }
+
+  shown = limits(gap, top => as_limit(Exact { top, bottom: count * divisor, is_root }, figure))
+  expect text.ends_with("the {name} is {shown}, which can't be {as_given(figure)}.")
+  expect text.contains("as far apart") == (gap.above is none)
+  expect text.contains("as close together") == (gap.below is none)
+}
+
+// Checks that each number in the explanation is the right one, next to the words that name it.
+fn expect_explained(summary: Summary, refutation: Refutation) {
+  text = refutation.explanation
+  count = summary.count
+  match refutation.reason {
+    :too_many_known =>
+      expect text.contains(" {summary.known.size} known") and text.ends_with("count is {count}.")
+    :off_scale(value) => {
+      expect text.contains("value {value} ")
+      expect text.ends_with("from {summary.scale.low} to {summary.scale.high}.")
+    }
+    :minimum_above_maximum | :sample_of_one => {}  // These always read the same.
+    :range(gap) => expect text.ends_with("range is {limits(gap, range => "{range}")}.")
+    :median(gap) => {
+      median = summary.median else panic("it was blamed")
+      shown = limits(gap, twice => fixed_point(5 * twice, 1))
+      expect text.contains("median of {count} value")
+      expect text.contains("or a half") == (count % 2 == 0)
+      expect text.ends_with("it's {shown}, and can't be {as_given(median)}.")
+    }
+    :crowded(clashes) => {
+      expect text.contains("more than {count} value")
+      expect text.count("at or below") == clashes.size
+      expect clashes.all(clash => {
+        text.contains(" {clash.at_or_below} at or below {clash.threshold} and {clash.above} above")
+      })
+    }
+    :mean(gap) => {
+      mean = summary.mean else panic("it was blamed")
+      shown = limits(gap, top => as_limit(Exact { top, bottom: count }, mean))
+      expect text.contains("make it {limits(gap, total => "{total}")}. Divided by {count},")
+      expect text.ends_with("a mean of {shown}, which can't be {as_given(mean)}.")
+    }
+    :spread(gap) =>
+      expect_spread_explained(text, count, summary.spread else panic("it was blamed"), gap)
+  }
+}
+
+test "an explanation gives its reason's numbers, each in its own place" (seed: Int) {
+  var rng = random.new(seed)
+  for _ in 0..50 {
+    summary = model.small_summary(edit rng)
+    if refute(summary) is some(refutation) { expect_explained(summary, refutation) }
+  }
+}
+
+test "an explanation gives its reason's numbers for more values on a wider scale" (seed: Int) {
+  var rng = random.new(seed)
+  scale = Scale { low: -40, high: 60 }
+  count = rng.between(2, 50)
+  truth = model.describe(model.draw(count, scale, edit rng), scale, edit rng)
+  other = model.describe(model.draw(count, scale, edit rng), scale, edit rng)
+  summary = each(
+    Summary { ..truth, mean: other.mean },
+    Summary { ..truth, spread: other.spread },
+    Summary { ..truth, median: other.median, range: other.range },
+  )
+
+  if refute(summary) is some(refutation) { expect_explained(summary, refutation) }
 }
