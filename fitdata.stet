@@ -59,6 +59,11 @@ pub fn fit(summary: Summary, options: Options = Options {}) -> Outcome {
     }
   }
 
+  // The shapes are worked out from exactly the datasets that come with them.
+  claim if result is :found(findings) and shapes.shapes_of(findings.datasets) returns own {
+    identical(findings.shapes, own)
+  }
+
   // A summary that some dataset fits is never called impossible.
   claim every values: List<Int> {
     if is_fit(summary, values) { result is not :impossible(_) }

@@ -14,8 +14,26 @@ pub data Shapes {
   frequencies: List<Frequency>,  // For each value that occurs anywhere, in ascending order.
 }
 
+// Each end is the measure at the position that it names, and no measure is beyond either.
+spec fn is_extent_of(found: Extent?, measures: [F64?]) -> Bool {
+  extent = found else return every measure in measures { measure is none }
+  0 <= extent.least_at < measures.size
+    and 0 <= extent.most_at < measures.size
+    and identical(measures[extent.least_at], some(extent.least))
+    and identical(measures[extent.most_at], some(extent.most))
+    and every measure in measures {
+      if measure is some(number) { not (number < extent.least or number > extent.most) }
+    }
+}
+
 // Each dataset has to be in ascending order.
 pub fn shapes_of(datasets: [List<Int>]) -> Shapes {
+  claim if every values in datasets { measure(values) returns _ } {
+    all = datasets.map(values => measure(values))
+    is_extent_of(result.skewness, all.map(measures => measures?.skewness))
+      and is_extent_of(result.excess_kurtosis, all.map(measures => measures?.excess_kurtosis))
+  }
+
   var skewness: Extent? = none, excess_kurtosis: Extent? = none
   for at, values in datasets {
     measures = measure(values) else continue
