@@ -77,6 +77,10 @@ fn is_outside(gap: Gap, number: Int) -> Bool {
   (gap.below is some(below) and number <= below) or (gap.above is some(above) and number >= above)
 }
 
+fn scatter_of(values: [Int]) -> Int {
+  values.size * values.sum(value => value * value) - values.sum().pow(2)
+}
+
 // Checks a reason's numbers against every dataset that fits the figures which it takes as given.
 fn expect_true_numbers(summary: Summary, reason: Reason) {
   count = summary.count
@@ -113,9 +117,8 @@ fn expect_true_numbers(summary: Summary, reason: Reason) {
     }
     :spread(gap) => {
       expect gap != Gap {}
-      expect model.all_that_fit(Summary { ..summary, spread: none }).all(values => {
-        is_outside(gap, count * values.sum(value => value * value) - values.sum().pow(2))
-      })
+      expect model.all_that_fit(Summary { ..summary, spread: none })
+        .all(values => is_outside(gap, scatter_of(values)))
     }
   }
 }
@@ -167,8 +170,7 @@ test "on a wide scale, a reason's numbers hold for the values that a slip was ma
   }
 
   if reason_against(Summary { ..truth, spread: other.spread }) is some(reason) {
-    scatter = count * values.sum(value => value * value) - values.sum().pow(2)
-    expect reason is :spread(gap) and is_outside(gap, scatter)
+    expect reason is :spread(gap) and is_outside(gap, scatter_of(values))
   }
 
   misplaced =
@@ -186,4 +188,72 @@ test "known values that are further apart than the range are refuted, however wi
   expect reason_against(Summary { count: 30, scale, range, known: [0, Value(range)] }) is none
   expect reason_against(Summary { count: 30, scale, range, known: [0, Value(range + 1)] })
     is some(:crowded(_))
+}
+
+// Of 30 values that aren't all equal, the least SD is 0.18. With no mean, the totals have to be
+// ruled out a few at a time, and the wider scale takes nearly all of the million regions that are
+// allowed.
+test "the arithmetic doesn't give up before its limit" {
+  set_time_limit(120s)
+  summary = Summary {
+    count: 30,
+    scale: Scale { low: 0, high: each(1_000, 80_000) },
+    spread: :sample_sd(Figure("0.10", :half_up)),
+  }
+
+  expect reason_against(summary) == :spread(Gap { below: 0, above: 29 })
+}
+
+test "a limit is the tightest one when there are nearly a thousand cases" {
+  // There are 993 totals, and the most scattered values are 15 at one end and 16 at the other.
+  scale = Scale { low: 0, high: 32 }
+  expect reason_against(Summary { count: 31, scale, spread: :population_sd(printed("900")) })
+    == :spread(Gap { below: 15 * 16 * 32 * 32 })
+}
+
+fn expect_reached(limit: i128?, numbers: [Int]) {
+  if limit is some(number) { expect numbers.has(Int(number)) }
+}
+
+test "a small summary's limits on the mean and the spread are reached by some dataset" (seed: Int) {
+  var rng = random.new(seed)
+  for _ in 0..20 {
+    summary = model.small_summary(edit rng)
+    match reason_against(summary) {
+      some(:mean(gap)) => {
+        all = model.all_that_fit(Summary { ..summary, mean: none, spread: none })
+        expect_reached(gap.below, all.map(values => values.sum()))
+        expect_reached(gap.above, all.map(values => values.sum()))
+      }
+      // A limit on both sides may be a sum of squares that no values happen to have.
+      some(:spread(gap)) if gap.below is none or gap.above is none => {
+        all = model.all_that_fit(Summary { ..summary, spread: none })
+        expect_reached(gap.below else gap.above, all.map(values => scatter_of(values)))
+      }
+      else => {}
+    }
+  }
+}
+
+test "of several wrong figures, the one that takes the least for granted is named" {
+  var summary = Summary {
+    ..ratings(5),
+    known: [9],
+    range: 8,
+    median: printed("3.5"),
+    mean: printed("3.1"),
+    spread: :sample_sd(printed("40")),
+  }
+
+  expect reason_against(summary) == :off_scale(9)
+  summary.known = [5, 6, 7]
+  expect reason_against(summary) is some(:range(_))
+  summary.range = none
+  expect reason_against(summary) is some(:median(_))
+  summary.median = printed("4")
+  expect reason_against(summary) is some(:crowded(_))
+  summary.known = []
+  expect reason_against(summary) is some(:mean(_))
+  summary.mean = printed("3.2")
+  expect reason_against(summary) is some(:spread(_))
 }
