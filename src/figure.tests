@@ -9,6 +9,34 @@ test "text that isn't a plain decimal number is refused" {
   expect Figure(text, :half_up) fails NotAFigure { .. }
 }
 
+test "a refusal quotes the text" {
+  _ = Figure("3,5", :half_up) catch e {
+    expect "{e}" == `"3,5" isn't a plain decimal number of up to 18 digits`
+    return
+  }
+
+  panic("it was accepted")
+}
+
+test "an exponent is only accepted if it changes nothing" {
+  expect Figure("1.50e0", :half_up) == Figure("1.50", :half_up)
+  expect Figure(each("1.50e1", "1.50e-1"), :half_up) fails NotAFigure { .. }
+}
+
+test "any figure is read from its digits, and printed as them" (
+  units: Int,
+  places: decimal.Places,
+  rounding: Rounding,
+) {
+  digits = "{units}".trim_prefix("-").pad_start(places + 1, '0')
+  point = digits.size - places
+  sign = if units < 0 { "-" } else { "" }
+  text = "{sign}{digits[..point]}{if places > 0 { "." } else { "" }}{digits[point..]}"
+
+  expect Figure(text, rounding) == Figure { units, places, rounding }
+  expect "{Figure { units, places, rounding }}" == text
+}
+
 fn numerators_of(text: Str, rounding: Rounding, denominator: Int) -> (i128, i128) {
   span = Figure(text, rounding).numerators(denominator)
   (span.low, span.high)
