@@ -120,6 +120,7 @@ pub fn lay_out(count: Int, scale: Span, ranks: [Rank], known: [Int]) -> Layout {
       earlier.low <= low_at(start, scale, limits) and earlier.high <= high_at(start, scale, limits)
     }
 
+    // The free values before `start` fill the bands so far, in every dataset.
     invariant every values: List<Int> {
       if is_ascending(known) and obey(values, count, scale, ranks, known) {
         fill(free_part(values, known)[..start], bands)

@@ -58,15 +58,6 @@ fn direct_conflict(target: Target) -> Reason? {
   }
 
   middle_sums = target.possible_middle_sums()
-  prove every values: List<Int> {
-    if is_fit(summary, values) {
-      middle_sum = values[(summary.count - 1) / 2] + values[summary.count / 2]
-      middle_sums.has(middle_sum) and target.middle_sums.has(middle_sum)
-    }
-  } by {
-    target.holds_for(values)
-  }
-
   :median(try middle_sums.gap_at(target.middle_sums))
 }
 

@@ -24,8 +24,6 @@ pub proof fn totals_are_on_scale(values: [Int], bands: [Band], scale: Span) {
 
   if bands.last() is some(band) {
     totals_are_on_scale(values[..values.size - band.size], bands[..bands.size - 1], scale)
-    prove band.size * scale.low <= band.size * band.low
-    prove band.size * band.high <= band.size * scale.high
   }
 }
 
@@ -50,20 +48,11 @@ proof fn split_cost(values: [Int], at: Int, slope: Int) {
     == total_cost(values[..at], slope) + total_cost(values[at..], slope)
 }
 
-proof fn cost_of_last(values: [Int], slope: Int) {
-  require values.size > 0
-  claim total_cost(values, slope)
-    == total_cost(values[..values.size - 1], slope) + cost(values[values.size - 1], slope)
-}
-
 proof fn cost_at_least(values: [Int], slope: Int, least: Int) {
   require every value in values { cost(value, slope) >= least }
   claim total_cost(values, slope) >= values.size * least
 
-  if values.size > 0 {
-    cost_at_least(values[..values.size - 1], slope, least)
-    cost_of_last(values, slope)
-  }
+  if values.size > 0 { cost_at_least(values[..values.size - 1], slope, least) }
 }
 
 // Of two values, the one that's nearer to half the slope costs less.
@@ -207,8 +196,6 @@ pub proof fn squares_are_at_most(
       slope = values[start + pivot] + between
       cost_at_most_around(values[start..], band, pivot, between)
       cost_at_most_at_lows(values[..start], earlier, slope, values[start + pivot])
-      prove greatest_squares(bands, spare)
-        == greatest_squares(earlier, 0) + greatest_in_band(band, spare)
       prove sum_of_squares(values) <= greatest_squares(bands, spare) + slope * surplus
     }
   }

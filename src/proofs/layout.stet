@@ -9,12 +9,7 @@ proof fn free_part_has_the_other_copies(values: [Int], known: [Int]) {
 
   if known.last() is some(last) {
     earlier = known[..known.size - 1]
-    rest = free_part(values, earlier)
     free_part_has_the_other_copies(values, earlier)
-    if rest.find(last) is some(at) {
-      prove free_part(values, known) == rest.without(at)
-      prove is_permutation(rest + earlier, rest.without(at) + known)
-    }
   }
 }
 
@@ -124,17 +119,6 @@ spec fn is_limit_of(limit: Limit, rank: Rank, known: [Int]) -> Bool {
     and limit.floored_from == rank.position - how_many_up_to(known, rank.span.low - 1)
 }
 
-proof fn bounds_have_a_source(at: Int, scale: Span, limits: [Limit]) {
-  low = low_at(at, scale, limits)
-  high = high_at(at, scale, limits)
-  claim low == scale.low
-    or any limit in limits { at >= limit.floored_from and limit.span.low == low }
-  claim high == scale.high
-    or any limit in limits { at < limit.capped_until and limit.span.high == high }
-
-  if limits.size > 0 { bounds_have_a_source(at, scale, limits[..limits.size - 1]) }
-}
-
 proof fn empty_band_is_a_clash(
   clash: Clash,
   start: Int,
@@ -153,6 +137,4 @@ proof fn empty_band_is_a_clash(
   require clash.at_or_below == start + 1 + how_many_up_to(known, clash.threshold)
   require clash.above == count + 1 - clash.at_or_below
   claim follows(clash, count, scale, ranks, known)
-
-  bounds_have_a_source(start, scale, limits)
 }

@@ -106,7 +106,6 @@ proof fn clash_is_forced(clash: Clash, target: Target, ranks: [Rank], placing: P
   claim placing.forces(clash, target.summary)
 
   prove how_many_up_to(target.known, clash.threshold) == how_many_up_to(known, clash.threshold)
-  higher_needs_more(clash, target, count, target.summary.scale.low, placing.smallest)
   higher_needs_more(clash, target, count, ranks[0].span.low, placing.smallest)
   higher_needs_more(clash, target, 1, ranks[1].span.low, placing.largest)
   higher_needs_more(clash, target, count / 2 + 1, ranks[2].span.low, placing.lower_middle)
@@ -119,8 +118,5 @@ proof fn higher_needs_more(clash: Clash, target: Target, many: Int, low: Int, va
     needs_above(clash, target.summary.known, many, value)
   }
 
-  prove how_many_up_to(target.known, clash.threshold)
-    == how_many_up_to(target.summary.known, clash.threshold)
-  prove how_many_up_to(target.known, value - 1) == how_many_up_to(target.summary.known, value - 1)
   prove how_many_up_to(target.known, low - 1) <= how_many_up_to(target.known, value - 1)
 }
