@@ -46,7 +46,7 @@ Only `count` and `scale` are needed. A statistic that's left out can be anything
 
 A number outside those limits panics, so check outside input with `Count.of(n)` and `Value.of(n)`, and that a scale's `low` isn't above its `high`.
 
-Give a `Figure` as it was printed, since "3.50" says more than "3.5", along with how it was rounded. It fails with `NotAFigure` unless the text is a plain decimal number.
+Give a `Figure` as it was printed, since "3.50" says more than "3.5", along with how it was rounded. It fails with `NotAFigure` if the text isn't a decimal number, or is scaled by an exponent.
 
 | Rounding | Use it for |
 |-|-|
@@ -75,19 +75,27 @@ Each figure is converted exactly to the whole totals, or sums of squares, that r
 
 ## What's proved
 
-src/fitting.stet says what it means for a dataset to fit a summary.
+src/fitting.stet says what it means for a dataset to fit a summary, and src/truth.stet says what it means for a reason to be true. The proofs cover calls that return.
 
 - A summary that some dataset fits is never called impossible, by `fit` or by `refute`.
+- `fit` says `:impossible` exactly when `refute` has a reason, and gives that reason. `refute` never searches. So a search that finds nothing is `:inconclusive`, even if nothing fits.
+- The numbers in a `reason` are true of your summary:
+  - A value that's called off the scale is one that you gave, and is off it. Too many known values, a minimum above the maximum and a sample of one are only named when they're so.
+  - The limits on a range, a median, a mean or a spread hold for every dataset that has the figures which the reason takes as given, and nothing within them would be printed as your figure.
+  - Each clash of a `:crowded` reason needs more values than the count. Wherever the middle and the extremes could go for their own figures, one of the clashes follows from them and the known values.
 - `fits` is true exactly when the values have the stated size, stay on the scale, contain the known values and reproduce each figure at its rounding.
 - No two datasets in a result have the same values, in any order.
+- A result's shapes are worked out from exactly its own datasets. The least and the greatest skewness and kurtosis are what was measured for the datasets that they name, and no other dataset's measure is beyond them. The measuring itself is only tested.
 - Mirroring some values keeps their total and their sum of squares.
 
-**Checked on every call:** each dataset passes that same proved check before `fit` returns it. One that failed would be a bug, and would panic.
+**Checked on every call:** each dataset passes the same proved check as `fits` before `fit` returns it, and a median, mean or spread is only blamed if it was stated. Failing either would be a bug, and would panic. So would an overflow.
 
 **Only tested:**
 
 - Reading a figure from its text.
-- Which reason is given, its numbers and its wording. For small summaries, the limits that it gives are compared with a list of every dataset.
-- That the search finds a dataset when there is one. It can miss, mostly when a handful of values on a very wide scale have to give a spread to many digits.
-- That a false summary is refuted, and not left inconclusive. Of 3,000 small false ones, 2,990 are.
-- The shapes, and that nothing overflows within the limits.
+- The `explanation`. On drawn summaries, each of its numbers is compared with one that's worked out from the reason. It's proved that a limit only counts as exact when no digit was lost, but printing the digits and the "…" is tested.
+- Which of several true reasons is given, how tight its limits are, and that a `:crowded` reason lists no clash that can't arise. Small summaries are compared with a list of every dataset, or of every place for the middle and the extremes.
+- That a false summary is refuted, and not left inconclusive. Of 3,000 small false ones, 2,990 are. One more test takes nearly all the work that the arithmetic is allowed.
+- That the search finds a dataset when there is one, and that a seed repeats. It can miss, mostly when a handful of values on a very wide scale have to give a spread to many digits.
+- Each dataset's skewness and kurtosis, and the frequencies. They're compared with exact sums and counts of the datasets in the same result.
+- That nothing overflows within the limits.

@@ -13,6 +13,7 @@ pub spec fn Ladder.has(self, number: Int) -> Bool {
 // the statistic is at most `below` or at least `above`. A side that it can't be on is none.
 pub data Gap { below: i128? = none, above: i128? = none }
 
+// The number is within one of the gap's limits.
 internal spec fn Gap.allows(self, number: Int) -> Bool {
   (@below is some(below) and number <= below) or (@above is some(above) and number >= above)
 }

@@ -13,7 +13,7 @@ import ./truth { Placing, is_true_of }
 // of an ordinary summary, which gives the reason its tightest numbers.
 const regions_to_sharpen = 2_000
 
-// After this many regions, which takes about a second, the summary is left undecided.
+// After this many regions, which takes about a second, a pass over them gives up.
 const regions_to_examine = 1_000_000
 
 // Returns none if the arithmetic leaves room for a dataset, which doesn't show that there is one.
@@ -128,6 +128,7 @@ fn rule_out_every_case(target: Target) -> Reason? {
       }
     }
 
+    // A dataset that only has the wrong spread is still pending, or within the limits so far.
     invariant if obstacles.scatters is some(gap) { gap.rules_out(target.scatters) }
     invariant every values: List<Int> {
       if fits_all_but_spread(target.summary, values) {
@@ -136,6 +137,7 @@ fn rule_out_every_case(target: Target) -> Reason? {
       }
     }
 
+    // So is one that has the wrong mean, unless the spread will be blamed.
     invariant if obstacles.totals is some(gap) { gap.rules_out(target.totals) }
     invariant every values: List<Int> {
       if fits_positions(target.summary, values) {
