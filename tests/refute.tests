@@ -257,3 +257,28 @@ test "of several wrong figures, the one that takes the least for granted is name
   summary.mean = printed("3.2")
   expect reason_against(summary) is some(:spread(_))
 }
+
+test "a spread isn't blamed when the mean is already impossible" {
+  // The least mean is 26.2, from nine marks of 7, one of 41 and ten of 42.
+  marks = Summary {
+    count: 20,
+    scale: Scale { low: 0, high: 100 },
+    mean: printed("21"),
+    spread: :sample_sd(printed("10")),
+    median: printed("42"),
+    range: 35,
+  }
+
+  expect reason_against(marks) is some(:mean(_))
+
+  // An SD of 0 is the only one that a range of 0 allows. It's the mean that has to be whole.
+  equal = Summary {
+    count: 5,
+    scale: Scale { low: 0, high: 10_000 },
+    mean: printed("4684.60"),
+    spread: :sample_sd(printed("0.0")),
+    range: 0,
+  }
+
+  expect reason_against(equal) is some(:mean(_))
+}
