@@ -1,4 +1,4 @@
-import fitdata { Clash, Figure, Gap, Reason, Scale, Summary, Value, refute }
+import fitdata { Clash, Figure, Gap, Options, Reason, Scale, Summary, Value, refute }
 import random
 import ./model
 
@@ -281,4 +281,36 @@ test "a spread isn't blamed when the mean is already impossible" {
   }
 
   expect reason_against(equal) is some(:mean(_))
+}
+
+fn expect_some_dataset(summary: Summary) {
+  :found(findings) = fitdata.fit(summary, Options { wanted: 1 }) else {
+    panic("nothing has the figures that were taken as given")
+  }
+
+  expect model.fits(summary, findings.datasets[0])
+}
+
+// Any limit is true of no datasets at all, so the claims would let an innocent figure be blamed.
+// The scale has too many cases to settle one by one.
+test "a figure is only blamed if some dataset has the figures that come before it" (seed: Int) {
+  var rng = random.new(seed)
+  scale = Scale { low: 0, high: each(100, 2_000) }
+  for _ in 0..20 {
+    count = rng.between(2, 20)
+    values = model.draw(count, scale, edit rng).sorted()
+    other = model.describe(model.draw(count, scale, edit rng), scale, edit rng)
+    summary = Summary {
+      ..model.describe(values, scale, edit rng),
+      range: values[count - 1] - values[0],
+      mean: other.mean,
+      spread: other.spread,
+    }
+
+    match reason_against(summary) {
+      some(:mean(_)) => expect_some_dataset(Summary { ..summary, mean: none, spread: none })
+      some(:spread(_)) => expect_some_dataset(Summary { ..summary, spread: none })
+      else => {}
+    }
+  }
 }
