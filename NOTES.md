@@ -20,7 +20,7 @@
 - One value has no sample spread, so stating one is impossible. Its population spread is 0.
 - A negative spread or range is impossible, unless the spread could be 0 at its rounding.
 - A figure has up to 18 places, and its digits have to fit in an Int. One such as "1.2e3" is refused, since it doesn't say its rounding in decimal places. An exponent of 0 changes nothing, and is accepted.
-- If several figures are wrong, the reason names just one. The order is a value off the scale, a range that can't be, a median that can't be, a clash with the known values or the extremes, the mean, and then the size of the spread.
+- If several figures are wrong, the reason names just one. The order is a value off the scale, a range that can't be, a median that can't be, a clash with the known values or the extremes, the mean, and then the size of the spread. A figure whose arithmetic stops at its limit (below) is passed over.
 - A reason's limits are always true. Some dataset reaches each limit on a mean, and a one-sided limit on a spread, unless there are more than about a thousand cases. Other limits may be looser than the tightest ones.
 - The clashes of a `:crowded` reason are alternatives. One may be for an upper middle value that's off the scale, or below the lower one.
-- The arithmetic stops after a million blocks of cases for clashes, and a million for the mean and the spread. The summary then goes to the search. In practice that only happens on a very wide scale.
+- The arithmetic stops after a million blocks of cases for clashes, a million for the mean and the spread together, and a million for the mean alone, which it tries before it blames the spread. In practice it only stops on a very wide scale. If it has no reason by then, the summary goes to the search.

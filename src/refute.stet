@@ -6,6 +6,7 @@ import ./layout { Clash }
 import ./reason { Reason, Refutation, explain }
 import ./region { Finding, Region }
 import ./span { Span }
+import ./summary { Summary }
 import ./target { Target }
 import ./truth { Placing, is_true_of }
 
@@ -23,7 +24,8 @@ pub fn refute(target: Target) -> Refutation? {
     if is_fit(target.summary, values) { result is none }
   }
 
-  reason = try (direct_conflict(target) else crowding(target) else rule_out_every_case(target))
+  var reason = try (direct_conflict(target) else crowding(target) else rule_out_every_case(target))
+  if reason is :spread(_) and impossible_mean(target.summary) is some(gap) { reason = :mean(gap) }
   Refutation { reason, explanation: explain(target.summary, reason) }
 }
 
@@ -173,6 +175,15 @@ fn rule_out_every_case(target: Target) -> Reason? {
   }
 
   obstacles.reason()
+}
+
+// Finds that the mean can't be, whatever the spread. A region that's ruled out by its spread isn't
+// cut down to single cases, so it can hide that none of them has the mean either.
+fn impossible_mean(summary: Summary) -> Gap? {
+  claim if result is some(gap) { is_true_of(:mean(gap), summary) }
+
+  :mean(gap) = try rule_out_every_case(Target(Summary { ..summary, spread: none })) else return none
+  gap
 }
 
 // What ruled out the regions so far.
