@@ -33,6 +33,24 @@ test "a spread is explained by its limits" {
       + "the standard deviation is at most 1.000, which can't be 1.2."
 }
 
+test "a spread that passes the test of odd or even isn't said to fail it" {
+  // The total is 68, and 558 is an even sum of squares that gives this spread. It's the median and
+  // the range that rule it out.
+  summary = Summary {
+    count: 12,
+    scale: Scale { low: 0, high: 10 },
+    mean: printed("5.67"),
+    spread: :sample_sd(printed("3.96")),
+    median: printed("4.0"),
+    range: 8,
+  }
+
+  expect why_not(summary)
+    == "Each total, with each place for the middle and the extremes, puts limits on the sum of "
+      + "squares, which is also odd or even as the total is. Over all those cases, "
+      + "the standard deviation is at most 3.9157… or at least 3.9848…, which can't be 3.96."
+}
+
 test "a median, a range and known values are explained" {
   expect why_not(Summary { ..ratings(5), median: printed("3.5") })
     == "The median of 5 values is a whole number, within the scale and the extremes. "
