@@ -201,3 +201,36 @@ test "an explanation gives its reason's numbers for more values on a wider scale
 
   if refute(summary) is some(refutation) { expect_explained(summary, refutation) }
 }
+
+// Returns true if some whole total and sum of squares, both odd or both even, give the mean and a
+// spread between the limits. A reader would check the argument this way.
+fn parity_leaves_room(summary: Summary, below: Int, above: Int) -> Bool {
+  count = summary.count
+  for total in count * summary.scale.low..=count * summary.scale.high {
+    if summary.mean is some(mean) and not Exact { top: total, bottom: count }.rounds_to(mean) {
+      continue
+    }
+
+    for scatter in below + 1..above {
+      if (scatter + total * total - count * total) % (2 * count) == 0 { return true }
+    }
+  }
+
+  false
+}
+
+test "when odd or even is the whole argument, it gives the limits by itself" (seed: Int) {
+  var rng = random.new(seed)
+  scale = Scale { low: -2, high: 8 }
+  for _ in 0..100 {
+    count = rng.between(2, 12)
+    truth = model.describe(model.draw(count, scale, edit rng), scale, edit rng)
+    other = model.describe(model.draw(count, scale, edit rng), scale, edit rng)
+    summary = Summary { ..truth, spread: other.spread }
+    refutation = refute(summary) else continue
+    :spread(Gap { below: some(below), above: some(above) }) = refutation.reason else continue
+    if not refutation.explanation.contains("limits on the sum of squares") {
+      expect not parity_leaves_room(summary, Int(below), Int(above))
+    }
+  }
+}
