@@ -76,11 +76,21 @@ fn explain_spread(summary: Summary, gap: Gap) -> Text {
   cause = match (gap.below, gap.above) {
     (some(_), none) => "Even with the values as far apart as the other figures allow"
     (none, some(_)) => "Even with the values as close together as the other figures allow"
-    else =>
+    (some(below), some(above)) if is_one_step_of_parity(summary, above - below) =>
       "The sum of squares is a whole number, odd or even as the total is. So with the other figures"
+    else =>
+      "Each total, with each place for the middle and the extremes, puts limits on the sum of "
+        + "squares, which is also odd or even as the total is. Over all those cases"
   }
 
   "{cause}, the {name} is {limits}, which can't be {spread.figure()}."
+}
+
+// If the mean settles the total, the sum of squares goes up by twos, and the scatter by twice the
+// count. A wider gap, or one that several totals leave, takes more than that to explain.
+fn is_one_step_of_parity(summary: Summary, gap_width: i128) -> Bool {
+  mean = summary.mean else return false
+  mean.numerators(summary.count).width() == 0 and gap_width == 2 * summary.count
 }
 
 fn sides(gap: Gap, show: fn(i128) -> Text) -> Text {
