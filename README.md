@@ -60,10 +60,10 @@ Give a `Figure` as it was printed, since "3.50" says more than "3.5", along with
 `fit(summary, options)` has three outcomes:
 
 - **`:found`** has from one to `wanted` datasets, each in ascending order, and their `shapes`: the least and the greatest skewness and kurtosis, and the fewest and the most times that each value occurs. These are the shapes that were found. They aren't the limits of what's possible, and the datasets aren't a uniform sample, since all but the first are pulled toward unusual shapes.
-- **`:impossible`** has a `reason` to match on, and an `explanation` to print.
+- **`:impossible`** has a `reason` to match on, and an `explanation` to print. Its limits are true, but they don't show how far off the figure is. They can be loose unless the scale is short: 50 marks from 0 to 100 are said to have an SD of "at most 75.40…", though none is above 50.51.
 - **`:inconclusive`** means that the arithmetic didn't rule the summary out, and the search found nothing. It's no evidence against the summary. Try more `patience`, or state the mean.
 
-`Options` has `wanted` (10 by default), `seed` and `patience`, which is how many attempts in a row may find nothing new. The same seed gives the same datasets, so change it for fresh ones.
+`Options` has `wanted` (10 by default), `seed` and `patience`, which is how many attempts in a row may find nothing new. One that finds no case to build from counts as about 100. The same seed gives the same datasets, so change it for fresh ones.
 
 `refute(summary)` does just the arithmetic, and `fits(summary, values)` checks data that you already have.
 
@@ -81,7 +81,7 @@ src/fitting.stet says what it means for a dataset to fit a summary, and src/trut
 - `fit` says `:impossible` exactly when `refute` has a reason, and gives that reason. `refute` never searches. So a search that finds nothing is `:inconclusive`, even if nothing fits.
 - The numbers in a `reason` are true of your summary:
   - A value that's called off the scale is one that you gave, and is off it. Too many known values, a minimum above the maximum and a sample of one are only named when they're so.
-  - The limits on a range, a median, a mean or a spread hold for every dataset that has the figures which the reason takes as given, and nothing within them would be printed as your figure.
+  - The limits on a range, a median, a mean or a spread hold for every dataset that has the figures which the reason takes as given, and nothing within them would be printed as your figure. A range and a median take the count, the scale and the extremes as given. A mean takes everything but the spread, and a spread takes everything else.
   - Each clash of a `:crowded` reason needs more values than the count. Wherever the middle and the extremes could go for their own figures, one of the clashes follows from them and the known values.
 - `fits` is true exactly when the values have the stated size, stay on the scale, contain the known values and reproduce each figure at its rounding.
 - No two datasets in a result have the same values, in any order.
@@ -93,7 +93,8 @@ src/fitting.stet says what it means for a dataset to fit a summary, and src/trut
 **Only tested:**
 
 - Reading a figure from its text.
-- The `explanation`. On drawn summaries, each of its numbers is compared with one that's worked out from the reason. It's proved that a limit only counts as exact when no digit was lost, but printing the digits and the "…" is tested.
+- That the right figure is blamed. If no dataset has the figures that a reason takes as given, any limits would count as true. So for a mean or a spread, drawn summaries are checked by finding such a dataset.
+- The `explanation`. On drawn summaries, each of its numbers is compared with one that's worked out from the reason, and an argument from odd or even alone is worked through. It's proved that a limit only counts as exact when no digit was lost, but printing the digits and the "…" is tested.
 - Which of several true reasons is given, how tight its limits are, and that a `:crowded` reason lists no clash that can't arise. Small summaries are compared with a list of every dataset, or of every place for the middle and the extremes.
 - That a false summary is refuted, and not left inconclusive. Of 3,000 small false ones, 2,990 are. One more test takes nearly all the work that the arithmetic is allowed.
 - That the search finds a dataset when there is one, and that a seed repeats. It can miss, mostly when a handful of values on a very wide scale have to give a spread to many digits.
