@@ -1,13 +1,7 @@
 # Notes
 
 ## Open questions about the spec
-- **Does "range" mean the two extremes, or the distance between them?** Papers use both, so a summary can state any of `minimum`, `maximum` and `range`. A stated extreme has to occur in the data, while the ends of the scale needn't.
-- **Which "spread"?** The caller says: a standard deviation or a variance, of a sample or of a population.
-- **Which way does a tie round?** The caller says, for each figure, and there's no default. Either guess could do harm: a teacher's 3.55 would pass for "3.5", or a paper that printed 3.125 as "3.12" would be called impossible.
-- **Is a search that tried everything an arithmetic reason?** We take it that it isn't. A summary that the arithmetic allows and no dataset fits is inconclusive.
 - **Do a reason's limits have to be the tightest ones?** We take it that they only have to be true. For 50 marks from 0 to 100 with a range of 10, an SD of 40 is refused as "at most 39.20…", though the real limit is 5.05. A reviewer could take that for a near miss. Tighter limits would need the arithmetic to keep cutting the cases that set them.
-- **Should a spread that's left out be a typical one?** We take it that it can be anything, so its square is drawn evenly from all that's possible. A teacher who asks only for 30 marks with a mean of 70 can get three of 0 and twelve of 100. Stating a spread avoids that.
-- **Does "-0.0" say that the statistic is below 0?** We read it as "0.0", so a mean of 0.03 fits it. Keeping the sign would refute more summaries, but some wrongly, if a minus sign was printed by mistake.
 
 ## Rules that must always hold
 1. Every dataset I get has the size I asked for, stays on my scale and contains the values I know.
@@ -17,8 +11,15 @@
 5. When a summary is called impossible, I get an arithmetic reason, and its numbers are true.
 6. A search that finds nothing is called inconclusive.
 7. The range of shapes describes exactly the datasets that I got.
+8. The same seed gives the same datasets.
 
 ## Other rules
+- A range can be stated in three ways, by any of `minimum`, `maximum` and `range`. A stated extreme has to occur in the data, while the ends of the scale needn't.
+- The caller says which spread is meant: a standard deviation or a variance, of a sample or of a population.
+- The caller says how each figure was rounded, and there's no default.
+- A search that finds nothing is no reason, even if it tried everything. A summary that the arithmetic allows and no dataset fits is inconclusive.
+- "-0.0" is read as "0.0", so a mean of 0.03 fits it.
+- With no spread stated, the first dataset's SD is about a third of the way from the least that the other figures allow to the greatest. If none is found near there, any dataset that fits will do, so this never makes a summary inconclusive. The later datasets range over every spread.
 - A summary that contradicts itself, such as by a known value off the scale, is impossible with a reason. It isn't an error.
 - One value has no sample spread, so stating one is impossible. Its population spread is 0.
 - A negative spread or range is impossible, unless the spread could be 0 at its rounding.
