@@ -55,6 +55,11 @@ pub fn spread_of(values: [Int], is_sample: Bool, is_root: Bool) -> Exact {
   Exact { top, bottom: count * count * if is_sample { count - 1 } else { count }, is_root }
 }
 
+// This is the number that a `:spread` reason puts limits on.
+pub fn scatter_of(values: [Int]) -> Int {
+  values.size * values.sum(value => value * value) - values.sum().pow(2)
+}
+
 fn has_spread(values: [Int], spread: Spread) -> Bool {
   match spread {
     :sample_sd(figure) => values.size > 1 and spread_of(values, true, true).rounds_to(figure)

@@ -77,10 +77,6 @@ fn is_outside(gap: Gap, number: Int) -> Bool {
   (gap.below is some(below) and number <= below) or (gap.above is some(above) and number >= above)
 }
 
-fn scatter_of(values: [Int]) -> Int {
-  values.size * values.sum(value => value * value) - values.sum().pow(2)
-}
-
 // Checks a reason's numbers against every dataset that fits the figures which it takes as given.
 fn expect_true_numbers(summary: Summary, reason: Reason) {
   count = summary.count
@@ -118,7 +114,7 @@ fn expect_true_numbers(summary: Summary, reason: Reason) {
     :spread(gap) => {
       expect gap != Gap {}
       expect model.all_that_fit(Summary { ..summary, spread: none })
-        .all(values => is_outside(gap, scatter_of(values)))
+        .all(values => is_outside(gap, model.scatter_of(values)))
     }
   }
 }
@@ -170,7 +166,7 @@ test "on a wide scale, a reason's numbers hold for the values that a slip was ma
   }
 
   if reason_against(Summary { ..truth, spread: other.spread }) is some(reason) {
-    expect reason is :spread(gap) and is_outside(gap, scatter_of(values))
+    expect reason is :spread(gap) and is_outside(gap, model.scatter_of(values))
   }
 
   misplaced =
@@ -228,7 +224,7 @@ test "a small summary's limits on the mean and the spread are reached by some da
       // A limit on both sides may be a sum of squares that no values happen to have.
       some(:spread(gap)) if gap.below is none or gap.above is none => {
         all = model.all_that_fit(Summary { ..summary, spread: none })
-        expect_reached(gap.below else gap.above, all.map(values => scatter_of(values)))
+        expect_reached(gap.below else gap.above, all.map(values => model.scatter_of(values)))
       }
       else => {}
     }
