@@ -1,6 +1,7 @@
 // Checks that a one-sided limit on a spread is one that some dataset reaches.
 
-import fitdata { Figure, Gap, Refutation, Scale, Summary, refute }
+import fitdata { Figure, Gap, Options, Refutation, Scale, Summary, Value, refute }
+import random { Rng }
 import ./model
 
 fn marks() -> Summary { Summary { count: 50, scale: Scale { low: 0, high: 100 } } }
@@ -42,4 +43,98 @@ test "a range of 60 needs the SD of one mark at each end and the rest halfway" {
   expect refutation.reason
     == :spread(Gap { above: model.scatter_of(List.filled(48, 30) + [0, 60]) })
   expect refutation.explanation.ends_with("is at least 6.06…, which can't be 2.")
+}
+
+// Returns a true summary with no spread. Its values often keep to a part of the scale, and it often
+// has a range but no mean or extremes, which leaves the most cases open.
+fn without_spread(count: Int, scale: Scale, edit rng: Rng) -> Summary {
+  (a, b) = (rng.between(scale.low, scale.high), rng.between(scale.low, scale.high))
+  used = if rng.chance(0.3) {
+    scale
+  } else {
+    Scale { low: Value(min(a, b)), high: Value(max(a, b)) }
+  }
+
+  values = model.draw(count, used, edit rng).sorted()
+  var summary = Summary { ..model.describe(values, scale, edit rng), spread: none }
+  if rng.chance(0.5) { summary.mean = none }
+  if rng.chance(0.5) {
+    summary = Summary {
+      ..summary,
+      minimum: none,
+      maximum: none,
+      range: values[count - 1] - values[0],
+    }
+  }
+
+  summary
+}
+
+// States a variance to enough places that no other scatter gives it.
+fn with_scatter(summary: Summary, scatter: i128) -> Summary {
+  units = (scatter * 1_000_000).div_round(summary.count.pow(2), :half_even) else panic("it fits")
+  Summary {
+    ..summary,
+    spread: :population_variance(Figure { units: Int(units), places: 6, rounding: :half_either }),
+  }
+}
+
+fn gap_of(refutation: Refutation) -> Gap {
+  :spread(gap) = refutation.reason else panic("the other figures are true")
+  gap
+}
+
+fn limit_of(gap: Gap) -> i128 {
+  match (gap.below, gap.above) {
+    (some(limit), none) | (none, some(limit)) => limit
+    else => panic("a spread that's out of reach has a limit on one side")
+  }
+}
+
+// The search only proposes a dataset. It's the model that judges it.
+fn expect_reached(summary: Summary, gap: Gap) {
+  limit = limit_of(gap)
+  :found(findings) = fitdata.fit(with_scatter(summary, limit), Options { wanted: 1 }) else {
+    panic("no dataset goes as far as the limit")
+  }
+
+  expect model.fits(summary, findings.datasets[0])
+  expect model.scatter_of(findings.datasets[0]) == limit
+}
+
+test "up to 200 values on 101 points, any spread that's out of reach gets a limit that's reached" (
+  seed: Int,
+) {
+  set_time_limit(120s)
+  var rng = random.new(seed)
+  count = if rng.chance(0.2) { 200 } else { rng.between(2, 200) }
+  low = rng.between(-60, 1)
+  width = if rng.chance(0.7) { 100 } else { rng.between(0, 100) }
+  summary = without_spread(count, Scale { low: Value(low), high: Value(low + width) }, edit rng)
+
+  refutation = against_sd(summary, each("-1", "1000"))
+  gap = gap_of(refutation)
+  expect_reached(summary, gap)
+  expect not refutation.explanation.contains("may be tighter")
+
+  // The limit doesn't depend on how far beyond it the figure is.
+  beyond = rng.between(1, 1 << rng.between(0, 24))
+  scatter = limit_of(gap) + if gap.above is none { beyond } else { -beyond }
+  expect refute(with_scatter(summary, scatter))?.reason == refutation.reason
+}
+
+test "beyond that size, a limit is reached or else is said to be possibly loose" (seed: Int) {
+  set_time_limit(120s)
+  var rng = random.new(seed)
+  (count, high) = if rng.chance(0.5) {
+    (rng.between(201, 500), 100)
+  } else {
+    (rng.between(2, 30), 2_000)
+  }
+
+  summary = without_spread(count, Scale { low: 0, high: Value(high) }, edit rng)
+  refutation = against_sd(summary, each("-1", "100000"))
+  if not refutation.explanation.ends_with(" The real limit may be tighter.") {
+    expect_reached(summary, gap_of(refutation))
+  }
 }
