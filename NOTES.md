@@ -1,7 +1,7 @@
 # Notes
 
 ## Open questions about the spec
-- **Do a reason's limits have to be the tightest ones?** We take it that they only have to be true. For 50 marks from 0 to 100 with a range of 10, an SD of 40 is refused as "at most 39.20…", though the real limit is 5.05. A reviewer could take that for a near miss. Tighter limits would need the arithmetic to keep cutting the cases that set them.
+- **Should a limit on a mean have to be reached too?** We take it that it only has to be true. For 200 marks from 0 to 100 with a median of exactly 20 and a range of 10, a mean of 0 is refused as "at least 10.00", though the real limit is 15.05.
 
 ## Rules that must always hold
 1. Every dataset I get has the size I asked for, stays on my scale and contains the values I know.
@@ -12,6 +12,7 @@
 6. A search that finds nothing is called inconclusive.
 7. The range of shapes describes exactly the datasets that I got.
 8. The same seed gives the same datasets.
+9. When I'm told how far the other figures let a spread go, some dataset goes that far, or I'm told that the limit may be loose.
 
 ## Other rules
 - A range can be stated in three ways, by any of `minimum`, `maximum` and `range`. A stated extreme has to occur in the data, while the ends of the scale needn't.
@@ -25,6 +26,7 @@
 - A negative spread or range is impossible, unless the spread could be 0 at its rounding.
 - A figure has up to 18 places, and its digits have to fit in an Int. One such as "1.2e3" is refused, since it doesn't say its rounding in decimal places. An exponent of 0 changes nothing, and is accepted.
 - If several figures are wrong, the reason names just one. The order is a value off the scale, a range that can't be, a median that can't be, a clash with the known values or the extremes, the mean, and then the size of the spread. A figure whose arithmetic stops at its limit (below) is passed over.
-- A reason's limits are always true. Some dataset reaches each limit on a mean, and a one-sided limit on a spread, unless there are more than about a thousand cases. Other limits may be looser than the tightest ones.
+- A reason's limits are always true. Some dataset reaches each limit on a mean, unless there are more than about a thousand cases. Limits on both sides of a spread may be looser than the tightest ones.
+- Up to 200 values on 101 points, a spread that's beyond every dataset's gets a one-sided limit, which some dataset reaches. For a larger summary, the tightening stops after 20,000 cuts of its blocks of cases, and if the limit isn't known to be reached by then, the explanation says that the real limit may be tighter.
 - The clashes of a `:crowded` reason are alternatives. One may be for an upper middle value that's off the scale, or below the lower one.
 - The arithmetic stops after a million blocks of cases for clashes, a million for the mean and the spread together, and a million for the mean alone, which it tries before it blames the spread. In practice it only stops on a very wide scale. If it has no reason by then, the summary goes to the search.

@@ -60,7 +60,7 @@ Give a `Figure` as it was printed, since "3.50" says more than "3.5", along with
 `fit(summary, options)` has three outcomes:
 
 - **`:found`** has from one to `wanted` datasets, each in ascending order, and their `shapes`: the least and the greatest skewness and kurtosis, and the fewest and the most times that each value occurs. These are the shapes that were found. They aren't the limits of what's possible, and the datasets aren't a uniform sample, since all but the first are pulled toward unusual shapes.
-- **`:impossible`** has a `reason` to match on, and an `explanation` to print. Its limits are true, but they don't show how far off the figure is. They can be loose unless the scale is short: 50 marks from 0 to 100 are said to have an SD of "at most 75.40…", though none is above 50.51.
+- **`:impossible`** has a `reason` to match on, and an `explanation` to print. Its limits are true. A one-sided limit on a spread is also one that some dataset reaches, for up to 200 values on a scale of up to 101 points. Beyond that size, it's either reached or the explanation ends with "The real limit may be tighter." Limits on both sides of a spread, and limits on a mean, can be loose, so they don't show how far off the figure is.
 - **`:inconclusive`** means that the arithmetic didn't rule the summary out, and the search found nothing. It's no evidence against the summary. Try more `patience`, or state the mean.
 
 `Options` has `wanted` (10 by default), `seed` and `patience`, which is how many attempts in a row may find nothing new. One that finds no case to build from counts as about 100. The same seed gives the same datasets, so change it for fresh ones.
@@ -71,7 +71,7 @@ A dataset of a thousand values takes about a millisecond, and one of a million t
 
 ## How it works
 
-Each figure is converted exactly to the whole totals, or sums of squares, that round to it. The median, the extremes and the known values confine the other values to bands, which limits both sums. If no case is left, that's the reason. Otherwise values are built for a random case, and varied by mirroring three or four at a time in their own mean, which keeps both sums.
+Each figure is converted exactly to the whole totals, or sums of squares, that round to it. The median, the extremes and the known values confine the other values to bands, which limits both sums. If no case is left, that's the reason, and a limit on a spread is tightened by looking for the case that goes furthest. Otherwise values are built for a random case, and varied by mirroring three or four at a time in their own mean, which keeps both sums.
 
 ## What's proved
 
@@ -95,7 +95,8 @@ src/fitting.stet says what it means for a dataset to fit a summary, and src/trut
 - Reading a figure from its text.
 - That the right figure is blamed. If no dataset has the figures that a reason takes as given, any limits would count as true. So for a mean or a spread, drawn summaries are checked by finding such a dataset.
 - The `explanation`. On drawn summaries, each of its numbers is compared with one that's worked out from the reason, and an argument from odd or even alone is worked through. It's proved that a limit only counts as exact when no digit was lost, but printing the digits and the "…" is tested.
-- Which of several true reasons is given, how tight its limits are, and that a `:crowded` reason lists no clash that can't arise. Small summaries are compared with a list of every dataset, or of every place for the middle and the extremes.
+- That a one-sided limit on a spread is reached, unless it's said to be possibly loose. For drawn summaries, a dataset with exactly that spread is found and checked.
+- Which of several true reasons is given, how tight its other limits are, and that a `:crowded` reason lists no clash that can't arise. Small summaries are compared with a list of every dataset, or of every place for the middle and the extremes.
 - That a false summary is refuted, and not left inconclusive. Of 3,000 small false ones, 2,990 are. One more test takes nearly all the work that the arithmetic is allowed.
 - That the search finds a dataset when there is one, and that a seed repeats. It can miss, mostly when a handful of values on a very wide scale have to give a spread to many digits.
 - Each dataset's skewness and kurtosis, and the frequencies. They're compared with exact sums and counts of the datasets in the same result.

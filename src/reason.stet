@@ -25,8 +25,9 @@ Refutation is Shown {
   fn text(self) -> Text { @explanation }
 }
 
-// The reason has to be one that was found for this summary.
-pub fn explain(summary: Summary, reason: Reason) -> Text {
+// The reason has to be one that was found for this summary. `may_be_loose` says that it has a
+// one-sided limit on the spread, which no dataset is known to reach.
+pub fn explain(summary: Summary, reason: Reason, may_be_loose: Bool) -> Text {
   count = summary.count
   match reason {
     :too_many_known => "There are {summary.known.size} known values, but the count is {count}."
@@ -39,7 +40,7 @@ pub fn explain(summary: Summary, reason: Reason) -> Text {
     :median(gap) => explain_median(summary, gap)
     :crowded(clashes) => explain_crowding(count, clashes)
     :mean(gap) => explain_mean(summary, gap)
-    :spread(gap) => explain_spread(summary, gap)
+    :spread(gap) => explain_spread(summary, gap, may_be_loose)
   }
 }
 
@@ -68,7 +69,7 @@ fn explain_mean(summary: Summary, gap: Gap) -> Text {
     + "Divided by {summary.count}, that gives a mean of {means}, which can't be {mean}."
 }
 
-fn explain_spread(summary: Summary, gap: Gap) -> Text {
+fn explain_spread(summary: Summary, gap: Gap, may_be_loose: Bool) -> Text {
   spread = summary.spread else panic("only a stated spread is blamed")
   name = if spread.is_sd() { "standard deviation" } else { "variance" }
   denominator = spread.denominator(summary.count)
@@ -83,7 +84,8 @@ fn explain_spread(summary: Summary, gap: Gap) -> Text {
         + "squares, which is also odd or even as the total is. Over all those cases"
   }
 
-  "{cause}, the {name} is {limits}, which can't be {spread.figure()}."
+  caveat = if may_be_loose { " The real limit may be tighter." } else { "" }
+  "{cause}, the {name} is {limits}, which can't be {spread.figure()}.{caveat}"
 }
 
 // If the mean settles the total, the sum of squares goes up by twos, and the scatter by twice the

@@ -3,6 +3,7 @@
 import ./fitting { fits_all_but_spread, fits_extremes, fits_positions, is_fit, scatter }
 import ./ladder { Gap, Ladder }
 import ./layout { Clash }
+import ./reach { reach }
 import ./reason { Reason, Refutation, explain }
 import ./region { Finding, Region }
 import ./span { Span }
@@ -11,11 +12,17 @@ import ./target { Target }
 import ./truth { Placing, is_true_of }
 
 // This many regions are cut up even if they're already ruled out. That's enough to settle each case
-// of an ordinary summary, which gives the reason its tightest numbers.
+// of a summary on a short scale, which gives the reason its tightest numbers.
 const regions_to_sharpen = 2_000
 
 // After this many regions, which takes about a second, a pass over them gives up.
 const regions_to_examine = 1_000_000
+
+// Up to this size, a one-sided limit on a spread is tightened until a dataset reaches it. The
+// hardest such summaries take about 30,000 cuts. A larger one gets `cuts_to_tighten`.
+const ordinary_count = 200
+const ordinary_points = 101
+const cuts_to_tighten = 20_000
 
 // Returns none if the arithmetic leaves room for a dataset, which doesn't show that there is one.
 pub fn refute(target: Target) -> Refutation? {
@@ -26,7 +33,14 @@ pub fn refute(target: Target) -> Refutation? {
 
   var reason = try (direct_conflict(target) else crowding(target) else rule_out_every_case(target))
   if reason is :spread(_) and impossible_mean(target.summary) is some(gap) { reason = :mean(gap) }
-  Refutation { reason, explanation: explain(target.summary, reason) }
+
+  var may_be_loose = false
+  if reason is :spread(gap) and one_sided_limit(target.summary, gap) is some(limit) {
+    reason = :spread(limit.gap)
+    may_be_loose = not limit.is_reached
+  }
+
+  Refutation { reason, explanation: explain(target.summary, reason, may_be_loose) }
 }
 
 // Finds a figure that's wrong by itself, or against the scale and the stated extremes.
@@ -184,6 +198,34 @@ fn impossible_mean(summary: Summary) -> Gap? {
 
   :mean(gap) = try rule_out_every_case(Target(Summary { ..summary, spread: none })) else return none
   gap
+}
+
+data Limit { gap: Gap, is_reached: Bool }
+
+// Tightens a gap in the scatters, if every dataset is on the same side of it. A gap can have a side
+// that no dataset is on, since a region that was ruled out as a whole may have had none in it.
+fn one_sided_limit(summary: Summary, gap: Gap) -> Limit? {
+  claim if result is some(limit) and is_true_of(:spread(gap), summary) {
+    is_true_of(:spread(limit.gap), summary)
+  }
+
+  points = summary.scale.high - summary.scale.low + 1
+  is_ordinary = summary.count <= ordinary_count and points <= ordinary_points
+  cuts = if is_ordinary { Int.max_value() } else { cuts_to_tighten }
+
+  if gap.below is some(below) {
+    greatest = reach(summary, :greatest, cuts)
+    if gap.above is none or (gap.above is some(above) and greatest.limit < above) {
+      limit = min(below, greatest.limit)
+      return Limit { gap: Gap { below: limit }, is_reached: greatest.reached == limit }
+    }
+  }
+
+  above = try gap.above
+  least = reach(summary, :least, cuts)
+  if gap.below is some(below) and least.limit <= below { return none }
+  limit = max(above, least.limit)
+  Limit { gap: Gap { above: limit }, is_reached: least.reached == limit }
 }
 
 // What ruled out the regions so far.

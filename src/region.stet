@@ -154,7 +154,9 @@ pub fn Region.halves(self, axis: Axis) -> (Region, Region) {
 // Returns why no dataset in the region fits, or else the room that's left for one.
 pub fn Region.examine(self, target: Target) -> Finding {
   claim every values: List<Int> {
-    if is_fit(target.summary, values) and @covers(target, values) { result is :room(_) }
+    if is_fit(target.summary, values) and @covers(target, values) {
+      result is :room(room) and room.scatters.low <= scatter(values) <= room.scatters.high
+    }
   }
 
   claim if result is :wrong_total(gap) { gap.rules_out(target.totals) }

@@ -138,3 +138,20 @@ test "beyond that size, a limit is reached or else is said to be possibly loose"
     expect_reached(summary, gap_of(refutation))
   }
 }
+
+test "a spread far above every dataset's isn't said to fall between two limits" {
+  // Some regions with no dataset in them have bounds above this spread.
+  summary = Summary { ..marks(), count: 199, median: printed("85.0"), range: 26 }
+  expect against_sd(summary, "28").explanation.ends_with("is at most 13.03…, which can't be 28.")
+}
+
+test "a large summary's limit is only called loose when it may be" {
+  expect against_sd(Summary { ..marks(), count: 1_000 }, "60").explanation
+    .ends_with("is at most 50.02…, which can't be 60.")
+
+  // There are too many places for the smallest value to try each one.
+  salaries = Summary { ..marks(), scale: Scale { low: 0, high: 1_000_000 }, range: 1_000 }
+  refutation = against_sd(salaries, "40000")
+  expect limit_of(gap_of(refutation)) > model.scatter_of(half_and_half(0, 1_000))
+  expect refutation.explanation.ends_with("can't be 40000. The real limit may be tighter.")
+}
