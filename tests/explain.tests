@@ -87,6 +87,32 @@ test "each of several clashes is explained" {
       + "2 at or below 4 and 7 above it, or 7 at or below 4 and 1 above it."
 }
 
+fn five_points(count: fitdata.Count) -> Summary {
+  Summary { count, scale: Scale { low: 1, high: 5 } }
+}
+
+test "a crowding is explained by the figures that were stated" {
+  expect why_not(Summary { ..five_points(10), range: 1, known: [1, 5] })
+    .starts_with("The known values and the range need more than 10 values: ")
+}
+
+test "a crowding isn't explained by values off the scale" {
+  expect why_not(Summary { ..five_points(4), median: Figure("5", :exact), known: [1, 1] })
+    == "The known values and the median need more than 4 values: 2 at or below 3 and 3 above it."
+}
+
+test "of many clashes, three are spelled out" {
+  text = why_not(Summary {
+    count: 2,
+    scale: Scale { low: 1, high: 1_000 },
+    median: Figure("400", :exact),
+    range: 301,
+  })
+
+  expect text.size < 400 and text.count("at or below") == 3
+  expect text.starts_with("The median and the range need more than 2 values")
+}
+
 test "a limit that was cut off isn't shown as if it were exact" {
   // 1, 4 and 7 have a variance of exactly 6, whose root is 2.449….
   summary = Summary { ..ratings(3), mean: Figure("4", :exact) }
