@@ -1,4 +1,4 @@
-import fitdata { Figure, Gap, Refutation, Scale, Spread, Summary, refute }
+import fitdata { Clash, Figure, Gap, Refutation, Scale, Spread, Summary, refute }
 import random
 import ./model { Exact }
 
@@ -167,6 +167,43 @@ fn expect_spread_explained(text: Str, count: Int, spread: Spread, gap: Gap) {
   expect text.contains("as close together") == (gap.below is none)
 }
 
+// Reads the clashes back from the text, in the order that it gives them.
+fn spelled_out(text: Str) -> List<Clash> {
+  words = text.words().list()
+  var clashes = List<Clash>()
+  for at in 0..words.size {
+    [lower, "at", "or", "below", threshold, "and", upper, "above", ..] = words[at..] else continue
+    clashes.push(Clash {
+      threshold: number(threshold),
+      at_or_below: number(lower),
+      above: number(upper),
+    })
+  }
+
+  clashes
+}
+
+fn number(word: Str) -> Int { word.to_int() else panic("it isn't a number") }
+
+fn expect_crowding_explained(text: Str, summary: Summary, clashes: [Clash]) {
+  expect text.contains("more than {summary.count} value")
+  expect text.contains("known") == not summary.known.is_empty()
+  expect text.contains("median") == (summary.median is not none)
+  expect text.contains("minimum") == (summary.minimum is not none)
+  expect text.contains("maximum") == (summary.maximum is not none)
+  expect text.contains("range") == (summary.range is not none)
+  expect not text.contains("extreme") and text.size < 400
+
+  given = spelled_out(text)
+  expect given.size == min(clashes.size, 3) and Set.of(given).size == given.size
+  expect given.all(clash => clashes.has(clash))
+  expect given.all(clash => summary.scale.low <= clash.threshold < summary.scale.high)
+  expect given.map(clash => clash.threshold)
+    == clashes.map(clash => clash.threshold).sorted().first_items(3)
+
+  expect text.contains(" {clashes.size} ways. For example: ") == (clashes.size > 3)
+}
+
 // Checks that each number in the explanation is the right one, next to the words that name it.
 fn expect_explained(summary: Summary, refutation: Refutation) {
   text = refutation.explanation
@@ -187,13 +224,7 @@ fn expect_explained(summary: Summary, refutation: Refutation) {
       expect text.contains("or a half") == (count % 2 == 0)
       expect text.ends_with("it's {shown}, and can't be {as_given(median)}.")
     }
-    :crowded(clashes) => {
-      expect text.contains("more than {count} value")
-      expect text.count("at or below") == clashes.size
-      expect clashes.all(clash => {
-        text.contains(" {clash.at_or_below} at or below {clash.threshold} and {clash.above} above")
-      })
-    }
+    :crowded(clashes) => expect_crowding_explained(text, summary, clashes)
     :mean(gap) => {
       mean = summary.mean else panic("it was blamed")
       shown = limits(gap, top => as_limit(Exact { top, bottom: count }, mean))
@@ -226,6 +257,24 @@ test "an explanation gives its reason's numbers for more values on a wider scale
   )
 
   if refute(summary) is some(refutation) { expect_explained(summary, refutation) }
+}
+
+test "any crowding is explained by the stated figures, and its first clashes" (seed: Int) {
+  var rng = random.new(seed), crowded = 0
+  scale = Scale { low: -2, high: each(2, 98, 2_000) }
+  while crowded < 5 {
+    count = rng.between(1, 12)
+    values = model.draw(count, scale, edit rng).sorted()
+    other = model.describe(model.draw(count, scale, edit rng), scale, edit rng)
+    var summary = Summary { ..model.describe(values, scale, edit rng), mean: none, spread: none }
+    if rng.chance(0.5) { summary.median = other.median }
+    if rng.chance(0.5) { summary.range = rng.between(0, scale.high - scale.low) }
+    if rng.chance(0.5) { summary.known = other.known }
+
+    refutation = refute(summary) else continue
+    expect_explained(summary, refutation)
+    if refutation.reason is :crowded(_) { crowded += 1 }
+  }
 }
 
 // Returns true if some whole total and sum of squares, both odd or both even, give the mean and a
