@@ -28,5 +28,6 @@
 - If several figures are wrong, the reason names just one. The order is a value off the scale, a range that can't be, a median that can't be, a clash with the known values or the extremes, the mean, and then the size of the spread. A figure whose arithmetic stops at its limit (below) is passed over.
 - A reason's limits are always true. Some dataset reaches each limit on a mean, unless there are more than about a thousand cases. Limits on both sides of a spread may be looser than the tightest ones.
 - Up to 200 values on 101 points, a spread that's beyond every dataset's gets a one-sided limit, which some dataset reaches. For a larger summary, the tightening stops after 20,000 cuts of its blocks of cases, and if the limit isn't known to be reached by then, the explanation says that the real limit may be tighter.
-- The clashes of a `:crowded` reason are alternatives. One may be for an upper middle value that's off the scale, or below the lower one.
+- The clashes of a `:crowded` reason are alternatives. It keeps every one that can arise, and none that counts values off the scale. It may also have one for two middle values that can't go together.
+- A crowding's explanation names each of the known values, the median, the minimum, the maximum and the range that was stated, even one that plays no part, and no other. It gives the clashes in ascending order of threshold. If there are more than three, it says how many, and gives the first three as examples.
 - The arithmetic stops after a million blocks of cases for clashes, a million for the mean and the spread together, and a million for the mean alone, which it tries before it blames the spread. In practice it only stops on a very wide scale. If it has no reason by then, the summary goes to the search.

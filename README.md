@@ -82,7 +82,7 @@ src/fitting.stet says what it means for a dataset to fit a summary, and src/trut
 - The numbers in a `reason` are true of your summary:
   - A value that's called off the scale is one that you gave, and is off it. Too many known values, a minimum above the maximum and a sample of one are only named when they're so.
   - The limits on a range, a median, a mean or a spread hold for every dataset that has the figures which the reason takes as given, and nothing within them would be printed as your figure. A range and a median take the count, the scale and the extremes as given. A mean takes everything but the spread, and a spread takes everything else.
-  - Each clash of a `:crowded` reason needs more values than the count. Wherever the middle and the extremes could go for their own figures, one of the clashes follows from them and the known values.
+  - Each clash of a `:crowded` reason needs more values than the count, and counts none off the scale. Wherever the middle and the extremes could go for their own figures, one of the clashes follows from them and the known values.
 - `fits` is true exactly when the values have the stated size, stay on the scale, contain the known values and reproduce each figure at its rounding.
 - No two datasets in a result have the same values, in any order.
 - A result's shapes are worked out from exactly its own datasets. The least and the greatest skewness and kurtosis are what was measured for the datasets that they name, and no other dataset's measure is beyond them. The measuring itself is only tested.
@@ -94,9 +94,9 @@ src/fitting.stet says what it means for a dataset to fit a summary, and src/trut
 
 - Reading a figure from its text.
 - That the right figure is blamed. If no dataset has the figures that a reason takes as given, any limits would count as true. So for a mean or a spread, drawn summaries are checked by finding such a dataset.
-- The `explanation`. On drawn summaries, each of its numbers is compared with one that's worked out from the reason, and an argument from odd or even alone is worked through. It's proved that a limit only counts as exact when no digit was lost, but printing the digits and the "…" is tested.
+- The `explanation`. On drawn summaries, each of its numbers is compared with one that's worked out from the reason, and an argument from odd or even alone is worked through. A crowding's is read back, for the figures that it names and the order of its clashes. It's proved that a limit only counts as exact when no digit was lost, but printing the digits and the "…" is tested.
 - That a one-sided limit on a spread is reached, unless it's said to be possibly loose. For drawn summaries, a dataset with exactly that spread is found and checked.
-- Which of several true reasons is given, how tight its other limits are, and that a `:crowded` reason lists no clash that can't arise. Small summaries are compared with a list of every dataset, or of every place for the middle and the extremes.
+- Which of several true reasons is given, how tight its other limits are, and that each clash of a `:crowded` reason comes from some place for the middle and the extremes. Small summaries are compared with a list of every dataset, or of every place for the middle and the extremes.
 - That a false summary is refuted, and not left inconclusive. Of 3,000 small false ones, 2,990 are. One more test takes nearly all the work that the arithmetic is allowed.
 - That the search finds a dataset when there is one, and that a seed repeats. It can miss, mostly when a handful of values on a very wide scale have to give a spread to many digits.
 - Each dataset's skewness and kurtosis, and the frequencies. They're compared with exact sums and counts of the datasets in the same result.

@@ -58,6 +58,10 @@ pub fn lay_out(count: Int, scale: Span, ranks: [Rank], known: [Int]) -> Layout {
     clash.at_or_below + clash.above > count and follows(clash, count, scale, ranks, known)
   }
 
+  claim if result is :clash(clash) and (every rank in ranks { rank.position >= 0 }) {
+    clash.at_or_below >= 1
+  }
+
   claim every values: List<Int> {
     if is_ascending(known) and obey(values, count, scale, ranks, known) {
       result is :bands(found) and fill(free_part(values, known), found)

@@ -38,7 +38,7 @@ pub fn explain(summary: Summary, reason: Reason, may_be_loose: Bool) -> Text {
     :range(gap) =>
       "With this count, scale and extremes, the range is {sides(gap, range => "{range}")}."
     :median(gap) => explain_median(summary, gap)
-    :crowded(clashes) => explain_crowding(count, clashes)
+    :crowded(clashes) => explain_crowding(summary, clashes)
     :mean(gap) => explain_mean(summary, gap)
     :spread(gap) => explain_spread(summary, gap, may_be_loose)
   }
@@ -52,13 +52,30 @@ fn explain_median(summary: Summary, gap: Gap) -> Text {
     + "So it's {limits}, and can't be {median}."
 }
 
-fn explain_crowding(count: Int, clashes: [Clash]) -> Text {
-  cases = clashes.map(clash => {
+const clashes_to_spell_out = 3
+
+fn explain_crowding(summary: Summary, clashes: [Clash]) -> Text {
+  in_order = clashes.sorted_by(clash => clash.threshold)
+  cases = in_order.first_items(clashes_to_spell_out).map(clash => {
     "{clash.at_or_below} at or below {clash.threshold} and {clash.above} above it"
   })
 
-  "The known values, the median and the extremes need more than {count.with_noun("value")}: "
-    + "{cases.join(", or ")}."
+  var text = "The {stated_positions(summary)} need more than {summary.count.with_noun("value")}"
+  if clashes.size > cases.size { text.add(", in one of {clashes.size} ways. For example") }
+  "{text}: {cases.join(", or ")}."
+}
+
+// Lists the figures that can be part of a crowding, as in "median, the minimum and the range".
+fn stated_positions(summary: Summary) -> Text {
+  var names = List<Text>()
+  if not summary.known.is_empty() { names.push("known values") }
+  if summary.median is not none { names.push("median") }
+  if summary.minimum is not none { names.push("minimum") }
+  if summary.maximum is not none { names.push("maximum") }
+  if summary.range is not none { names.push("range") }
+
+  last = names.pop() else panic("only stated figures can clash")
+  if names.is_empty() { last } else { "{names.join(", the ")} and the {last}" }
 }
 
 fn explain_mean(summary: Summary, gap: Gap) -> Text {

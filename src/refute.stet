@@ -46,6 +46,7 @@ pub fn refute(target: Target) -> Refutation? {
 // Finds a figure that's wrong by itself, or against the scale and the stated extremes.
 fn direct_conflict(target: Target) -> Reason? {
   claim if result is some(reason) { is_true_of(reason, target.summary) }
+  claim if result is none { has_room_for_known(target.summary) }
   claim every values: List<Int> {
     if is_fit(target.summary, values) { result is none }
   } by {
@@ -77,6 +78,11 @@ fn direct_conflict(target: Target) -> Reason? {
   :median(try middle_sums.gap_at(target.middle_sums))
 }
 
+spec fn has_room_for_known(summary: Summary) -> Bool {
+  summary.known.size <= summary.count
+    and every value in summary.known { summary.scale.low <= value <= summary.scale.high }
+}
+
 fn possible_ranges(target: Target) -> Ladder {
   claim every values: List<Int> {
     if fits_extremes(target.summary, values) { result.has(values[values.size - 1] - values[0]) }
@@ -92,10 +98,13 @@ fn possible_ranges(target: Target) -> Ladder {
 
 // Finds that the known values, the median and the extremes clash, wherever the last two go.
 fn crowding(target: Target) -> Reason? {
+  proved require has_room_for_known(target.summary)
   claim if result is some(reason) { is_true_of(reason, target.summary) }
   claim every values: List<Int> {
     if fits_positions(target.summary, values) { result is none }
   }
+
+  scale = target.summary.scale
 
   // A clash doesn't depend on the total, so cutting along that would only repeat the work.
   var pending: List<Region> = [Region { ..Region.whole(target), total: Span.only(0) }]
@@ -108,6 +117,7 @@ fn crowding(target: Target) -> Reason? {
     }
 
     invariant every clash in clashes { clash.at_or_below + clash.above > target.summary.count }
+    invariant every clash in clashes { scale.low <= clash.threshold < scale.high }
     invariant every placing: Placing {
       if placing.suits(target.summary) {
         (any open in pending { open.has(placing) })
@@ -117,7 +127,16 @@ fn crowding(target: Target) -> Reason? {
 
     region = pending.pop() else return :crowded(clashes.keys())
     if region.lay_out(target) is :clash(clash) {
-      clashes.add(clash)
+      prove every placing: Placing {
+        if placing.suits(target.summary) and placing.forces(clash, target.summary) {
+          scale.low <= clash.threshold < scale.high
+        }
+      } by {
+        forced_clash_is_on_scale(clash, target.summary, placing)
+      }
+
+      // Any other clash is for an upper middle value that's off the scale, so it can't arise.
+      if scale.low <= clash.threshold < scale.high { clashes.add(clash) }
       continue
     }
 
@@ -127,6 +146,12 @@ fn crowding(target: Target) -> Reason? {
   }
 
   none
+}
+
+proof fn forced_clash_is_on_scale(clash: Clash, summary: Summary, placing: Placing) {
+  require has_room_for_known(summary), placing.suits(summary), placing.forces(clash, summary)
+  require clash.at_or_below >= 1, clash.at_or_below + clash.above > summary.count
+  claim summary.scale.low <= clash.threshold < summary.scale.high
 }
 
 fn rule_out_every_case(target: Target) -> Reason? {

@@ -204,6 +204,7 @@ pub fn Region.examine(self, target: Target) -> Finding {
 // Returns the bands of the free values, or why there's no place for them. The total plays no part.
 pub fn Region.lay_out(self, target: Target) -> Layout {
   claim if result is :clash(clash) { clash.at_or_below + clash.above > target.summary.count }
+  claim if result is :clash(clash) { clash.at_or_below >= 1 }
   claim every placing: Placing {
     if result is :clash(clash) and placing.suits(target.summary) and @has(placing) {
       placing.forces(clash, target.summary)

@@ -84,8 +84,8 @@ pub spec fn misses_spread(gap: Gap, summary: Summary) -> Bool {
 // Where the extremes and the middle of a dataset might be. No dataset has to have them.
 pub data Placing { smallest: Value, lower_middle: Value, upper_middle: Value, largest: Value }
 
-// Each clash needs too many values, with part of the scale on each side of its threshold, and one of
-// them follows wherever the extremes and the middle go.
+// Each clash needs too many values, with part of the scale on each side of its threshold, and one
+// of them follows wherever the extremes and the middle go.
 pub spec fn crowd_every_placing(clashes: [Clash], summary: Summary) -> Bool {
   (every clash in clashes { clash.at_or_below + clash.above > summary.count })
     and (every clash in clashes { summary.scale.low <= clash.threshold < summary.scale.high })

@@ -60,7 +60,7 @@ test "a median, a range and known values are explained" {
     == "With this count, scale and extremes, the range is at most 4."
 
   expect why_not(Summary { ..ratings(5), median: printed("4.0"), known: [5, 6, 7] })
-    == "The known values, the median and the extremes need more than 5 values: "
+    == "The known values and the median need more than 5 values: "
       + "3 at or below 4 and 3 above it."
 
   expect why_not(Summary { ..ratings(5), known: [9] })
@@ -83,7 +83,7 @@ test "a summary that contradicts itself is explained" {
 
 test "each of several clashes is explained" {
   expect why_not(Summary { ..ratings(7), range: 0, known: [1, 1, 7] })
-    == "The known values, the median and the extremes need more than 7 values: "
+    == "The known values and the range need more than 7 values: "
       + "2 at or below 4 and 7 above it, or 7 at or below 4 and 1 above it."
 }
 
@@ -94,6 +94,21 @@ fn five_points(count: fitdata.Count) -> Summary {
 test "a crowding is explained by the figures that were stated" {
   expect why_not(Summary { ..five_points(10), range: 1, known: [1, 5] })
     .starts_with("The known values and the range need more than 10 values: ")
+}
+
+test "a crowding names every figure that was stated" {
+  summary = Summary {
+    ..five_points(3),
+    known: [2, 4],
+    median: printed("2"),
+    minimum: 1,
+    maximum: 5,
+    range: 4,
+  }
+
+  expect why_not(summary).starts_with(
+    "The known values, the median, the minimum, the maximum and the range need more than 3 values: "
+  )
 }
 
 test "a crowding isn't explained by values off the scale" {
