@@ -63,6 +63,8 @@ Give a `Figure` as it was printed, since "3.50" says more than "3.5", along with
 - **`:impossible`** has a `reason` to match on, and an `explanation` to print. Its limits are true. A one-sided limit on a spread is also one that some dataset reaches, for up to 200 values on a scale of up to 101 points. Beyond that size, it's either reached or the explanation ends with "The real limit may be tighter." Limits on both sides of a spread, and limits on a mean, can be loose, so they don't show how far off the figure is.
 - **`:inconclusive`** means that the arithmetic didn't rule the summary out, and the search found nothing. It's no evidence against the summary. Try more `patience`, or state the mean.
 
+With no spread stated, the first dataset is an ordinary one. Its SD is about a third of the way from the least that the other figures allow to the greatest: about 15 for 30 marks from 0 to 100 with a mean of 70. If none is found near there, any dataset that fits will do, so this never makes a summary inconclusive. The later datasets range over every spread, so that a reviewer sees the extremes. **If you're a teacher and want several ordinary datasets, state a spread.**
+
 `Options` has `wanted` (10 by default), `seed` and `patience`, which is how many attempts in a row may find nothing new. One that finds no case to build from counts as about 100. The same seed gives the same datasets, so change it for fresh ones.
 
 `refute(summary)` does just the arithmetic, and `fits(summary, values)` checks data that you already have.
@@ -99,5 +101,6 @@ src/fitting.stet says what it means for a dataset to fit a summary, and src/trut
 - Which of several true reasons is given, how tight its other limits are, and that each clash of a `:crowded` reason comes from some place for the middle and the extremes. Small summaries are compared with a list of every dataset, or of every place for the middle and the extremes.
 - That a false summary is refuted, and not left inconclusive. Of 3,000 small false ones, 2,990 are. One more test takes nearly all the work that the arithmetic is allowed.
 - That the search finds a dataset when there is one, and that a seed repeats. It can miss, mostly when a handful of values on a very wide scale have to give a spread to many digits.
+- That the first dataset has an ordinary spread when none is stated, and that the later ones range widely.
 - Each dataset's skewness and kurtosis, and the frequencies. They're compared with exact sums and counts of the datasets in the same result.
 - That nothing overflows within the limits.

@@ -29,6 +29,12 @@ pub table Axis {
 // case, in that it has their least and their greatest sum of squares that could fit.
 pub data Room { bands: List<Band>, totals: Span, scatters: Span }
 
+// Returns the first and the last of the room's scatters that are `wanted`, or else an empty span.
+pub fn Room.scatters_within(self, wanted: Span, target: Target) -> Span {
+  step = if @totals.width() == 0 { 2 * target.summary.count } else { 1 }
+  Ladder { span: @scatters, step }.within(wanted)
+}
+
 pub type Finding =
   | room(Room)
   | crowded

@@ -3,6 +3,7 @@
 import random { Rng }
 import ./build { build }
 import ./fitting { is_fit }
+import ./ordinary { ordinary_scatters }
 import ./region { Axis, Region, Room }
 import ./span { Span }
 import ./target { Target }
@@ -34,6 +35,9 @@ const cost_of_no_case = 100
 // this many attempts in a row have found nothing new.
 const choosy_attempts = 10
 
+// How many attempts each span of ordinary scatters gets.
+const ordinary_attempts = 5
+
 // Returns up to `options.wanted` datasets, each in ascending order.
 pub fn search(target: Target, options: Options) -> Search {
   claim result.datasets.size <= options.wanted
@@ -44,13 +48,17 @@ pub fn search(target: Target, options: Options) -> Search {
 
   patience = options.patience else max(200_000 / (target.summary.count + 100), 20)
   var rng = random.new(options.seed), found = Set<List<Int>>(), attempts = 0, fruitless = 0
+  if target.summary.spread is none and ordinary_dataset(target, options.seed) is some(values) {
+    found.add(values)
+  }
+
   while found.size < options.wanted and fruitless < patience {
     invariant every values in found { is_fit(target.summary, values) }
 
     attempts += 1
     fruitless += 1
 
-    room = pick_case(target, fruitless <= choosy_attempts, edit rng) else {
+    room = pick_case(target, target.scatters, fruitless <= choosy_attempts, edit rng) else {
       fruitless += cost_of_no_case
       continue
     }
@@ -58,7 +66,6 @@ pub fn search(target: Target, options: Options) -> Search {
     // The first dataset isn't pulled out of shape, for callers who only want one.
     pull = if found.is_empty() { no_pull } else { Pull.random(edit rng) }
     values = draw(target, room, pull, edit rng) else continue
-    if not target.accepts(values) { panic("a dataset was built that doesn't fit its summary") }
     if not found.has(values) {
       found.add(values)
       fruitless = 0
@@ -68,12 +75,31 @@ pub fn search(target: Target, options: Options) -> Search {
   Search { datasets: found.keys(), attempts }
 }
 
-// Cuts the regions down to a single case, taking a random half each time.
-fn pick_case(target: Target, prefers_close_middles: Bool, edit rng: Rng) -> Room? {
+// Looks for a dataset with an ordinary spread. It has its own attempts and random numbers, so if it
+// finds none, the search goes just as it would have without it.
+fn ordinary_dataset(target: Target, seed: Int) -> List<Int>? {
+  claim if result is some(values) { is_fit(target.summary, values) }
+
+  var rng = random.stream(seed, 1)
+  for wanted in ordinary_scatters(target.summary) {
+    for _ in 0..ordinary_attempts {
+      var room = pick_case(target, wanted, true, edit rng) else break
+      room.scatters = room.scatters_within(wanted, target)
+      if draw(target, room, no_pull, edit rng) is some(values) { return values }
+    }
+  }
+
+  none
+}
+
+// Cuts the regions down to a single case that allows a `wanted` scatter, taking a random half each
+// time.
+fn pick_case(target: Target, wanted: Span, prefers_close_middles: Bool, edit rng: Rng) -> Room? {
   var pending: List<Region> = [Region.whole(target)]
   for _ in 0..regions_per_attempt {
     region = try pending.pop()
     :room(room) = region.examine(target) else continue
+    if room.scatters_within(wanted, target).is_empty() { continue }
     axis = region.widest_axis(target) else return room
     (lower, upper) = region.halves(axis)
 
@@ -87,6 +113,8 @@ fn pick_case(target: Target, prefers_close_middles: Bool, edit rng: Rng) -> Room
 
 // Tries to make a dataset for a single case.
 fn draw(target: Target, room: Room, pull: Pull, edit rng: Rng) -> List<Int>? {
+  claim if result is some(values) { is_fit(target.summary, values) }
+
   total = room.totals.low
   squares = Span {
     low: target.free_squares(total, room.scatters.low),
@@ -99,5 +127,6 @@ fn draw(target: Target, room: Room, pull: Pull, edit rng: Rng) -> List<Int>? {
   var values = draft.values()
   for value in target.known { values.push(value) }
   values.sort_by_int(value => value)
+  if not target.accepts(values) { panic("a dataset was built that doesn't fit its summary") }
   values
 }
