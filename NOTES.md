@@ -21,6 +21,7 @@
 - A search that finds nothing is no reason, even if it tried everything. A summary that the arithmetic allows and no dataset fits is inconclusive.
 - "-0.0" is read as "0.0", so a mean of 0.03 fits it.
 - With no spread stated, the first dataset's SD is about a third of the way from the least that the other figures allow to the greatest. If none is found near there, any dataset that fits will do, so this never makes a summary inconclusive. The later datasets range over every spread.
+- If the mean is left open too, that first dataset leans toward a mean that leaves its values room, so that they don't pile up at an end of the scale.
 - A summary that contradicts itself, such as by a known value off the scale, is impossible with a reason. It isn't an error.
 - One value has no sample spread, so stating one is impossible. Its population spread is 0.
 - A negative spread or range is impossible, unless the spread could be 0 at its rounding.

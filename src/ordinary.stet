@@ -21,13 +21,16 @@ pub fn ordinary_scatters(summary: Summary) -> List<Span> {
   greatest = reach(summary, :greatest, cuts_to_estimate).reached else return []
   if greatest <= least { return [] }
 
-  way = root(greatest) - root(least)
+  way = way_across(Span { low: least, high: greatest })
   aim = root(least) + ordinary_share * way
   tolerances[..].map(share => Span {
     low: square(aim - share * way) + 1,
     high: square(aim + share * way),
   })
 }
+
+// Returns the distance from the least SD of some scatters to the greatest, times a fixed number.
+pub fn way_across(scatters: Span) -> F64 { root(scatters.high) - root(scatters.low) }
 
 // The root of a scatter is a fixed multiple of the SD, whether a sample's or a population's.
 fn root(scatter: i128) -> F64 { F64(scatter).sqrt() }

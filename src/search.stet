@@ -3,7 +3,7 @@
 import random { Rng }
 import ./build { build }
 import ./fitting { is_fit }
-import ./ordinary { ordinary_scatters }
+import ./ordinary { ordinary_scatters, way_across }
 import ./region { Axis, Region, Room }
 import ./span { Span }
 import ./target { Target }
@@ -37,6 +37,9 @@ const choosy_attempts = 10
 
 // How many attempts each span of ordinary scatters gets.
 const ordinary_attempts = 5
+
+// How many cases each of those attempts chooses from.
+const cases_to_compare = 12
 
 // Returns up to `options.wanted` datasets, each in ascending order.
 pub fn search(target: Target, options: Options) -> Search {
@@ -83,13 +86,25 @@ fn ordinary_dataset(target: Target, seed: Int) -> List<Int>? {
   var rng = random.stream(seed, 1)
   for wanted in ordinary_scatters(target.summary) {
     for _ in 0..ordinary_attempts {
-      var room = pick_case(target, wanted, true, edit rng) else break
+      var room = pick_roomy_case(target, wanted, edit rng) else break
       room.scatters = room.scatters_within(wanted, target)
       if draw(target, room, no_pull, edit rng) is some(values) { return values }
     }
   }
 
   none
+}
+
+// A case that allows few spreads, such as a total near its limit, piles the values up at the ends
+// of their bands. So this takes the one that allows the most, out of several.
+fn pick_roomy_case(target: Target, wanted: Span, edit rng: Rng) -> Room? {
+  var best = try pick_case(target, wanted, true, edit rng)
+  for _ in 1..cases_to_compare {
+    room = pick_case(target, wanted, true, edit rng) else break
+    if way_across(room.scatters) > way_across(best.scatters) { best = room }
+  }
+
+  best
 }
 
 // Cuts the regions down to a single case that allows a `wanted` scatter, taking a random half each

@@ -30,6 +30,11 @@ test "a teacher's first dataset has an ordinary spread, and few marks at the end
   expect not has_a_quarter_at_the_ends(values)
 }
 
+test "with no mean either, the first dataset still has few marks at the ends" {
+  summary = Summary { ..marks(), mean: none, median: each(none, some(Figure("70", :exact))) }
+  expect not has_a_quarter_at_the_ends(first_for(summary, each(0..100)))
+}
+
 test "the later datasets range over every spread" {
   sds = datasets_for(marks(), Options { wanted: 200 }).map(values => population_sd(values))
   expect sds.size == 200 and 12.0 <= sds[0] <= 19.0
