@@ -32,10 +32,20 @@ fn draw_and_check(count: fitdata.Count, scale: Scale, mean: F64, sd: F64, median
   }
 }
 
+// With a mean of 0, the SD can be from 0 to the top of the scale.
+fn draw_an_ordinary_one(count: fitdata.Count, scale: Scale) {
+  summary = Summary { count, scale, mean: Figure("0", :exact) }
+  :found(findings) = fitdata.fit(summary, Options { wanted: 1 }) else panic("nothing was found")
+  var squares = 0.0
+  for value in findings.datasets[0] { squares += F64(value).powi(2) }
+  check(0.3 < (squares / F64(count)).sqrt() / F64(scale.high) < 0.37, "an ordinary spread")
+}
+
 fn main() {
   widest = Scale { low: -1_000_000_000, high: 1_000_000_000 }
   draw_and_check(1_000_000, Scale { low: 1, high: 7 }, 3.11, 1.6, 3)
   draw_and_check(1_000_000, widest, 52_000.12, 31_000.55, 41_000)
+  draw_an_ordinary_one(1_000_000, widest)
 
   // Refuting needs no dataset, so it can take the greatest count.
   largest = Summary { count: 1_000_000_000, scale: widest, mean: printed("0.00") }
@@ -48,4 +58,14 @@ fn main() {
       is not none,
     "a verdict",
   )
+
+  narrow = Summary {
+    count: 1_000_000_000,
+    scale: widest,
+    range: 1_000,
+    spread: :sample_sd(printed("900000000")),
+  }
+
+  refutation = fitdata.refute(narrow) else panic("it wasn't refuted")
+  check(refutation.explanation.ends_with("The real limit may be tighter."), "a loose limit")
 }
