@@ -71,6 +71,7 @@ pub fn lay_out(count: Int, scale: Span, ranks: [Rank], known: [Int]) -> Layout {
   free = count - known.size
   var limits = List<Limit>()
   for rank in ranks {
+    // Each limit comes from a rank, which is how an empty band is traced back to a clash.
     invariant if is_ascending(known) {
       every earlier in limits {
         any source in ranks { is_limit_of(earlier, source, known) }

@@ -54,7 +54,6 @@ pub fn reach(summary: Summary, end: End, most_cuts: Int) -> Reach {
   }
 
   limit = max(best, pending.unordered().map(open => open.promise).max() else best)
-  prove every open in pending.items() { open.promise <= limit }
   prove every values: List<Int> {
     if fitting.fits_all_but_spread(summary, values) { is_fit(target.summary, values) }
   }

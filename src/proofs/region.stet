@@ -58,6 +58,8 @@ proof fn scatter_is_bounded(
   prove scatter(values)
     == count * (target.known_squares + squares) - (first + extra) * (first + extra)
 
+  // Each side writes the scatter as its bound, a part whose sign is known, and a slope times
+  // `extra`.
   bands.squares_are_at_least(rest, free, level)
   above_least = squares - least_squares - (2 * level + 1) * extra
   prove above_least >= 0 and above_least % 2 == 0
