@@ -36,9 +36,10 @@ const cost_of_no_case = 100
 const choosy_attempts = 10
 
 // How many attempts each span of ordinary scatters gets.
-const ordinary_attempts = 5
+const ordinary_attempts = 20
 
-// How many cases each of those attempts chooses from.
+// How many cases the first of those attempts chooses from. The others take any case, since the
+// roomiest may have no dataset in the span.
 const cases_to_compare = 12
 
 // Returns up to `options.wanted` datasets, each in ascending order.
@@ -85,8 +86,14 @@ fn ordinary_dataset(target: Target, seed: Int) -> List<Int>? {
 
   var rng = random.stream(seed, 1)
   for wanted in ordinary_scatters(target.summary) {
-    for _ in 0..ordinary_attempts {
-      var room = pick_roomy_case(target, wanted, edit rng) else break
+    for attempt in 0..ordinary_attempts {
+      picked = if attempt == 0 {
+        pick_roomy_case(target, wanted, edit rng)
+      } else {
+        pick_case(target, wanted, attempt < choosy_attempts, edit rng)
+      }
+
+      var room = picked else break
       room.scatters = room.scatters_within(wanted, target)
       if draw(target, room, no_pull, edit rng) is some(values) { return values }
     }

@@ -63,6 +63,18 @@ test "a spread of 0 isn't taken for one that's near a third of a short way" {
   expect population_sd(first_for(summary, each(-6..6))) == 0.5
 }
 
+test "an ordinary spread is found when the roomiest case doesn't have one" {
+  // A total of 8 allows the most spreads, but only gives scatters of 16 and 36.
+  summary = Summary {
+    count: 5,
+    scale: Scale { low: 1, high: 4 },
+    mean: Figure("2", :half_up),
+    median: Figure("1", :exact),
+  }
+
+  expect first_for(summary, each(0..20)) == [1, 1, 1, 3, 3]
+}
+
 // Returns how far the values' SD is from a third of the way, as a share of the way.
 fn miss(values: [Int], least: F64, greatest: F64) -> F64 {
   ((population_sd(values) - least) / (greatest - least) - 1.0 / 3.0).abs()
