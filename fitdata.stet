@@ -21,6 +21,7 @@ pub type NotAFigure = figure.NotAFigure
 pub type Summary = summary.Summary
 pub type Count = summary.Count
 pub type Value = summary.Value
+pub type Items = summary.Items
 pub type Scale = summary.Scale
 pub type Spread = summary.Spread
 pub type Options = search.Options
@@ -35,8 +36,9 @@ pub type Clash = layout.Clash
 
 pub type Outcome = found(Findings) | impossible(Refutation) | inconclusive(Inconclusive)
 
-// At least one dataset, each in ascending order, and no two the same. If there are fewer than were
-// wanted, the search found no more, which doesn't show that there are no more.
+// At least one dataset, each with a total for each person in ascending order, and no two the same.
+// If there are fewer than were wanted, the search found no more, which doesn't show that there are
+// no more.
 pub data Findings { datasets: List<List<Int>>, shapes: Shapes }
 
 // The arithmetic didn't rule the summary out, and the search found no dataset. The summary may be
@@ -91,8 +93,8 @@ pub fn fit(summary: Summary, options: Options = Options {}) -> Outcome {
   :found(Findings { shapes: shapes.shapes_of(datasets), datasets })
 }
 
-// Returns true if the values, in any order, have the summary's size, stay on its scale, contain its
-// known values and reproduce each of its figures.
+// Returns true if the values, which are totals in any order, have the summary's size, stay on its
+// scale, contain its known values and reproduce each of its figures.
 pub fn fits(summary: Summary, values: [Int]) -> Bool {
   claim result == is_fit(summary, values.sorted())
 

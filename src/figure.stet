@@ -71,7 +71,7 @@ internal const beyond_reach: i128 = 10_000_000_000_000_000_000_000_000_000_000_0
 
 // Returns the whole numbers n for which n / `denominator` rounds to this figure. If there are none,
 // the span's ends are the nearest on either side, with `high` just below `low`.
-internal fn Figure.numerators(self, denominator: Int) -> Span {
+internal fn Figure.numerators(self, denominator: i128) -> Span {
   require denominator >= 1
   claim result.marks_a_place()
   claim every n: i128 {
@@ -82,7 +82,7 @@ internal fn Figure.numerators(self, denominator: Int) -> Span {
 }
 
 // Does the same for the square root of n / `denominator`.
-internal fn Figure.numerators_under_root(self, denominator: Int) -> Span {
+internal fn Figure.numerators_under_root(self, denominator: i128) -> Span {
   require denominator >= 1
   claim result.marks_a_place()
   claim every n: i128 {
@@ -180,7 +180,7 @@ fn Edge.signed_square(self) -> Edge {
 }
 
 // Returns the n for which n / `denominator` is between `lower` / `one` and `upper` / `one`.
-fn whole_numbers_between(lower: Edge, upper: Edge, denominator: Int, one: Integer) -> Span {
+fn whole_numbers_between(lower: Edge, upper: Edge, denominator: i128, one: Integer) -> Span {
   proved require one.value() > 0 and denominator >= 1 and are_in_order(lower, upper)
   claim result.marks_a_place()
   claim every n: i128 {
@@ -189,8 +189,9 @@ fn whole_numbers_between(lower: Edge, upper: Edge, denominator: Int, one: Intege
     }
   }
 
-  least = lower.halves.mul_int(denominator).add_int(if lower.is_included { 0 } else { 1 })
-  most = upper.halves.mul_int(denominator).sub_int(if upper.is_included { 0 } else { 1 })
+  bottom = Integer.from_i128(denominator)
+  least = lower.halves.mul(bottom).add_int(if lower.is_included { 0 } else { 1 })
+  most = upper.halves.mul(bottom).sub_int(if upper.is_included { 0 } else { 1 })
   Span { low: quotient(least, one, :ceiling), high: quotient(most, one, :floor) }
 }
 

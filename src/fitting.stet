@@ -4,7 +4,8 @@
 import ./figure { beyond_reach }
 import ./summary { Summary }
 
-// The values are in ascending order, and everything that the summary says is true of them.
+// The values are people's totals in ascending order, and everything that the summary says is true
+// of them.
 pub spec fn is_fit(summary: Summary, values: [Int]) -> Bool {
   fits_all_but_spread(summary, values) and gives_spread(summary, scatter(values))
 }
@@ -18,7 +19,7 @@ pub spec fn fits_positions(summary: Summary, values: [Int]) -> Bool {
   count = summary.count
   fits_extremes(summary, values)
     and includes(values, summary.known)
-    and (summary.range is none or summary.range == values[count - 1] - values[0])
+    and gives_range(summary, values[count - 1] - values[0])
     and gives_median(summary, values[(count - 1) / 2] + values[count / 2])
 }
 
@@ -26,9 +27,17 @@ pub spec fn fits_extremes(summary: Summary, values: [Int]) -> Bool {
   count = summary.count
   values.size == count
     and is_ascending(values)
-    and (every value in values { summary.scale.low <= value <= summary.scale.high })
-    and (summary.minimum is none or summary.minimum == values[0])
-    and (summary.maximum is none or summary.maximum == values[count - 1])
+    and (every value in values { is_on_scale(summary, value) })
+    and gives_minimum(summary, values[0])
+    and gives_maximum(summary, values[count - 1])
+}
+
+pub spec fn lowest_total(summary: Summary) -> Int { summary.items * summary.scale.low }
+
+pub spec fn highest_total(summary: Summary) -> Int { summary.items * summary.scale.high }
+
+pub spec fn is_on_scale(summary: Summary, total: Int) -> Bool {
+  lowest_total(summary) <= total <= highest_total(summary)
 }
 
 pub spec fn is_ascending(values: [Int]) -> Bool {
@@ -51,25 +60,44 @@ pub spec fn scatter(values: [Int]) -> Int {
   values.size * sum_of_squares(values) - values.sum() * values.sum()
 }
 
+pub spec fn gives_minimum(summary: Summary, total: Int) -> Bool {
+  minimum = summary.minimum else return true
+  total == minimum * summary.items
+}
+
+pub spec fn gives_maximum(summary: Summary, total: Int) -> Bool {
+  maximum = summary.maximum else return true
+  total == maximum * summary.items
+}
+
+pub spec fn gives_range(summary: Summary, distance: Int) -> Bool {
+  range = summary.range else return true
+  distance == range * summary.items
+}
+
 pub spec fn gives_mean(summary: Summary, total: Int) -> Bool {
   mean = summary.mean else return true
-  mean.is_rounding_of(total, summary.count, false)
+  mean.is_rounding_of(total, summary.count * summary.items, false)
 }
 
 pub spec fn gives_median(summary: Summary, middle_sum: Int) -> Bool {
   median = summary.median else return true
-  median.is_rounding_of(middle_sum, 2, false)
+  median.is_rounding_of(middle_sum, 2 * summary.items, false)
 }
 
 pub spec fn gives_spread(summary: Summary, scatter: Int) -> Bool {
   spread = summary.spread else return true
   count = summary.count
+
+  // Dividing each total by the items divides their variance by this.
+  shrink = summary.items * summary.items
   match spread {
-    :sample_sd(sd) => count > 1 and sd.is_rounding_of(scatter, count * (count - 1), true)
-    :population_sd(sd) => sd.is_rounding_of(scatter, count * count, true)
+    :sample_sd(sd) => count > 1 and sd.is_rounding_of(scatter, count * (count - 1) * shrink, true)
+    :population_sd(sd) => sd.is_rounding_of(scatter, count * count * shrink, true)
     :sample_variance(variance) =>
-      count > 1 and variance.is_rounding_of(scatter, count * (count - 1), false)
-    :population_variance(variance) => variance.is_rounding_of(scatter, count * count, false)
+      count > 1 and variance.is_rounding_of(scatter, count * (count - 1) * shrink, false)
+    :population_variance(variance) =>
+      variance.is_rounding_of(scatter, count * count * shrink, false)
   }
 }
 

@@ -89,7 +89,7 @@ fn explain_mean(summary: Summary, gap: Gap) -> Text {
 fn explain_spread(summary: Summary, gap: Gap, may_be_loose: Bool) -> Text {
   spread = summary.spread else panic("only a stated spread is blamed")
   name = if spread.is_sd() { "standard deviation" } else { "variance" }
-  denominator = spread.denominator(summary.count)
+  denominator = spread.denominator(summary.count, summary.items)
   limits = sides(gap, scatter => approximate(scatter, denominator, spread.is_sd(), spread.figure()))
   cause = match (gap.below, gap.above) {
     (some(_), none) => "Even with the values as far apart as the other figures allow"
@@ -121,7 +121,7 @@ fn sides(gap: Gap, show: fn(i128) -> Text) -> Text {
 
 // Shows a fraction, or its square root, to two more places than `stated` has. If there are more
 // digits than that, they're replaced by "…". Rounding them could make it look as if it fitted.
-fn approximate(numerator: i128, denominator: Int, is_root: Bool, stated: Figure) -> Text {
+fn approximate(numerator: i128, denominator: i128, is_root: Bool, stated: Figure) -> Text {
   places = Size(stated.places + 2)
   one = Nat.from_u64(10).pow(if is_root { 2 * places } else { places })
   scaled = Integer.from_i128(numerator).magnitude.mul(one)
@@ -134,13 +134,14 @@ fn approximate(numerator: i128, denominator: Int, is_root: Bool, stated: Figure)
 
 // Rounds a fraction, or its square root, down to a whole number, and says whether it was one
 // already.
-fn cut_off(numerator: Nat, denominator: Int, is_root: Bool) -> (Nat, Bool) {
+fn cut_off(numerator: Nat, denominator: i128, is_root: Bool) -> (Nat, Bool) {
   require denominator >= 1
 
   spec kept = result.0.value()
   claim result.1 == (denominator * (if is_root { kept * kept } else { kept }) == numerator.value())
 
-  division = numerator.div_rem(Nat.from_u64(u64(denominator))) else panic("a denominator isn't 0")
+  division =
+    numerator.div_rem(Integer.from_i128(denominator).magnitude) else panic("a denominator isn't 0")
   units = if is_root { division.quotient.sqrt() } else { copy division.quotient }
   is_whole = division.remainder.is_zero() and (not is_root or units.mul(units) == division.quotient)
   proof units.mul(units).equals_by_value(division.quotient)

@@ -1,6 +1,9 @@
 // Looks for an arithmetic reason why no dataset can fit a summary. Nothing here builds a dataset.
 
-import ./fitting { fits_all_but_spread, fits_extremes, fits_positions, is_fit, scatter }
+import ./fitting {
+  fits_all_but_spread, fits_extremes, fits_positions, highest_total, is_fit, is_on_scale,
+  lowest_total, scatter,
+}
 import ./ladder { Gap, Ladder }
 import ./layout { Clash }
 import ./reach { reach }
@@ -62,17 +65,14 @@ fn direct_conflict(target: Target) -> Reason? {
     return :off_scale(value)
   }
 
-  if summary.minimum is some(minimum) and not scale.has(minimum) { return :off_scale(minimum) }
-  if summary.maximum is some(maximum) and not scale.has(maximum) { return :off_scale(maximum) }
+  if target.smallest().is_empty() { return :off_scale(Int(target.minimums.low)) }
+  if target.largest().is_empty() { return :off_scale(Int(target.maximums.low)) }
   if target.smallest().low > target.largest().high { return :minimum_above_maximum }
-  if summary.spread is some(spread) and spread.denominator(summary.count) == 0 {
+  if summary.spread is some(spread) and spread.denominator(summary.count, summary.items) == 0 {
     return :sample_of_one
   }
 
-  if summary.range is some(range)
-      and possible_ranges(target).gap_at(Span.only(range)) is some(gap) {
-    return :range(gap)
-  }
+  if possible_ranges(target).gap_at(target.ranges) is some(gap) { return :range(gap) }
 
   middle_sums = target.possible_middle_sums()
   :median(try middle_sums.gap_at(target.middle_sums))
@@ -80,7 +80,7 @@ fn direct_conflict(target: Target) -> Reason? {
 
 spec fn has_room_for_known(summary: Summary) -> Bool {
   summary.known.size <= summary.count
-    and every value in summary.known { summary.scale.low <= value <= summary.scale.high }
+    and every value in summary.known { is_on_scale(summary, value) }
 }
 
 fn possible_ranges(target: Target) -> Ladder {
@@ -104,7 +104,7 @@ fn crowding(target: Target) -> Reason? {
     if fits_positions(target.summary, values) { result is none }
   }
 
-  scale = target.summary.scale
+  scale = target.scale()
 
   // A clash doesn't depend on the total, so cutting along that would only repeat the work.
   var pending: List<Region> = [Region { ..Region.whole(target), total: Span.only(0) }]
@@ -151,7 +151,7 @@ fn crowding(target: Target) -> Reason? {
 proof fn forced_clash_is_on_scale(clash: Clash, summary: Summary, placing: Placing) {
   require has_room_for_known(summary), placing.suits(summary), placing.forces(clash, summary)
   require clash.at_or_below >= 1, clash.at_or_below + clash.above > summary.count
-  claim summary.scale.low <= clash.threshold < summary.scale.high
+  claim lowest_total(summary) <= clash.threshold < highest_total(summary)
 }
 
 fn rule_out_every_case(target: Target) -> Reason? {
@@ -234,7 +234,7 @@ fn one_sided_limit(summary: Summary, gap: Gap) -> Limit? {
     is_true_of(:spread(limit.gap), summary)
   }
 
-  points = summary.scale.high - summary.scale.low + 1
+  points = summary.possible_totals().width() + 1
   is_ordinary = summary.count <= ordinary_count and points <= ordinary_points
   cuts = if is_ordinary { Int.max_value() } else { cuts_to_tighten }
 

@@ -57,8 +57,8 @@ pub spec fn Finding.is_true_of(self, target: Target, values: [Int]) -> Bool {
 // is wrong count as having the nearest total that's right, since a reason has to be true of them
 // too.
 pub spec fn Region.covers(self, target: Target, values: [Int]) -> Bool {
-  least = max(target.totals.low, target.summary.count * target.summary.scale.low)
-  most = min(target.totals.high, target.summary.count * target.summary.scale.high)
+  least = max(target.totals.low, target.summary.count * target.scale().low)
+  most = min(target.totals.high, target.summary.count * target.scale().high)
   @covers_positions(values)
     and (least > most or @total.low <= max(least, min(values.sum(), most)) <= @total.high)
 }
@@ -92,8 +92,8 @@ pub fn Region.whole(target: Target) -> Region {
   count = target.summary.count
   scale = target.scale()
   var smallest = target.smallest()
-  if target.summary.range is some(range) {
-    smallest = smallest.within(target.largest().shifted(-i128(range)))
+  if target.summary.range is not none {
+    smallest = smallest.within(target.largest().shifted(-target.ranges.low))
   }
 
   middle_sum = target.possible_middle_sums().within(target.middle_sums)
@@ -182,8 +182,8 @@ pub fn Region.examine(self, target: Target) -> Finding {
   prove every values: List<Int> {
     if fits_positions(target.summary, values) and @covers(target, values) {
       bands.fill(layout.free_part(values, target.known), free)
-        and target.summary.count * target.summary.scale.low <= reach.low <= values.sum()
-        and values.sum() <= reach.high <= target.summary.count * target.summary.scale.high
+        and target.summary.count * target.scale().low <= reach.low <= values.sum()
+        and values.sum() <= reach.high <= target.summary.count * target.scale().high
         and target.totals.has(i128(values.sum())) == gives_mean(target.summary, values.sum())
         and 0 <= scatter(values) < beyond_reach
         and target.scatters.has(i128(scatter(values)))
@@ -194,7 +194,7 @@ pub fn Region.examine(self, target: Target) -> Finding {
     layout.free_part_is_the_rest(values, target.known)
     bands.total_is_bounded(layout.free_part(values, target.known), free)
     bands.totals_are_on_scale(layout.free_part(values, target.known), free, target.scale())
-    fitting.total_is_on_scale(target.known, target.summary.scale.low, target.summary.scale.high)
+    fitting.total_is_on_scale(target.known, target.scale().low, target.scale().high)
   }
 
   if Ladder { span: reach }.gap_at(target.totals) is some(gap) { return :wrong_total(gap) }
@@ -241,7 +241,10 @@ fn Region.ranks(self, target: Target) -> [Rank; 4] {
 
   count = target.summary.count
   var largest = target.largest()
-  if target.summary.range is some(range) { largest = largest.within(@smallest.shifted(range)) }
+  if target.summary.range is not none {
+    largest = largest.within(@smallest.shifted(target.ranges.low))
+  }
+
   upper_middle = Span {
     low: @middle_sum.low - @lower_middle.high,
     high: @middle_sum.high - @lower_middle.low,

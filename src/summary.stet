@@ -1,13 +1,23 @@
 // What a caller knows about a dataset.
 
 import ./figure { Figure }
+import ./span { Span }
 
 // These limits keep the count times a sum of squares within 128 bits.
 pub type Count = Int where 1 <= it <= 1_000_000_000
 pub type Value = Int where -1_000_000_000 <= it <= 1_000_000_000
 
-// The values that are allowed, including both ends. Neither end has to occur.
+// How many answers each person's score is the mean of.
+pub type Items = Int where 1 <= it <= 1_000
+
+// The answers that are allowed, including both ends. Neither end has to occur.
 pub data Scale { low: Value, high: Value } where low <= high
+
+// Returns true if every total of this many answers is within a billion of 0, as a summary's must
+// be.
+pub fn Scale.can_total(self, items: Items) -> Bool {
+  -1_000_000_000 <= items * @low and items * @high <= 1_000_000_000
+}
 
 // A sample's variance divides by one less than the count, and a population's by the count.
 pub type Spread =
@@ -16,17 +26,24 @@ pub type Spread =
   | sample_variance(Figure)
   | population_variance(Figure)
 
-// A statistic that's left out can be anything.
+// A dataset has one value for each person, which is the total of their answers. The statistics are
+// of the scores, which are those totals divided by `items`. One that's left out can be anything.
 pub data Summary {
   count: Count,
   scale: Scale,
+  items: Items = 1,
   mean: Figure? = none,
   spread: Spread? = none,
   median: Figure? = none,  // With an even count, it's halfway between the two middle values.
   minimum: Value? = none,
   maximum: Value? = none,
   range: Int? = none,       // The maximum minus the minimum.
-  known: List<Value> = [],  // A value that's listed twice occurs at least twice.
+  known: List<Value> = [],  // Totals. One that's listed twice occurs at least twice.
+} where scale.can_total(items)
+
+// Returns the totals that a person can have.
+internal fn Summary.possible_totals(self) -> Span {
+  Span { low: @items * @scale.low, high: @items * @scale.high }
 }
 
 internal fn Spread.figure(self) -> Figure {
@@ -38,8 +55,9 @@ internal fn Spread.figure(self) -> Figure {
 
 internal fn Spread.is_sd(self) -> Bool { self is :sample_sd(_) | :population_sd(_) }
 
-// Returns what a dataset's scatter (see Target) is divided by to give its variance. That's 0 for a
-// sample of one, which has no variance.
-internal fn Spread.denominator(self, count: Count) -> Int {
-  if self is :sample_sd(_) | :sample_variance(_) { count * (count - 1) } else { count * count }
+// Returns what a dataset's scatter (see Target) is divided by to give the variance of its scores.
+// That's 0 for a sample of one, which has no variance.
+internal fn Spread.denominator(self, count: Count, items: Items) -> i128 {
+  divisor = if self is :sample_sd(_) | :sample_variance(_) { count - 1 } else { count }
+  i128(count) * divisor * (items * items)
 }

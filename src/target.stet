@@ -2,13 +2,15 @@
 
 import ./figure { beyond_reach }
 import ./fitting {
-  fits_extremes, fits_positions, gives_mean, gives_median, gives_spread, includes, is_ascending,
-  is_fit, sum_of_squares,
+  fits_extremes, fits_positions, gives_maximum, gives_mean, gives_median, gives_minimum,
+  gives_range, gives_spread, includes, is_ascending, is_fit, sum_of_squares,
 }
 import ./ladder { Ladder }
 import ./span { Span }
-import ./summary { Count, Spread, Summary }
+import ./summary { Count, Items, Spread, Summary }
 
+// From here on, a person's total is just a *value*, and a *total* is the sum of a dataset's values.
+//
 // A dataset's *scatter* is its count times its sum of squares, minus the square of its total. It's
 // a whole number, and a fixed multiple of the variance.
 pub type Target {
@@ -18,7 +20,10 @@ pub type Target {
   pub readonly known_squares: i128,
   pub readonly totals: Span,
   pub readonly scatters: Span,
-  pub readonly middle_sums: Span,  // Twice the median.
+  pub readonly middle_sums: Span,  // The two middle values added up, or twice the middle one.
+  pub readonly minimums: Span,
+  pub readonly maximums: Span,
+  pub readonly ranges: Span,
 }
   claim is_ascending(@known) and is_permutation(@known, @summary.known)
   claim @known_total == @known.sum() and @known_squares == sum_of_squares(@known)
@@ -32,30 +37,54 @@ pub type Target {
   claim every sum: i128 {
     if -beyond_reach < sum < beyond_reach { @middle_sums.has(sum) == gives_median(@summary, sum) }
   }
+  claim @minimums.marks_a_place() and @maximums.marks_a_place() and @ranges.marks_a_place()
+  claim every value: i128 {
+    if -beyond_reach < value < beyond_reach {
+      @minimums.has(value) == gives_minimum(@summary, value)
+        and @maximums.has(value) == gives_maximum(@summary, value)
+        and @ranges.has(value) == gives_range(@summary, value)
+    }
+  }
 
 const anything = Span { low: -beyond_reach, high: beyond_reach }
 
 pub fn Target.new(summary: Summary) -> Target {
   claim result.summary == summary
 
+  items = summary.items
   known = summary.known.sorted()
   Target {
     summary,
     known,
     known_total: total_of(known),
     known_squares: squares_of(known),
-    totals: if summary.mean is some(mean) { mean.numerators(summary.count) } else { anything },
-    scatters: if summary.spread is some(spread) {
-      scatters(spread, summary.count)
+    totals: if summary.mean is some(mean) {
+      mean.numerators(summary.count * items)
     } else {
       anything
     },
-    middle_sums: if summary.median is some(median) { median.numerators(2) } else { anything },
+    scatters: if summary.spread is some(spread) {
+      scatters(spread, summary.count, items)
+    } else {
+      anything
+    },
+    middle_sums: if summary.median is some(median) {
+      median.numerators(2 * items)
+    } else {
+      anything
+    },
+    minimums: values_scoring(summary.minimum, items),
+    maximums: values_scoring(summary.maximum, items),
+    ranges: values_scoring(summary.range, items),
   }
 }
 
-fn scatters(spread: Spread, count: Count) -> Span {
-  denominator = spread.denominator(count)
+fn values_scoring(whole: Int?, items: Items) -> Span {
+  if whole is some(score) { Span.only(i128(score) * items) } else { anything }
+}
+
+fn scatters(spread: Spread, count: Count, items: Items) -> Span {
+  denominator = spread.denominator(count, items)
   if denominator == 0 { return Span { low: 1, high: 0 } }
   figure = spread.figure()
   if spread.is_sd() {
@@ -73,7 +102,7 @@ pub proof fn Target.holds_for(self, values: [Int]) {
   count = @summary.count
   claim includes(values, @known)
   claim (@totals.low <= values.sum() <= @totals.high) == gives_mean(@summary, values.sum())
-  claim count * @summary.scale.low <= values.sum() <= count * @summary.scale.high
+  claim count * @scale().low <= values.sum() <= count * @scale().high
   claim 0 <= fitting.scatter(values) < beyond_reach
   claim (@scatters.low <= fitting.scatter(values) <= @scatters.high)
     == gives_spread(@summary, fitting.scatter(values))
@@ -82,16 +111,12 @@ pub proof fn Target.holds_for(self, values: [Int]) {
   fitting.sums_are_within_reach(values)
 }
 
-pub fn Target.scale(self) -> Span { Span { low: @summary.scale.low, high: @summary.scale.high } }
+pub fn Target.scale(self) -> Span { @summary.possible_totals() }
 
 // Returns what the smallest value can be, going only by the scale and the stated minimum.
-pub fn Target.smallest(self) -> Span {
-  if @summary.minimum is some(minimum) { Span.only(minimum) } else { @scale() }
-}
+pub fn Target.smallest(self) -> Span { @scale().within(@minimums) }
 
-pub fn Target.largest(self) -> Span {
-  if @summary.maximum is some(maximum) { Span.only(maximum) } else { @scale() }
-}
+pub fn Target.largest(self) -> Span { @scale().within(@maximums) }
 
 // With an odd count, the two middle values are the same one, so their sum is even.
 pub fn Target.possible_middle_sums(self) -> Ladder {
@@ -124,10 +149,8 @@ pub fn Target.accepts(self, values: [Int]) -> Bool {
 
   smallest = values[0]
   largest = values[count - 1]
-  if smallest < @summary.scale.low or largest > @summary.scale.high { return false }
-  if @summary.minimum is some(minimum) and smallest != minimum { return false }
-  if @summary.maximum is some(maximum) and largest != maximum { return false }
-  if @summary.range is some(range) and largest - smallest != range { return false }
+  if not (@smallest().has(smallest) and @largest().has(largest)) { return false }
+  if not @ranges.has(i128(largest) - smallest) { return false }
 
   proof fitting.sums_are_within_reach(values)
   total = total_of(values)

@@ -3,8 +3,9 @@
 
 import ./figure { beyond_reach }
 import ./fitting {
-  fits_all_but_spread, fits_extremes, fits_positions, gives_mean, gives_median, gives_spread,
-  how_many_up_to, scatter,
+  fits_all_but_spread, fits_extremes, fits_positions, gives_maximum, gives_mean, gives_median,
+  gives_minimum, gives_range, gives_spread, highest_total, how_many_up_to, is_on_scale,
+  lowest_total, scatter,
 }
 import ./ladder { Gap }
 import ./layout { Clash }
@@ -14,14 +15,12 @@ import ./summary { Summary, Value }
 pub spec fn is_true_of(reason: Reason, summary: Summary) -> Bool {
   match reason {
     :too_many_known => summary.known.size > summary.count
-    :off_scale(value) =>
-      is_given(value, summary) and (value < summary.scale.low or value > summary.scale.high)
+    :off_scale(value) => is_given(value, summary) and not is_on_scale(summary, value)
     :minimum_above_maximum =>
       summary.minimum is some(minimum) and summary.maximum is some(maximum) and minimum > maximum
     :sample_of_one =>
       summary.count == 1 and summary.spread is some(:sample_sd(_) | :sample_variance(_))
-    :range(gap) =>
-      limits_range(gap, summary) and summary.range is some(range) and not gap.allows(range)
+    :range(gap) => limits_range(gap, summary) and misses_range(gap, summary)
     :median(gap) => limits_middle_sum(gap, summary) and misses_median(gap, summary)
     :crowded(clashes) => crowd_every_placing(clashes, summary)
     :mean(gap) => limits_total(gap, summary) and misses_mean(gap, summary)
@@ -31,8 +30,8 @@ pub spec fn is_true_of(reason: Reason, summary: Summary) -> Bool {
 
 spec fn is_given(value: Int, summary: Summary) -> Bool {
   (any known in summary.known { known == value })
-    or (summary.minimum is some(minimum) and minimum == value)
-    or (summary.maximum is some(maximum) and maximum == value)
+    or (summary.minimum is some(minimum) and minimum * summary.items == value)
+    or (summary.maximum is some(maximum) and maximum * summary.items == value)
 }
 
 // Each of these says that a gap's limits hold for every dataset that has the figures which its
@@ -63,6 +62,14 @@ pub spec fn limits_scatter(gap: Gap, summary: Summary) -> Bool {
 }
 
 // Each of these says that nothing within a gap's limits is printed as the stated figure.
+pub spec fn misses_range(gap: Gap, summary: Summary) -> Bool {
+  every distance: i128 {
+    if -beyond_reach < distance < beyond_reach and gap.allows(distance) {
+      not gives_range(summary, distance)
+    }
+  }
+}
+
 pub spec fn misses_median(gap: Gap, summary: Summary) -> Bool {
   every sum: i128 {
     if -beyond_reach < sum < beyond_reach and gap.allows(sum) { not gives_median(summary, sum) }
@@ -88,7 +95,9 @@ pub data Placing { smallest: Value, lower_middle: Value, upper_middle: Value, la
 // of them follows wherever the extremes and the middle go.
 pub spec fn crowd_every_placing(clashes: [Clash], summary: Summary) -> Bool {
   (every clash in clashes { clash.at_or_below + clash.above > summary.count })
-    and (every clash in clashes { summary.scale.low <= clash.threshold < summary.scale.high })
+    and (every clash in clashes {
+      lowest_total(summary) <= clash.threshold < highest_total(summary)
+    })
     and every placing: Placing {
       if placing.suits(summary) {
         any clash in clashes { placing.forces(clash, summary) }
@@ -99,16 +108,14 @@ pub spec fn crowd_every_placing(clashes: [Clash], summary: Summary) -> Bool {
 // The placing gives the stated extremes, range and median. The middle is only held to the extremes
 // that were stated, so a summary whose median is beyond its range still has placings.
 pub spec fn Placing.suits(self, summary: Summary) -> Bool {
-  lowest = summary.minimum else summary.scale.low
-  highest = summary.maximum else summary.scale.high
-  summary.scale.low <= @smallest <= @largest <= summary.scale.high
-    and lowest <= @lower_middle <= @upper_middle <= highest
-    and summary.scale.low <= lowest
-    and highest <= summary.scale.high
+  lowest_total(summary) <= @smallest <= @largest <= highest_total(summary)
+    and lowest_total(summary) <= @lower_middle <= @upper_middle <= highest_total(summary)
+    and (@smallest <= @lower_middle or gives_minimum(summary, @lower_middle))
+    and (@upper_middle <= @largest or gives_maximum(summary, @upper_middle))
     and (summary.count % 2 == 0 or @lower_middle == @upper_middle)
-    and (summary.minimum is none or summary.minimum == @smallest)
-    and (summary.maximum is none or summary.maximum == @largest)
-    and (summary.range is none or summary.range == @largest - @smallest)
+    and gives_minimum(summary, @smallest)
+    and gives_maximum(summary, @largest)
+    and gives_range(summary, @largest - @smallest)
     and gives_median(summary, @lower_middle + @upper_middle)
 }
 

@@ -27,7 +27,8 @@ fn placings(summary: Summary, margin: Int) -> List<List<Pin>> {
   for lower in scale.low..=highest {
     for upper in lower - margin..=highest + margin {
       if count % 2 == 1 and upper != lower { continue }
-      if summary.median is some(median) and not model.median_of([lower, upper]).rounds_to(median) {
+      if summary.median is some(median)
+          and not model.median_of([lower, upper], summary.items).rounds_to(median) {
         continue
       }
 

@@ -59,8 +59,9 @@ test "a search that fails is inconclusive, even if nothing fits" {
 
 test "a small summary gets datasets exactly when some fit" (seed: Int) {
   var rng = random.new(seed)
+  scoring = each(model.Scoring.all)
   for _ in 0..5 {
-    summary = model.small_summary(edit rng)
+    summary = scoring.small_summary(edit rng)
     datasets = datasets_for(summary, Options { wanted: 3, seed, patience: 200 })
     expect_fitting_and_distinct(summary, datasets)
     expect datasets.is_empty() == model.all_that_fit(summary).is_empty()

@@ -1,6 +1,6 @@
 // A slow, plain model of the spec. It uses the package's types, and none of its code.
 
-import fitdata { Count, Figure, Rounding, Scale, Spread, Summary, Value }
+import fitdata { Count, Figure, Items, Rounding, Scale, Spread, Summary, Value }
 import random { Rng }
 
 // A statistic's exact value: `top` / `bottom`, or the square root of that.
@@ -38,21 +38,40 @@ pub fn Exact.rounds_to(self, figure: Figure) -> Bool {
   @printed(figure.places, figure.rounding).has(figure.units)
 }
 
-pub fn mean_of(values: [Int]) -> Exact { Exact { top: values.sum(), bottom: values.size } }
-
-pub fn median_of(values: [Int]) -> Exact {
-  sorted = values.sorted()
-  half = sorted.size / 2
-  if sorted.size % 2 == 1 { return Exact { top: sorted[half], bottom: 1 } }
-  Exact { top: sorted[half - 1] + sorted[half], bottom: 2 }
+// Each of these is a figure of the scores, which are the values divided by `items`.
+pub fn mean_of(values: [Int], items: Int) -> Exact {
+  Exact { top: values.sum(), bottom: values.size * items }
 }
 
-// Adds up the squared distances from the mean, each stretched by the count to make it whole.
-pub fn spread_of(values: [Int], is_sample: Bool, is_root: Bool) -> Exact {
+pub fn median_of(values: [Int], items: Int) -> Exact {
+  sorted = values.sorted()
+  half = sorted.size / 2
+  if sorted.size % 2 == 1 { return Exact { top: sorted[half], bottom: items } }
+  Exact { top: sorted[half - 1] + sorted[half], bottom: 2 * items }
+}
+
+// Adds up the squared distances from the mean, each stretched to make it whole.
+pub fn spread_of(values: [Int], items: Int, is_sample: Bool, is_root: Bool) -> Exact {
   count = values.size
   total = values.sum()
   top = values.sum(value => (count * value - total).pow(2))
-  Exact { top, bottom: count * count * if is_sample { count - 1 } else { count }, is_root }
+  Exact { top, bottom: (count * items).pow(2) * if is_sample { count - 1 } else { count }, is_root }
+}
+
+fn minimum_of(values: [Int], items: Int) -> Exact {
+  Exact { top: values.sorted()[0], bottom: items }
+}
+
+fn maximum_of(values: [Int], items: Int) -> Exact {
+  Exact { top: values.sorted()[values.size - 1], bottom: items }
+}
+
+fn range_of(values: [Int], items: Int) -> Exact {
+  Exact { top: maximum_of(values, items).top - minimum_of(values, items).top, bottom: items }
+}
+
+fn Exact.whole(self) -> Int? {
+  if @top % @bottom == 0 { @top / @bottom } else { none }
 }
 
 // This is the number that a `:spread` reason puts limits on.
@@ -60,37 +79,50 @@ pub fn scatter_of(values: [Int]) -> Int {
   values.size * values.sum(value => value * value) - values.sum().pow(2)
 }
 
-fn has_spread(values: [Int], spread: Spread) -> Bool {
+fn has_spread(values: [Int], items: Int, spread: Spread) -> Bool {
   match spread {
-    :sample_sd(figure) => values.size > 1 and spread_of(values, true, true).rounds_to(figure)
-    :population_sd(figure) => spread_of(values, false, true).rounds_to(figure)
-    :sample_variance(figure) => values.size > 1 and spread_of(values, true, false).rounds_to(figure)
-    :population_variance(figure) => spread_of(values, false, false).rounds_to(figure)
+    :sample_sd(figure) => values.size > 1 and spread_of(values, items, true, true).rounds_to(figure)
+    :population_sd(figure) => spread_of(values, items, false, true).rounds_to(figure)
+    :sample_variance(figure) =>
+      values.size > 1 and spread_of(values, items, true, false).rounds_to(figure)
+    :population_variance(figure) => spread_of(values, items, false, false).rounds_to(figure)
   }
 }
 
+// Returns the scale of the totals of this many answers.
+pub fn totals_on(scale: Scale, items: Int) -> Scale {
+  Scale { low: Value(items * scale.low), high: Value(items * scale.high) }
+}
+
 pub fn fits(summary: Summary, values: [Int]) -> Bool {
+  items = summary.items
+  totals = totals_on(summary.scale, items)
   if values.size != summary.count { return false }
-  if not values.all(value => summary.scale.low <= value <= summary.scale.high) { return false }
-  if summary.mean is some(mean) and not mean_of(values).rounds_to(mean) { return false }
-  if summary.spread is some(spread) and not has_spread(values, spread) { return false }
-  if summary.median is some(median) and not median_of(values).rounds_to(median) { return false }
-  if summary.minimum is not none and values.min() != summary.minimum { return false }
-  if summary.maximum is not none and values.max() != summary.maximum { return false }
-  if summary.range is some(range) and range_of(values) != range { return false }
+  if not values.all(value => totals.low <= value <= totals.high) { return false }
+  if summary.mean is some(mean) and not mean_of(values, items).rounds_to(mean) { return false }
+  if summary.spread is some(spread) and not has_spread(values, items, spread) { return false }
+  if summary.median is some(median) and not median_of(values, items).rounds_to(median) {
+    return false
+  }
+
+  if summary.minimum is some(minimum) and minimum_of(values, items).whole() != Int(minimum) {
+    return false
+  }
+
+  if summary.maximum is some(maximum) and maximum_of(values, items).whole() != Int(maximum) {
+    return false
+  }
+
+  if summary.range is some(range) and range_of(values, items).whole() != range { return false }
   summary.known.all(known => {
     values.count(value => value == known) >= summary.known.count(value => value == known)
   })
 }
 
-fn range_of(values: [Int]) -> Int {
-  sorted = values.sorted()
-  sorted[sorted.size - 1] - sorted[0]
-}
-
 // Lists every dataset that fits, each in ascending order.
 pub fn all_that_fit(summary: Summary) -> List<List<Int>> {
-  ascending_lists(summary.count, summary.scale.low, summary.scale.high)
+  totals = totals_on(summary.scale, summary.items)
+  ascending_lists(summary.count, totals.low, totals.high)
     .filter(values => { fits(summary, values) })
 }
 
@@ -105,13 +137,13 @@ pub fn ascending_lists(size: Int, low: Int, high: Int) -> List<List<Int>> {
 }
 
 // Returns a true summary of the values, with a random choice of statistics and rounding.
-pub fn describe(values: [Int], scale: Scale, edit rng: Rng) -> Summary {
-  var summary = Summary { count: Count(values.size), scale }
-  if rng.chance(0.8) { summary.mean = print(mean_of(values), edit rng) }
-  if rng.chance(0.5) { summary.median = print(median_of(values), edit rng) }
-  if rng.chance(0.3) { summary.minimum = values.min() }
-  if rng.chance(0.3) { summary.maximum = values.max() }
-  if rng.chance(0.3) { summary.range = range_of(values) }
+pub fn describe(values: [Int], scale: Scale, edit rng: Rng, items: Items = 1) -> Summary {
+  var summary = Summary { count: Count(values.size), scale, items }
+  if rng.chance(0.8) { summary.mean = print(mean_of(values, items), edit rng) }
+  if rng.chance(0.5) { summary.median = print(median_of(values, items), edit rng) }
+  if rng.chance(0.3) { summary.minimum = minimum_of(values, items).whole() }
+  if rng.chance(0.3) { summary.maximum = maximum_of(values, items).whole() }
+  if rng.chance(0.3) { summary.range = range_of(values, items).whole() }
   if rng.chance(0.4) {
     summary.known = rng.sample(values, Size(rng.between(1, 4))).map(value => Value(value))
   }
@@ -119,7 +151,7 @@ pub fn describe(values: [Int], scale: Scale, edit rng: Rng) -> Summary {
   if rng.chance(0.8) {
     is_sample = values.size > 1 and rng.chance(0.5)
     is_root = rng.chance(0.7)
-    figure = print(spread_of(values, is_sample, is_root), edit rng)
+    figure = print(spread_of(values, items, is_sample, is_root), edit rng)
     summary.spread = match (is_sample, is_root) {
       (true, true) => :sample_sd(figure)
       (false, true) => :population_sd(figure)
@@ -146,8 +178,31 @@ pub fn small_summary(edit rng: Rng) -> Summary {
   low = rng.between(-3, 2)
   scale = Scale { low: Value(low), high: Value(low + rng.between(0, 5)) }
   count = rng.between(1, 7)
-  var summary = describe(draw(count, scale, edit rng), scale, edit rng)
-  other = describe(draw(count, scale, edit rng), scale, edit rng)
+  with_a_slip(count, scale, 1, edit rng)
+}
+
+// Does the same for scores of up to 20 items.
+fn small_summary_of_scores(edit rng: Rng) -> Summary {
+  items = Items(if rng.chance(0.7) { rng.between(1, 4) } else { rng.between(5, 20) })
+  low = rng.between(-2, 1)
+  width = rng.between(if rng.chance(0.1) { 0 } else { 1 }, max(8 / items, 1))
+  count = rng.between(1, if items * width <= 8 { 5 } else { 3 })
+  with_a_slip(count, Scale { low: Value(low), high: Value(low + width) }, items, edit rng)
+}
+
+pub type Scoring = single | several_items
+
+pub fn Scoring.small_summary(self, edit rng: Rng) -> Summary {
+  match self {
+    :single => small_summary(edit rng)
+    :several_items => small_summary_of_scores(edit rng)
+  }
+}
+
+fn with_a_slip(count: Int, scale: Scale, items: Items, edit rng: Rng) -> Summary {
+  totals = totals_on(scale, items)
+  var summary = describe(draw(count, totals, edit rng), scale, edit rng, items)
+  other = describe(draw(count, totals, edit rng), scale, edit rng, items)
   stray = Value(rng.between(scale.low - 1, scale.high + 1))
   slip = rng.between(-2, 2)
   match rng.below(14) {
@@ -157,7 +212,7 @@ pub fn small_summary(edit rng: Rng) -> Summary {
     4 => summary.minimum = stray
     5 => summary.maximum = stray
     6 => summary.range = stray - scale.low
-    7 => summary.known.append(other.known + [stray])
+    7 => summary.known.append(other.known + [Value(stray * items)])
     8 => if edit summary.mean is some(mean) { mean.units += slip }
     9 => if edit summary.median is some(median) { median.units += slip }
     10 => summary.spread =
@@ -179,4 +234,20 @@ pub fn draw(count: Int, scale: Scale, edit rng: Rng) -> List<Int> {
   }
 
   values
+}
+
+// Has each person answer every item, and returns their totals. People differ, and their answers
+// stay near their own level.
+pub fn survey(count: Int, scale: Scale, items: Int, edit rng: Rng) -> List<Int> {
+  var totals = List<Int>()
+  for level in draw(count, scale, edit rng) {
+    var total = 0
+    for _ in 0..items {
+      total += (level + rng.between(-2, 2)).clamp(scale.low, scale.high)
+    }
+
+    totals.push(total)
+  }
+
+  totals
 }

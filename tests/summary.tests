@@ -41,8 +41,9 @@ test "any list of numbers can be checked" (values: List<Int>) {
 
 test "the check agrees with the model on every small dataset" (seed: Int) {
   var rng = random.new(seed)
-  summary = model.small_summary(edit rng)
-  for values in model.ascending_lists(summary.count, summary.scale.low, summary.scale.high + 1) {
+  summary = each(model.Scoring.all).small_summary(edit rng)
+  totals = model.totals_on(summary.scale, summary.items)
+  for values in model.ascending_lists(summary.count, totals.low, totals.high + 1) {
     expect fits(summary, values) == model.fits(summary, values)
   }
 }

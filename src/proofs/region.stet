@@ -103,7 +103,7 @@ proof fn clash_is_forced(clash: Clash, target: Target, ranks: [Rank], placing: P
   require pins(ranks[0], 0, placing.smallest), pins(ranks[1], count - 1, placing.largest)
   require pins(ranks[2], (count - 1) / 2, placing.lower_middle)
   require pins(ranks[3], count / 2, placing.upper_middle)
-  require target.summary.scale.low <= placing.smallest, placing.largest <= target.summary.scale.high
+  require target.scale().low <= placing.smallest, placing.largest <= target.scale().high
 
   claim placing.forces(clash, target.summary)
 

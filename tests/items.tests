@@ -1,0 +1,114 @@
+// Checks summaries of scores that are the mean of several items.
+
+import fitdata { Count, Figure, Gap, Items, Options, Scale, Summary, Value, fit, fits, refute }
+import random
+import sim
+import tasks
+import ./model
+
+fn printed(text: Str) -> Figure { Figure(text, :half_either) }
+
+fn scores(count: Count, items: Items, low: Value, high: Value) -> Summary {
+  Summary { count, items, scale: Scale { low, high } }
+}
+
+fn datasets_for(summary: Summary, options: Options = Options {}) -> List<List<Int>> {
+  :found(findings) = fit(summary, options) else return []
+  expect findings.datasets.all(values => model.fits(summary, values))
+  findings.datasets.sorted()
+}
+
+fn five_people() -> Summary {
+  Summary { ..scores(5, 3, 1, 5), mean: printed("3.33"), spread: :sample_sd(printed("0.75")) }
+}
+
+test "datasets are in totals, and figures are in scores" {
+  summary =
+    each(five_people(), Summary { ..five_people(), spread: :sample_variance(printed("0.56")) })
+  expect datasets_for(summary) == [[6, 11, 11, 11, 11], [7, 9, 10, 11, 13], [9, 9, 9, 9, 14]]
+}
+
+test "a median is a score, and a known value is a total" {
+  summary = each(
+    Summary { ..five_people(), median: printed("3.33") },
+    Summary { ..five_people(), known: [13] },
+  )
+
+  expect datasets_for(summary) == [[7, 9, 10, 11, 13]]
+}
+
+test "a whole extreme is exactly that score" {
+  expect fit(Summary { ..five_people(), maximum: 4 }) is not :found(_)
+  expect datasets_for(Summary { ..five_people(), minimum: 3 }) == [[9, 9, 9, 9, 14]]
+  expect datasets_for(Summary { ..five_people(), range: 2 }) == [[7, 9, 10, 11, 13]]
+}
+
+test "the frequencies count totals" {
+  :found(findings) = fit(five_people()) else panic("it's possible")
+  expect findings.shapes.frequencies.map(frequency => (frequency.value, frequency.most))
+    == [(6, 1), (7, 1), (9, 4), (10, 1), (11, 4), (13, 1), (14, 1)]
+}
+
+test "a mean that single ratings can't have is found for several items" {
+  summary = Summary { ..scores(20, 3, 1, 7), mean: printed("3.47") }
+  expect datasets_for(summary).map(values => values.sum()) == List.filled(10, 208)
+  expect refute(Summary { ..summary, items: 1 })?.reason == :mean(Gap { below: 69, above: 70 })
+  expect refute(Summary { ..summary, mean: printed("3.46") })?.reason
+    == :mean(Gap { below: 207, above: 208 })
+}
+
+test "a median between two scores needs an even count" {
+  odd = Summary { ..scores(21, 3, 1, 7), median: printed("3.50") }
+  expect refute(odd)?.reason == :median(Gap { below: 20, above: 22 })
+  expect datasets_for(Summary { ..odd, count: 20 }).map(values => values[9] + values[10])
+    == List.filled(10, 21)
+}
+
+test "the greatest SD is that of two equal groups at the lowest and the highest total" {
+  camps = List.filled(25, 4) + List.filled(25, 20)
+  summary = Summary { ..scores(50, 4, 1, 5), spread: :sample_sd(printed("2.10")) }
+  expect refute(summary)?.reason == :spread(Gap { below: model.scatter_of(camps) })
+  expect fits(Summary { ..summary, spread: :sample_sd(printed("2.02")) }, camps)
+  expect not fits(summary, camps)
+}
+
+test "known values can be anywhere among the possible totals" {
+  expect datasets_for(Summary { ..scores(10, 3, 1, 7), known: [3, 21] }).size == 10
+  known = each(2, 22)
+  expect refute(Summary { ..scores(10, 3, 1, 7), known: [Value(known)] })?.reason
+    == :off_scale(known)
+}
+
+test "the limits on the items can be checked first" {
+  expect Items.of(0) is none and Items.of(1_001) is none
+  expect Items.of(1) is not none and Items.of(1_000) is not none
+  expect Scale { low: -1_000_000, high: 1_000_000 }.can_total(1_000)
+  expect not Scale { low: 0, high: 1_000_001 }.can_total(1_000)
+  expect not Scale { low: -1_000_001, high: 0 }.can_total(1_000)
+}
+
+test "a summary outside those limits is refused, as one with a bad count is" {
+  (count, items, high) = each((0, 1, 7), (10, 0, 7), (10, 1_001, 7), (10, 1_000, 1_000_001))
+  sim.allow_panics(1)
+  expect tasks.isolated(
+    () => scores(Count(count), Items(items), 0, Value(high))
+  ) fails tasks.StopReport { .. }
+}
+
+test "the first dataset's scores have an ordinary spread" {
+  summary = Summary { ..scores(30, 10, 0, 10), mean: Figure("7", :exact) }
+  values = datasets_for(summary, Options { wanted: 1, seed: each(0..100) })[0]
+  expect values.sum() == 2_100
+  expect 1.2 <= F64(model.scatter_of(values)).sqrt() / 300.0 <= 1.9
+}
+
+test "a true summary of real answers is reproduced" (seed: Int) {
+  var rng = random.new(seed)
+  items = Items(each(2, 3, 20, 1_000))
+  low = rng.between(-3, 1)
+  scale = Scale { low: Value(low), high: Value(low + rng.between(1, 10)) }
+  values = model.survey(rng.between(1, 60), scale, items, edit rng)
+  summary = model.describe(values, scale, edit rng, items)
+  expect fits(summary, values)
+  expect not datasets_for(summary, Options { wanted: 2, seed, patience: 500 }).is_empty()
+}
