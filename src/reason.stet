@@ -2,21 +2,23 @@
 
 import big { Integer, Nat }
 import decimal
-import ./figure { Figure }
 import ./ladder { Gap }
 import ./layout { Clash }
-import ./summary { Summary }
+import ./summary { Extreme, Summary }
 
+// A reason's numbers go by people's totals, and not by their scores.
 pub type Reason =
   | too_many_known  // More values are known than the dataset has.
-  | off_scale(Int)  // This known value, minimum or maximum isn't on the scale.
+  | off_scale(Int)  // This known value, or whole extreme of single ratings, isn't on the scale.
+  | minimum(Gap)    // The nearest totals that a person can have.
+  | maximum(Gap)
   | minimum_above_maximum
-  | sample_of_one         // A sample's spread divides by the count minus 1, which is 0.
-  | range(Gap)            // The ranges that the scale and the stated extremes allow.
-  | median(Gap)           // Twice the medians that they allow.
+  | sample_of_one  // A sample's spread divides by the count minus 1, which is 0.
+  | range(Gap)  // The ranges that the scale and the stated extremes allow.
+  | median(Gap)  // Twice the medians that they allow.
   | crowded(List<Clash>)  // Wherever the middle and the extremes go, one of these clashes follows.
-  | mean(Gap)             // The totals that everything but the mean and the spread allows.
-  | spread(Gap)           // The values of count × sum of squares − total² that all else allows.
+  | mean(Gap)  // The sums of the totals that everything but the mean and the spread allows.
+  | spread(Gap)  // The values of count × sum of squares − sum² that all else allows.
 
 // A reason, and the same in a sentence or two for people to read.
 pub data Refutation { reason: Reason, explanation: Text }
@@ -31,12 +33,12 @@ pub fn explain(summary: Summary, reason: Reason, may_be_loose: Bool) -> Text {
   count = summary.count
   match reason {
     :too_many_known => "There are {summary.known.size} known values, but the count is {count}."
-    :off_scale(value) =>
-      "The value {value} isn't on the scale from {summary.scale.low} to {summary.scale.high}."
+    :off_scale(value) => explain_off_scale(summary, value)
+    :minimum(gap) => explain_end(summary, :minimum, gap)
+    :maximum(gap) => explain_end(summary, :maximum, gap)
     :minimum_above_maximum => "The minimum is above the maximum."
     :sample_of_one => "A sample's spread divides by the count minus 1, so one value has none."
-    :range(gap) =>
-      "With this count, scale and extremes, the range is {sides(gap, range => "{range}")}."
+    :range(gap) => explain_range(summary, gap)
     :median(gap) => explain_median(summary, gap)
     :crowded(clashes) => explain_crowding(summary, clashes)
     :mean(gap) => explain_mean(summary, gap)
@@ -44,12 +46,61 @@ pub fn explain(summary: Summary, reason: Reason, may_be_loose: Bool) -> Text {
   }
 }
 
+fn explain_off_scale(summary: Summary, value: Int) -> Text {
+  ends = "from {summary.scale.low} to {summary.scale.high}"
+  if summary.items == 1 { return "The value {value} isn't on the scale {ends}." }
+
+  totals = summary.possible_totals()
+  "The known total {value} isn't possible. "
+    + "With {summary.items} items {ends}, totals go from {totals.low} to {totals.high}."
+}
+
+fn explain_end(summary: Summary, end: Extreme, gap: Gap) -> Text {
+  stated = summary.figure_for(end) else panic("only a stated extreme is blamed")
+  limits = sides(gap, total => approximate(total, summary.items, false, stated.places))
+  "Each score is {kind_of_score(summary)}, within the scale. "
+    + "So the {end.name} is {limits}, and can't be {stated}."
+}
+
+fn kind_of_score(summary: Summary) -> Text {
+  if summary.items == 1 { "a whole number" } else { "a whole total divided by {summary.items}" }
+}
+
+fn explain_range(summary: Summary, gap: Gap) -> Text {
+  given = "With this count, scale and extremes, the range is"
+  if summary.items == 1 { return "{given} {sides(gap, range => "{range}")}." }
+
+  range = summary.figure_for(:range) else panic("only a stated range is blamed")
+  limits = sides(gap, distance => approximate(distance, summary.items, false, range.places))
+  "Each score is {kind_of_score(summary)}. {given} {limits}, which can't be {range}."
+}
+
 fn explain_median(summary: Summary, gap: Gap) -> Text {
   median = summary.median else panic("only a stated median is blamed")
-  kind = if summary.count % 2 == 1 { "a whole number" } else { "a whole number or a half" }
-  limits = sides(gap, twice => decimal.text(5 * twice, 1))
-  "The median of {summary.count.with_noun("value")} is {kind}, within the scale and the extremes. "
+  items = summary.items
+  kind = if summary.count % 2 == 1 {
+    kind_of_score(summary)
+  } else if items == 1 {
+    "a whole number or a half"
+  } else {
+    "the sum of two whole totals divided by {2 * items}"
+  }
+
+  limits = sides(gap, twice => {
+    if items == 1 {
+      decimal.text(5 * twice, 1)
+    } else {
+      approximate(twice, 2 * items, false, median.places)
+    }
+  })
+
+  "The median of {summary.count.with_noun(noun(summary))} is {kind}, within the scale and the extremes. "
     + "So it's {limits}, and can't be {median}."
+}
+
+// Returns the word for what the figures are of.
+fn noun(summary: Summary) -> Str {
+  if summary.items == 1 { "value" } else { "score" }
 }
 
 const clashes_to_spell_out = 3
@@ -57,12 +108,19 @@ const clashes_to_spell_out = 3
 fn explain_crowding(summary: Summary, clashes: [Clash]) -> Text {
   in_order = clashes.sorted_by(clash => clash.threshold)
   cases = in_order.first_items(clashes_to_spell_out).map(clash => {
-    "{clash.at_or_below} at or below {clash.threshold} and {clash.above} above it"
+    "{clash.at_or_below} at or below {threshold(summary, clash)} and {clash.above} above it"
   })
 
-  var text = "The {stated_positions(summary)} need more than {summary.count.with_noun("value")}"
+  var text =
+    "The {stated_positions(summary)} need more than {summary.count.with_noun(noun(summary))}"
   if clashes.size > cases.size { text.add(", in one of {clashes.size} ways. For example") }
   "{text}: {cases.join(", or ")}."
+}
+
+fn threshold(summary: Summary, clash: Clash) -> Text {
+  total = clash.threshold
+  if summary.items == 1 { return "{total}" }
+  "a total of {total} (a score of {approximate(total, summary.items, false, 0)})"
 }
 
 // Lists the figures that can be part of a crowding, as in "median, the minimum and the range".
@@ -81,24 +139,33 @@ fn stated_positions(summary: Summary) -> Text {
 fn explain_mean(summary: Summary, gap: Gap) -> Text {
   mean = summary.mean else panic("only a stated mean is blamed")
   totals = sides(gap, total => "{total}")
-  means = sides(gap, total => approximate(total, summary.count, false, mean))
-  "The total is a whole number, and the other figures make it {totals}. "
-    + "Divided by {summary.count}, that gives a mean of {means}, which can't be {mean}."
+  answers = summary.count * summary.items
+  means = sides(gap, total => approximate(total, answers, false, mean.places))
+  sum = if summary.items == 1 { "The total" } else { "The sum of all the totals" }
+  divisor = if summary.items == 1 { "{answers}" } else { "the {answers} answers" }
+  "{sum} is a whole number, and the other figures make it {totals}. "
+    + "Divided by {divisor}, that gives a mean of {means}, which can't be {mean}."
 }
 
 fn explain_spread(summary: Summary, gap: Gap, may_be_loose: Bool) -> Text {
   spread = summary.spread else panic("only a stated spread is blamed")
   name = if spread.is_sd() { "standard deviation" } else { "variance" }
   denominator = spread.denominator(summary.count, summary.items)
-  limits = sides(gap, scatter => approximate(scatter, denominator, spread.is_sd(), spread.figure()))
+  limits =
+    sides(gap, scatter => approximate(scatter, denominator, spread.is_sd(), spread.figure().places))
+  (squares, sum) = if summary.items == 1 {
+    ("squares", "total")
+  } else {
+    ("the squared totals", "sum of the totals")
+  }
+
   cause = match (gap.below, gap.above) {
-    (some(_), none) => "Even with the values as far apart as the other figures allow"
-    (none, some(_)) => "Even with the values as close together as the other figures allow"
-    (some(below), some(above)) if is_one_step_of_parity(summary, above - below) =>
-      "The sum of squares is a whole number, odd or even as the total is. So with the other figures"
+    (some(_), none) => "Even with the {noun(summary)}s as far apart as the other figures allow"
+    (none, some(_)) => "Even with the {noun(summary)}s as close together as the other figures allow"
+    (some(below), some(above)) if is_one_step_of_parity(summary, above - below) => "The sum of {squares} is a whole number, odd or even as the {sum} is. So with the other figures"
     else =>
-      "Each total, with each place for the middle and the extremes, puts limits on the sum of "
-        + "squares, which is also odd or even as the total is. Over all those cases"
+      "Each {sum}, with each place for the middle and the extremes, puts limits on the sum of "
+        + "{squares}, which is also odd or even as the {sum} is. Over all those cases"
   }
 
   caveat = if may_be_loose { " The real limit may be tighter." } else { "" }
@@ -109,7 +176,7 @@ fn explain_spread(summary: Summary, gap: Gap, may_be_loose: Bool) -> Text {
 // count. A wider gap, or one that several totals leave, takes more than that to explain.
 fn is_one_step_of_parity(summary: Summary, gap_width: i128) -> Bool {
   mean = summary.mean else return false
-  mean.numerators(summary.count).width() == 0 and gap_width == 2 * summary.count
+  mean.numerators(summary.count * summary.items).width() == 0 and gap_width == 2 * summary.count
 }
 
 fn sides(gap: Gap, show: fn(i128) -> Text) -> Text {
@@ -119,10 +186,15 @@ fn sides(gap: Gap, show: fn(i128) -> Text) -> Text {
   parts.join(" or ")
 }
 
-// Shows a fraction, or its square root, to two more places than `stated` has. If there are more
+// Shows a fraction, or its square root, to two more places than were stated. If there are more
 // digits than that, they're replaced by "…". Rounding them could make it look as if it fitted.
-fn approximate(numerator: i128, denominator: i128, is_root: Bool, stated: Figure) -> Text {
-  places = Size(stated.places + 2)
+fn approximate(
+  numerator: i128,
+  denominator: i128,
+  is_root: Bool,
+  stated_places: decimal.Places,
+) -> Text {
+  places = Size(stated_places + 2)
   one = Nat.from_u64(10).pow(if is_root { 2 * places } else { places })
   scaled = Integer.from_i128(numerator).magnitude.mul(one)
   (units, is_whole) = cut_off(scaled, denominator, is_root)

@@ -65,8 +65,14 @@ fn direct_conflict(target: Target) -> Reason? {
     return :off_scale(value)
   }
 
-  if target.smallest().is_empty() { return :off_scale(Int(target.minimums.low)) }
-  if target.largest().is_empty() { return :off_scale(Int(target.maximums.low)) }
+  if summary.items == 1 {
+    if summary.minimum is some(minimum) and not scale.has(minimum) { return :off_scale(minimum) }
+    if summary.maximum is some(maximum) and not scale.has(maximum) { return :off_scale(maximum) }
+  }
+
+  possible = Ladder { span: scale }
+  if possible.gap_at(target.minimums) is some(gap) { return :minimum(gap) }
+  if possible.gap_at(target.maximums) is some(gap) { return :maximum(gap) }
   if target.smallest().low > target.largest().high { return :minimum_above_maximum }
   if summary.spread is some(spread) and spread.denominator(summary.count, summary.items) == 0 {
     return :sample_of_one

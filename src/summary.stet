@@ -46,6 +46,19 @@ internal fn Summary.possible_totals(self) -> Span {
   Span { low: @items * @scale.low, high: @items * @scale.high }
 }
 
+pub type Extreme = minimum | maximum | range
+
+// Returns what was stated for one of the extremes, as a figure.
+internal fn Summary.figure_for(self, extreme: Extreme) -> Figure? {
+  whole: Int? = match extreme {
+    :minimum => @minimum
+    :maximum => @maximum
+    :range => @range
+  }
+
+  Figure { units: try whole, places: 0, rounding: :exact }
+}
+
 internal fn Spread.figure(self) -> Figure {
   match self {
     :sample_sd(figure) | :population_sd(figure) => figure

@@ -16,6 +16,8 @@ pub spec fn is_true_of(reason: Reason, summary: Summary) -> Bool {
   match reason {
     :too_many_known => summary.known.size > summary.count
     :off_scale(value) => is_given(value, summary) and not is_on_scale(summary, value)
+    :minimum(gap) => limits_value(gap, summary) and misses_minimum(gap, summary)
+    :maximum(gap) => limits_value(gap, summary) and misses_maximum(gap, summary)
     :minimum_above_maximum =>
       summary.minimum is some(minimum) and summary.maximum is some(maximum) and minimum > maximum
     :sample_of_one =>
@@ -36,6 +38,12 @@ spec fn is_given(value: Int, summary: Summary) -> Bool {
 
 // Each of these says that a gap's limits hold for every dataset that has the figures which its
 // reason takes as given.
+pub spec fn limits_value(gap: Gap, summary: Summary) -> Bool {
+  every total: i128 {
+    if is_on_scale(summary, total) { gap.allows(total) }
+  }
+}
+
 pub spec fn limits_range(gap: Gap, summary: Summary) -> Bool {
   every values: List<Int> {
     if fits_extremes(summary, values) { gap.allows(values[summary.count - 1] - values[0]) }
@@ -62,6 +70,22 @@ pub spec fn limits_scatter(gap: Gap, summary: Summary) -> Bool {
 }
 
 // Each of these says that nothing within a gap's limits is printed as the stated figure.
+pub spec fn misses_minimum(gap: Gap, summary: Summary) -> Bool {
+  every total: i128 {
+    if -beyond_reach < total < beyond_reach and gap.allows(total) {
+      not gives_minimum(summary, total)
+    }
+  }
+}
+
+pub spec fn misses_maximum(gap: Gap, summary: Summary) -> Bool {
+  every total: i128 {
+    if -beyond_reach < total < beyond_reach and gap.allows(total) {
+      not gives_maximum(summary, total)
+    }
+  }
+}
+
 pub spec fn misses_range(gap: Gap, summary: Summary) -> Bool {
   every distance: i128 {
     if -beyond_reach < distance < beyond_reach and gap.allows(distance) {

@@ -1,4 +1,4 @@
-import fitdata { Clash, Figure, Gap, Refutation, Scale, Spread, Summary, refute }
+import fitdata { Clash, Figure, Gap, Refutation, Scale, Summary, refute }
 import random
 import ./model { Exact }
 
@@ -143,6 +143,59 @@ test "a limit that was cut off isn't shown as if it were exact" {
     .ends_with("a mean of at most -0.00…, which can't be 0.")
 }
 
+fn three_items(count: fitdata.Count) -> Summary { Summary { ..ratings(count), items: 3 } }
+
+test "a mean of several items is explained by totals, and limited in scores" {
+  expect why_not(Summary { ..three_items(20), mean: printed("3.46") })
+    == "The sum of all the totals is a whole number, and the other figures make it at most 207 or "
+      + "at least 208. Divided by the 60 answers, that gives a mean of at most 3.4500 or at least "
+      + "3.4666…, which can't be 3.46."
+}
+
+test "a median of several items isn't said to be a whole number or a half" {
+  expect why_not(Summary { ..three_items(21), median: printed("3.50") })
+    == "The median of 21 scores is a whole total divided by 3, within the scale and the extremes. "
+      + "So it's at most 3.3333… or at least 3.6666…, and can't be 3.50."
+
+  expect why_not(Summary { ..three_items(20), median: printed("3.4") })
+    == "The median of 20 scores is the sum of two whole totals divided by 6, within the scale and "
+      + "the extremes. So it's at most 3.333… or at least 3.500, and can't be 3.4."
+}
+
+test "a spread of several items is limited in scores" {
+  expect why_not(Summary { ..five_points(50), items: 4, spread: :sample_sd(printed("2.10")) })
+    == "Even with the scores as far apart as the other figures allow, "
+      + "the standard deviation is at most 2.0203…, which can't be 2.10."
+
+  expect why_not(Summary {
+    ..three_items(5),
+    mean: printed("3.33"),
+    spread: :sample_sd(printed("0.73")),
+  })
+    == "The sum of the squared totals is a whole number, odd or even as the sum of the totals is. "
+      + "So with the other figures, the standard deviation is at most 0.7071… or at least 0.7453…, "
+      + "which can't be 0.73."
+}
+
+test "whole extremes of several items are limited in scores" {
+  expect why_not(Summary { ..three_items(5), maximum: 9 })
+    == "Each score is a whole total divided by 3, within the scale. "
+      + "So the maximum is at most 7.00, and can't be 9."
+
+  expect why_not(Summary { ..three_items(5), minimum: 3, range: 5 })
+    == "Each score is a whole total divided by 3. "
+      + "With this count, scale and extremes, the range is at most 4.00, which can't be 5."
+}
+
+test "a total is called a total" {
+  expect why_not(Summary { ..three_items(10), known: [2] })
+    == "The known total 2 isn't possible. With 3 items from 1 to 7, totals go from 3 to 21."
+
+  expect why_not(Summary { ..three_items(5), median: printed("4.33"), known: [14, 18, 21] })
+    == "The known values and the median need more than 5 scores: "
+      + "3 at or below a total of 13 (a score of 4.33…) and 3 above it."
+}
+
 fn fixed_point(units: Int, places: Int) -> Text {
   one = 10.pow(places)
   fraction = if places == 0 { "" } else { ".{(units.abs() % one).zero_pad(places)}" }
@@ -159,6 +212,8 @@ fn as_limit(exact: Exact, stated: Figure) -> Text {
   "{if exact.top < 0 { "-" } else { "" }}{fixed_point(units, places)}{dots}"
 }
 
+fn exactly(whole: Int) -> Figure { Figure { units: whole, places: 0, rounding: :exact } }
+
 fn limits(gap: Gap, show: fn(Int) -> Text) -> Text {
   match (gap.below, gap.above) {
     (some(below), some(above)) => "at most {show(Int(below))} or at least {show(Int(above))}"
@@ -168,7 +223,9 @@ fn limits(gap: Gap, show: fn(Int) -> Text) -> Text {
   }
 }
 
-fn expect_spread_explained(text: Str, count: Int, spread: Spread, gap: Gap) {
+fn expect_spread_explained(text: Str, summary: Summary, gap: Gap) {
+  count = summary.count
+  spread = summary.spread else panic("it was blamed")
   (name, figure, divisor, is_root) = match spread {
     :sample_sd(figure) => ("standard deviation", figure, count - 1, true)
     :population_sd(figure) => ("standard deviation", figure, count, true)
@@ -176,18 +233,29 @@ fn expect_spread_explained(text: Str, count: Int, spread: Spread, gap: Gap) {
     :population_variance(figure) => ("variance", figure, count, false)
   }
 
-  shown = limits(gap, top => as_limit(Exact { top, bottom: count * divisor, is_root }, figure))
+  bottom = count * divisor * summary.items.pow(2)
+  shown = limits(gap, top => as_limit(Exact { top, bottom, is_root }, figure))
   expect text.ends_with("the {name} is {shown}, which can't be {as_given(figure)}.")
   expect text.contains("as far apart") == (gap.above is none)
   expect text.contains("as close together") == (gap.below is none)
 }
 
 // Reads the clashes back from the text, in the order that it gives them.
-fn spelled_out(text: Str) -> List<Clash> {
+fn spelled_out(text: Str, items: Int) -> List<Clash> {
   words = text.words().list()
   var clashes = List<Clash>()
   for at in 0..words.size {
-    [lower, "at", "or", "below", threshold, "and", upper, "above", ..] = words[at..] else continue
+    [lower, "at", "or", "below", ..] = words[at..] else continue
+    (threshold, upper) = match words[at + 4..] {
+      [value, "and", many, "above", ..] if items == 1 => (value, many)
+      ["a", "total", "of", total, "(a", "score", "of", score, "and", many, "above", ..]
+          if items > 1 => {
+        expect score == "{as_limit(Exact { top: number(total), bottom: items }, exactly(0))})"
+        (total, many)
+      }
+      else => panic("a clash is worded some other way")
+    }
+
     clashes.push(Clash {
       threshold: number(threshold),
       at_or_below: number(lower),
@@ -201,7 +269,9 @@ fn spelled_out(text: Str) -> List<Clash> {
 fn number(word: Str) -> Int { word.to_int() else panic("it isn't a number") }
 
 fn expect_crowding_explained(text: Str, summary: Summary, clashes: [Clash]) {
-  expect text.contains("more than {summary.count} value")
+  expect text.contains(
+    "more than {summary.count} {if summary.items == 1 { "value" } else { "score" }}"
+  )
   expect text.contains("known") == not summary.known.is_empty()
   expect text.contains("median") == (summary.median is not none)
   expect text.contains("minimum") == (summary.minimum is not none)
@@ -209,29 +279,58 @@ fn expect_crowding_explained(text: Str, summary: Summary, clashes: [Clash]) {
   expect text.contains("range") == (summary.range is not none)
   expect not text.contains("extreme") and text.size < 400
 
-  given = spelled_out(text)
+  given = spelled_out(text, summary.items)
+  totals = model.totals_on(summary.scale, summary.items)
   expect given.size == min(clashes.size, 3) and Set.of(given).size == given.size
   expect given.all(clash => clashes.has(clash))
-  expect given.all(clash => summary.scale.low <= clash.threshold < summary.scale.high)
+  expect given.all(clash => totals.low <= clash.threshold < totals.high)
   expect given.map(clash => clash.threshold)
     == clashes.map(clash => clash.threshold).sorted().first_items(3)
 
   expect text.contains(" {clashes.size} ways. For example: ") == (clashes.size > 3)
 }
 
+// Returns how a figure's limits are given, if it's `bottom` times smaller than the reason's
+// numbers.
+fn in_scores(gap: Gap, bottom: Int, stated: Figure?, joint: Str) -> Text {
+  figure = stated else panic("it was blamed")
+  "{limits(gap, top => as_limit(Exact { top, bottom }, figure))}, {joint} can't be {as_given(figure)}."
+}
+
+fn either_form(whole: Int?) -> Figure? { exactly(try whole) }
+
 // Checks that each number in the explanation is the right one, next to the words that name it.
 fn expect_explained(summary: Summary, refutation: Refutation) {
   text = refutation.explanation
-  count = summary.count
+  (count, items) = (summary.count, summary.items)
   match refutation.reason {
     :too_many_known =>
       expect text.contains(" {summary.known.size} known") and text.ends_with("count is {count}.")
+    :off_scale(value) if items > 1 => {
+      totals = model.totals_on(summary.scale, items)
+      expect text.contains("total {value} ")
+      expect text.contains("{items} items from {summary.scale.low} to {summary.scale.high},")
+      expect text.ends_with("totals go from {totals.low} to {totals.high}.")
+    }
     :off_scale(value) => {
       expect text.contains("value {value} ")
       expect text.ends_with("from {summary.scale.low} to {summary.scale.high}.")
     }
+    :minimum(gap) => expect text.ends_with(
+      "minimum is {in_scores(gap, items, either_form(summary.minimum), "and")}"
+    )
+    :maximum(gap) => expect text.ends_with(
+      "maximum is {in_scores(gap, items, either_form(summary.maximum), "and")}"
+    )
     :minimum_above_maximum | :sample_of_one => {}  // These always read the same.
+    :range(gap) if items > 1 =>
+      expect text.ends_with("range is {in_scores(gap, items, either_form(summary.range), "which")}")
     :range(gap) => expect text.ends_with("range is {limits(gap, range => "{range}")}.")
+    :median(gap) if items > 1 => {
+      expect text.contains("median of {count} score") and not text.contains("whole number")
+      expect text.contains("divided by {if count % 2 == 0 { 2 * items } else { items }},")
+      expect text.ends_with("it's {in_scores(gap, 2 * items, summary.median, "and")}")
+    }
     :median(gap) => {
       median = summary.median else panic("it was blamed")
       shown = limits(gap, twice => fixed_point(5 * twice, 1))
@@ -241,20 +340,19 @@ fn expect_explained(summary: Summary, refutation: Refutation) {
     }
     :crowded(clashes) => expect_crowding_explained(text, summary, clashes)
     :mean(gap) => {
-      mean = summary.mean else panic("it was blamed")
-      shown = limits(gap, top => as_limit(Exact { top, bottom: count }, mean))
-      expect text.contains("make it {limits(gap, total => "{total}")}. Divided by {count},")
-      expect text.ends_with("a mean of {shown}, which can't be {as_given(mean)}.")
+      divisor = if items == 1 { "{count}" } else { "the {count * items} answers" }
+      expect text.contains("make it {limits(gap, total => "{total}")}. Divided by {divisor},")
+      expect text.ends_with("a mean of {in_scores(gap, count * items, summary.mean, "which")}")
     }
-    :spread(gap) =>
-      expect_spread_explained(text, count, summary.spread else panic("it was blamed"), gap)
+    :spread(gap) => expect_spread_explained(text, summary, gap)
   }
 }
 
 test "an explanation gives its reason's numbers, each in its own place" (seed: Int) {
   var rng = random.new(seed)
+  scoring = each(model.Scoring.all)
   for _ in 0..50 {
-    summary = model.small_summary(edit rng)
+    summary = scoring.small_summary(edit rng)
     if refute(summary) is some(refutation) { expect_explained(summary, refutation) }
   }
 }
@@ -296,8 +394,9 @@ test "any crowding is explained by the stated figures, and its first clashes" (s
 // spread between the limits. A reader would check the argument this way.
 fn parity_leaves_room(summary: Summary, below: Int, above: Int) -> Bool {
   count = summary.count
-  for total in count * summary.scale.low..=count * summary.scale.high {
-    if summary.mean is some(mean) and not Exact { top: total, bottom: count }.rounds_to(mean) {
+  answers = count * summary.items
+  for total in answers * summary.scale.low..=answers * summary.scale.high {
+    if summary.mean is some(mean) and not Exact { top: total, bottom: answers }.rounds_to(mean) {
       continue
     }
 
@@ -311,15 +410,18 @@ fn parity_leaves_room(summary: Summary, below: Int, above: Int) -> Bool {
 
 test "when odd or even is the whole argument, it gives the limits by itself" (seed: Int) {
   var rng = random.new(seed)
-  scale = Scale { low: -2, high: 8 }
+  (scale, items) = each((Scale { low: -2, high: 8 }, 1), (Scale { low: -1, high: 2 }, 3))
+  totals = model.totals_on(scale, items)
   for _ in 0..100 {
     count = rng.between(2, 12)
-    truth = model.describe(model.draw(count, scale, edit rng), scale, edit rng)
-    other = model.describe(model.draw(count, scale, edit rng), scale, edit rng)
+    truth =
+      model.describe(model.draw(count, totals, edit rng), scale, edit rng, fitdata.Items(items))
+    other =
+      model.describe(model.draw(count, totals, edit rng), scale, edit rng, fitdata.Items(items))
     summary = Summary { ..truth, spread: other.spread }
     refutation = refute(summary) else continue
     :spread(Gap { below: some(below), above: some(above) }) = refutation.reason else continue
-    if not refutation.explanation.contains("limits on the sum of squares") {
+    if not refutation.explanation.contains("limits on the sum of") {
       expect not parity_leaves_room(summary, Int(below), Int(above))
     }
   }

@@ -77,25 +77,40 @@ fn is_outside(gap: Gap, number: Int) -> Bool {
   (gap.below is some(below) and number <= below) or (gap.above is some(above) and number >= above)
 }
 
+// No total gives the one person's figure. The limits are possible totals, with none between them.
+fn expect_nearest(gap: Gap, one_person: Summary) {
+  totals = model.totals_on(one_person.scale, one_person.items)
+  expect model.all_that_fit(one_person).is_empty()
+  match (gap.below, gap.above) {
+    (some(below), some(above)) => expect totals.low <= below and below + 1 == above <= totals.high
+    (below, none) => expect below == i128(totals.high)
+    (none, above) => expect above == i128(totals.low)
+  }
+}
+
 // Checks a reason's numbers against every dataset that fits the figures which it takes as given.
 fn expect_true_numbers(summary: Summary, reason: Reason) {
   count = summary.count
   extremes = Summary {
     count,
     scale: summary.scale,
+    items: summary.items,
     minimum: summary.minimum,
     maximum: summary.maximum,
   }
 
+  totals = model.totals_on(summary.scale, summary.items)
   positions = Summary { ..summary, mean: none, spread: none }
   match reason {
     :too_many_known => expect summary.known.size > count
     :off_scale(value) => {
-      expect not (summary.scale.low <= value <= summary.scale.high)
+      expect not (totals.low <= value <= totals.high)
       expect summary.known.any(known => known == value)
         or (summary.minimum is some(minimum) and minimum == value)
         or (summary.maximum is some(maximum) and maximum == value)
     }
+    :minimum(gap) => expect_nearest(gap, Summary { ..extremes, count: 1, maximum: none })
+    :maximum(gap) => expect_nearest(gap, Summary { ..extremes, count: 1, minimum: none })
     :minimum_above_maximum => expect model.all_that_fit(extremes).is_empty()
     :sample_of_one => expect count == 1
     :range(gap) => expect model.all_that_fit(extremes)
@@ -121,8 +136,9 @@ fn expect_true_numbers(summary: Summary, reason: Reason) {
 
 test "a summary is only refuted if nothing fits, and then with true numbers" (seed: Int) {
   var rng = random.new(seed)
+  scoring = each(model.Scoring.all)
   for _ in 0..20 {
-    summary = model.small_summary(edit rng)
+    summary = scoring.small_summary(edit rng)
     reason = reason_against(summary) else continue
     expect model.all_that_fit(summary).is_empty()
     expect_true_numbers(summary, reason)
@@ -213,8 +229,9 @@ fn expect_reached(limit: i128?, numbers: [Int]) {
 
 test "a small summary's limits on the mean and the spread are reached by some dataset" (seed: Int) {
   var rng = random.new(seed)
+  scoring = each(model.Scoring.all)
   for _ in 0..20 {
-    summary = model.small_summary(edit rng)
+    summary = scoring.small_summary(edit rng)
     match reason_against(summary) {
       some(:mean(gap)) => {
         all = model.all_that_fit(Summary { ..summary, mean: none, spread: none })
