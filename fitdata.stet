@@ -24,6 +24,7 @@ pub type Value = summary.Value
 pub type Items = summary.Items
 pub type Scale = summary.Scale
 pub type Spread = summary.Spread
+pub type Extreme = summary.Extreme
 pub type Options = search.Options
 pub type Positive = search.Positive
 pub type Shapes = shapes.Shapes

@@ -1,7 +1,7 @@
 // What it means for a dataset to fit a summary. Only claims use this, and it calls none of the code
 // that they judge.
 
-import ./figure { beyond_reach }
+import ./figure { Figure, beyond_reach }
 import ./summary { Summary }
 
 // The values are people's totals in ascending order, and everything that the summary says is true
@@ -61,18 +61,21 @@ pub spec fn scatter(values: [Int]) -> Int {
 }
 
 pub spec fn gives_minimum(summary: Summary, total: Int) -> Bool {
-  minimum = summary.minimum else return true
-  total == minimum * summary.items
+  gives_both(summary.minimum, summary.printed_minimum, total, summary.items)
 }
 
 pub spec fn gives_maximum(summary: Summary, total: Int) -> Bool {
-  maximum = summary.maximum else return true
-  total == maximum * summary.items
+  gives_both(summary.maximum, summary.printed_maximum, total, summary.items)
 }
 
 pub spec fn gives_range(summary: Summary, distance: Int) -> Bool {
-  range = summary.range else return true
-  distance == range * summary.items
+  gives_both(summary.range, summary.printed_range, distance, summary.items)
+}
+
+// The score is exactly `whole` and rounds to `printed`, where those are stated.
+pub spec fn gives_both(whole: Int?, printed: Figure?, total: Int, items: Int) -> Bool {
+  (if whole is some(score) { total == score * items } else { true })
+    and (if printed is some(figure) { figure.is_rounding_of(total, items, false) } else { true })
 }
 
 pub spec fn gives_mean(summary: Summary, total: Int) -> Bool {

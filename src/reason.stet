@@ -12,6 +12,7 @@ pub type Reason =
   | off_scale(Int)  // This known value, or whole extreme of single ratings, isn't on the scale.
   | minimum(Gap)    // The nearest totals that a person can have.
   | maximum(Gap)
+  | forms_disagree(Extreme)  // It's given as a whole score and as a figure that isn't that score's.
   | minimum_above_maximum
   | sample_of_one  // A sample's spread divides by the count minus 1, which is 0.
   | range(Gap)  // The ranges that the scale and the stated extremes allow.
@@ -36,6 +37,7 @@ pub fn explain(summary: Summary, reason: Reason, may_be_loose: Bool) -> Text {
     :off_scale(value) => explain_off_scale(summary, value)
     :minimum(gap) => explain_end(summary, :minimum, gap)
     :maximum(gap) => explain_end(summary, :maximum, gap)
+    :forms_disagree(extreme) => explain_forms(summary, extreme)
     :minimum_above_maximum => "The minimum is above the maximum."
     :sample_of_one => "A sample's spread divides by the count minus 1, so one value has none."
     :range(gap) => explain_range(summary, gap)
@@ -62,13 +64,20 @@ fn explain_end(summary: Summary, end: Extreme, gap: Gap) -> Text {
     + "So the {end.name} is {limits}, and can't be {stated}."
 }
 
+fn explain_forms(summary: Summary, extreme: Extreme) -> Text {
+  (some(whole), some(printed)) = summary.forms_of(extreme) else panic("it was given both ways")
+  "The {extreme.name} is given as exactly {whole}, which can't be printed as {printed}."
+}
+
 fn kind_of_score(summary: Summary) -> Text {
   if summary.items == 1 { "a whole number" } else { "a whole total divided by {summary.items}" }
 }
 
 fn explain_range(summary: Summary, gap: Gap) -> Text {
   given = "With this count, scale and extremes, the range is"
-  if summary.items == 1 { return "{given} {sides(gap, range => "{range}")}." }
+  if summary.items == 1 and summary.range is not none {
+    return "{given} {sides(gap, range => "{range}")}."
+  }
 
   range = summary.figure_for(:range) else panic("only a stated range is blamed")
   limits = sides(gap, distance => approximate(distance, summary.items, false, range.places))
@@ -128,9 +137,9 @@ fn stated_positions(summary: Summary) -> Text {
   var names = List<Text>()
   if not summary.known.is_empty() { names.push("known values") }
   if summary.median is not none { names.push("median") }
-  if summary.minimum is not none { names.push("minimum") }
-  if summary.maximum is not none { names.push("maximum") }
-  if summary.range is not none { names.push("range") }
+  for extreme in Extreme.all {
+    if summary.figure_for(extreme) is not none { names.push(extreme.name) }
+  }
 
   last = names.pop() else panic("only stated figures can clash")
   if names.is_empty() { last } else { "{names.join(", the ")} and the {last}" }

@@ -10,7 +10,7 @@ import ./reach { reach }
 import ./reason { Reason, Refutation, explain }
 import ./region { Finding, Region }
 import ./span { Span }
-import ./summary { Summary }
+import ./summary { Extreme, Summary }
 import ./target { Target }
 import ./truth { Placing, is_true_of }
 
@@ -71,17 +71,25 @@ fn direct_conflict(target: Target) -> Reason? {
   }
 
   possible = Ladder { span: scale }
+  if forms_disagree(summary, :minimum, target.minimums) { return :forms_disagree(:minimum) }
   if possible.gap_at(target.minimums) is some(gap) { return :minimum(gap) }
+  if forms_disagree(summary, :maximum, target.maximums) { return :forms_disagree(:maximum) }
   if possible.gap_at(target.maximums) is some(gap) { return :maximum(gap) }
   if target.smallest().low > target.largest().high { return :minimum_above_maximum }
   if summary.spread is some(spread) and spread.denominator(summary.count, summary.items) == 0 {
     return :sample_of_one
   }
 
+  if forms_disagree(summary, :range, target.ranges) { return :forms_disagree(:range) }
   if possible_ranges(target).gap_at(target.ranges) is some(gap) { return :range(gap) }
 
   middle_sums = target.possible_middle_sums()
   :median(try middle_sums.gap_at(target.middle_sums))
+}
+
+// Some value gives any whole score, so if none is `allowed`, the printed figure ruled it out.
+fn forms_disagree(summary: Summary, extreme: Extreme, allowed: Span) -> Bool {
+  summary.forms_of(extreme).0 is not none and allowed.is_empty()
 }
 
 spec fn has_room_for_known(summary: Summary) -> Bool {

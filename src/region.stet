@@ -92,8 +92,8 @@ pub fn Region.whole(target: Target) -> Region {
   count = target.summary.count
   scale = target.scale()
   var smallest = target.smallest()
-  if target.summary.range is not none {
-    smallest = smallest.within(target.largest().shifted(-target.ranges.low))
+  if target.summary.has_range() {
+    smallest = smallest.within(target.largest().minus(target.distances()))
   }
 
   middle_sum = target.possible_middle_sums().within(target.middle_sums)
@@ -114,7 +114,7 @@ pub fn Region.widest_axis(self, target: Target) -> Axis? {
   var widest = max(@total.width() / summary.count, 0)
   for (other, span, is_stated) in [
     (Axis.lower_middle, @lower_middle, summary.median is not none),
-    (Axis.smallest, @smallest, summary.range is not none),
+    (Axis.smallest, @smallest, summary.has_range()),
     (Axis.middle_sum, @middle_sum, summary.median is not none),
   ] {
     if is_stated and span.width() > widest {
@@ -241,14 +241,9 @@ fn Region.ranks(self, target: Target) -> [Rank; 4] {
 
   count = target.summary.count
   var largest = target.largest()
-  if target.summary.range is not none {
-    largest = largest.within(@smallest.shifted(target.ranges.low))
-  }
+  if target.summary.has_range() { largest = largest.within(@smallest.plus(target.distances())) }
 
-  upper_middle = Span {
-    low: @middle_sum.low - @lower_middle.high,
-    high: @middle_sum.high - @lower_middle.low,
-  }
+  upper_middle = @middle_sum.minus(@lower_middle)
 
   [
     Rank { position: 0, span: @smallest },

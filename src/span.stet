@@ -21,6 +21,15 @@ pub fn Span.within(self, other: Span) -> Span {
 
 pub fn Span.shifted(self, by: i128) -> Span { Span { low: @low + by, high: @high + by } }
 
+// Returns the sums of a number from each span.
+pub fn Span.plus(self, other: Span) -> Span {
+  Span { low: @low + other.low, high: @high + other.high }
+}
+
+pub fn Span.minus(self, other: Span) -> Span {
+  Span { low: @low - other.high, high: @high - other.low }
+}
+
 pub fn Span.halves(self) -> (Span, Span) {
   middle = @low + @width() / 2
   (Span { low: @low, high: middle }, Span { low: middle + 1, high: @high })

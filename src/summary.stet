@@ -37,8 +37,11 @@ pub data Summary {
   median: Figure? = none,  // With an even count, it's halfway between the two middle values.
   minimum: Value? = none,
   maximum: Value? = none,
-  range: Int? = none,       // The maximum minus the minimum.
-  known: List<Value> = [],  // Totals. One that's listed twice occurs at least twice.
+  range: Int? = none,  // The maximum minus the minimum.
+  printed_minimum: Figure? = none,
+  printed_maximum: Figure? = none,
+  printed_range: Figure? = none,  // It's worked out from the exact scores, and then rounded.
+  known: List<Value> = [],        // Totals. One that's listed twice occurs at least twice.
 } where scale.can_total(items)
 
 // Returns the totals that a person can have.
@@ -48,16 +51,22 @@ internal fn Summary.possible_totals(self) -> Span {
 
 pub type Extreme = minimum | maximum | range
 
-// Returns what was stated for one of the extremes, as a figure.
-internal fn Summary.figure_for(self, extreme: Extreme) -> Figure? {
-  whole: Int? = match extreme {
-    :minimum => @minimum
-    :maximum => @maximum
-    :range => @range
+// Returns an extreme as a whole score, and as a printed figure. If it has both, both have to hold.
+internal fn Summary.forms_of(self, extreme: Extreme) -> (Int?, Figure?) {
+  match extreme {
+    :minimum => (@minimum, @printed_minimum)
+    :maximum => (@maximum, @printed_maximum)
+    :range => (@range, @printed_range)
   }
-
-  Figure { units: try whole, places: 0, rounding: :exact }
 }
+
+// Returns the more exact of those forms, as a figure.
+internal fn Summary.figure_for(self, extreme: Extreme) -> Figure? {
+  (whole, printed) = @forms_of(extreme)
+  if whole is some(units) { Figure { units, places: 0, rounding: :exact } } else { printed }
+}
+
+internal fn Summary.has_range(self) -> Bool { @range is not none or @printed_range is not none }
 
 internal fn Spread.figure(self) -> Figure {
   match self {

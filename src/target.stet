@@ -1,6 +1,6 @@
 // A summary with its rounded figures converted to whole numbers.
 
-import ./figure { beyond_reach }
+import ./figure { Figure, beyond_reach }
 import ./fitting {
   fits_extremes, fits_positions, gives_maximum, gives_mean, gives_median, gives_minimum,
   gives_range, gives_spread, includes, is_ascending, is_fit, sum_of_squares,
@@ -47,6 +47,7 @@ pub type Target {
   }
 
 const anything = Span { low: -beyond_reach, high: beyond_reach }
+const nothing = Span { low: 1, high: 0 }
 
 pub fn Target.new(summary: Summary) -> Target {
   claim result.summary == summary
@@ -73,19 +74,24 @@ pub fn Target.new(summary: Summary) -> Target {
     } else {
       anything
     },
-    minimums: values_scoring(summary.minimum, items),
-    maximums: values_scoring(summary.maximum, items),
-    ranges: values_scoring(summary.range, items),
+    minimums: values_scoring(summary.minimum, summary.printed_minimum, items),
+    maximums: values_scoring(summary.maximum, summary.printed_maximum, items),
+    ranges: values_scoring(summary.range, summary.printed_range, items),
   }
 }
 
-fn values_scoring(whole: Int?, items: Items) -> Span {
-  if whole is some(score) { Span.only(i128(score) * items) } else { anything }
+// Returns the values whose score is exactly `whole` and rounds to `printed`, where those are
+// stated.
+fn values_scoring(whole: Int?, printed: Figure?, items: Items) -> Span {
+  rounding_to_it = if printed is some(figure) { figure.numerators(items) } else { anything }
+  score = whole else return rounding_to_it
+  value = i128(score) * items
+  if rounding_to_it.has(value) { Span.only(value) } else { nothing }
 }
 
 fn scatters(spread: Spread, count: Count, items: Items) -> Span {
   denominator = spread.denominator(count, items)
-  if denominator == 0 { return Span { low: 1, high: 0 } }
+  if denominator == 0 { return nothing }
   figure = spread.figure()
   if spread.is_sd() {
     figure.numerators_under_root(denominator)
@@ -117,6 +123,10 @@ pub fn Target.scale(self) -> Span { @summary.possible_totals() }
 pub fn Target.smallest(self) -> Span { @scale().within(@minimums) }
 
 pub fn Target.largest(self) -> Span { @scale().within(@maximums) }
+
+// Returns how far apart the extremes can be, going only by the stated range. A range that rounds to
+// 0 would otherwise let them cross.
+pub fn Target.distances(self) -> Span { Span { ..@ranges, low: max(@ranges.low, 0) } }
 
 // With an odd count, the two middle values are the same one, so their sum is even.
 pub fn Target.possible_middle_sums(self) -> Ladder {

@@ -1,7 +1,7 @@
 // What it means for a reason to be true of a summary. Only claims use this, and it calls none of
 // the code that they judge.
 
-import ./figure { beyond_reach }
+import ./figure { Figure, beyond_reach }
 import ./fitting {
   fits_all_but_spread, fits_extremes, fits_positions, gives_maximum, gives_mean, gives_median,
   gives_minimum, gives_range, gives_spread, highest_total, how_many_up_to, is_on_scale,
@@ -18,8 +18,10 @@ pub spec fn is_true_of(reason: Reason, summary: Summary) -> Bool {
     :off_scale(value) => is_given(value, summary) and not is_on_scale(summary, value)
     :minimum(gap) => limits_value(gap, summary) and misses_minimum(gap, summary)
     :maximum(gap) => limits_value(gap, summary) and misses_maximum(gap, summary)
-    :minimum_above_maximum =>
-      summary.minimum is some(minimum) and summary.maximum is some(maximum) and minimum > maximum
+    :forms_disagree(:minimum) => disagree(summary.minimum, summary.printed_minimum)
+    :forms_disagree(:maximum) => disagree(summary.maximum, summary.printed_maximum)
+    :forms_disagree(:range) => disagree(summary.range, summary.printed_range)
+    :minimum_above_maximum => has_minimum_above_maximum(summary)
     :sample_of_one =>
       summary.count == 1 and summary.spread is some(:sample_sd(_) | :sample_variance(_))
     :range(gap) => limits_range(gap, summary) and misses_range(gap, summary)
@@ -34,6 +36,28 @@ spec fn is_given(value: Int, summary: Summary) -> Bool {
   (any known in summary.known { known == value })
     or (summary.minimum is some(minimum) and minimum * summary.items == value)
     or (summary.maximum is some(maximum) and maximum * summary.items == value)
+}
+
+spec fn disagree(whole: Int?, printed: Figure?) -> Bool {
+  whole is some(score) and printed is some(figure) and not figure.is_rounding_of(score, 1, false)
+}
+
+// Each of the two could be so by itself, but only with the minimum above the maximum.
+pub spec fn has_minimum_above_maximum(summary: Summary) -> Bool {
+  (any least: i128 {
+    is_on_scale(summary, least) and gives_minimum(summary, least)
+  })
+    and (any most: i128 { is_on_scale(summary, most) and gives_maximum(summary, most) })
+    and every least: i128 {
+      every most: i128 {
+        if is_on_scale(summary, least)
+            and is_on_scale(summary, most)
+            and gives_minimum(summary, least)
+            and gives_maximum(summary, most) {
+          least > most
+        }
+      }
+    }
 }
 
 // Each of these says that a gap's limits hold for every dataset that has the figures which its

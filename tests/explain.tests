@@ -187,6 +187,19 @@ test "whole extremes of several items are limited in scores" {
       + "With this count, scale and extremes, the range is at most 4.00, which can't be 5."
 }
 
+test "a printed extreme is explained by the nearest scores" {
+  expect why_not(Summary { ..three_items(2), printed_minimum: printed("1.40") })
+    == "Each score is a whole total divided by 3, within the scale. "
+      + "So the minimum is at most 1.3333… or at least 1.6666…, and can't be 1.40."
+
+  expect why_not(Summary { ..ratings(2), printed_range: printed("2.5") })
+    == "Each score is a whole number. With this count, scale and extremes, "
+      + "the range is at most 2.000 or at least 3.000, which can't be 2.5."
+
+  expect why_not(Summary { ..three_items(2), maximum: 6, printed_maximum: printed("6.67") })
+    == "The maximum is given as exactly 6, which can't be printed as 6.67."
+}
+
 test "a total is called a total" {
   expect why_not(Summary { ..three_items(10), known: [2] })
     == "The known total 2 isn't possible. With 3 items from 1 to 7, totals go from 3 to 21."
@@ -274,9 +287,11 @@ fn expect_crowding_explained(text: Str, summary: Summary, clashes: [Clash]) {
   )
   expect text.contains("known") == not summary.known.is_empty()
   expect text.contains("median") == (summary.median is not none)
-  expect text.contains("minimum") == (summary.minimum is not none)
-  expect text.contains("maximum") == (summary.maximum is not none)
-  expect text.contains("range") == (summary.range is not none)
+  expect text.contains("minimum")
+    == (either_form(summary.minimum, summary.printed_minimum) is not none)
+  expect text.contains("maximum")
+    == (either_form(summary.maximum, summary.printed_maximum) is not none)
+  expect text.contains("range") == (either_form(summary.range, summary.printed_range) is not none)
   expect not text.contains("extreme") and text.size < 400
 
   given = spelled_out(text, summary.items)
@@ -297,7 +312,9 @@ fn in_scores(gap: Gap, bottom: Int, stated: Figure?, joint: Str) -> Text {
   "{limits(gap, top => as_limit(Exact { top, bottom }, figure))}, {joint} can't be {as_given(figure)}."
 }
 
-fn either_form(whole: Int?) -> Figure? { exactly(try whole) }
+fn either_form(whole: Int?, figure: Figure?) -> Figure? {
+  if whole is some(score) { exactly(score) } else { figure }
+}
 
 // Checks that each number in the explanation is the right one, next to the words that name it.
 fn expect_explained(summary: Summary, refutation: Refutation) {
@@ -317,14 +334,20 @@ fn expect_explained(summary: Summary, refutation: Refutation) {
       expect text.ends_with("from {summary.scale.low} to {summary.scale.high}.")
     }
     :minimum(gap) => expect text.ends_with(
-      "minimum is {in_scores(gap, items, either_form(summary.minimum), "and")}"
+      "minimum is {in_scores(gap, items, either_form(summary.minimum, summary.printed_minimum), "and")}"
     )
     :maximum(gap) => expect text.ends_with(
-      "maximum is {in_scores(gap, items, either_form(summary.maximum), "and")}"
+      "maximum is {in_scores(gap, items, either_form(summary.maximum, summary.printed_maximum), "and")}"
     )
+    :forms_disagree(extreme) => {
+      (some(whole), some(figure)) = model.forms_of(summary, extreme) else panic("it has both")
+      expect text.starts_with("The {extreme.name} is given as exactly {whole},")
+      expect text.ends_with(" {as_given(figure)}.")
+    }
     :minimum_above_maximum | :sample_of_one => {}  // These always read the same.
-    :range(gap) if items > 1 =>
-      expect text.ends_with("range is {in_scores(gap, items, either_form(summary.range), "which")}")
+    :range(gap) if items > 1 or summary.range is none => expect text.ends_with(
+      "range is {in_scores(gap, items, either_form(summary.range, summary.printed_range), "which")}"
+    )
     :range(gap) => expect text.ends_with("range is {limits(gap, range => "{range}")}.")
     :median(gap) if items > 1 => {
       expect text.contains("median of {count} score") and not text.contains("whole number")

@@ -28,9 +28,10 @@ test "datasets are in totals, and figures are in scores" {
   expect datasets_for(summary) == [[6, 11, 11, 11, 11], [7, 9, 10, 11, 13], [9, 9, 9, 9, 14]]
 }
 
-test "a median is a score, and a known value is a total" {
+test "a median and a minimum are scores, and a known value is a total" {
   summary = each(
     Summary { ..five_people(), median: printed("3.33") },
+    Summary { ..five_people(), printed_minimum: printed("2.33") },
     Summary { ..five_people(), known: [13] },
   )
 
@@ -62,6 +63,69 @@ test "a median between two scores needs an even count" {
   expect refute(odd)?.reason == :median(Gap { below: 20, above: 22 })
   expect datasets_for(Summary { ..odd, count: 20 }).map(values => values[9] + values[10])
     == List.filled(10, 21)
+}
+
+fn two_people() -> Summary {
+  Summary {
+    ..scores(2, 3, 1, 7),
+    printed_minimum: printed("1.33"),
+    printed_maximum: printed("6.67"),
+    printed_range: printed("5.33"),
+  }
+}
+
+test "a range is worked out from the exact scores, and then rounded" {
+  expect datasets_for(two_people()) == [[4, 20]]
+  expect refute(Summary { ..two_people(), printed_range: printed("5.34") })?.reason
+    == :range(Gap { below: 16 })
+}
+
+test "an extreme that no score prints as is blamed before the other figures" {
+  summary = each(
+    two_people(),
+    Summary { ..two_people(), printed_range: printed("5.34") },
+    Summary {
+      ..two_people(),
+      median: printed("9"),
+      mean: printed("9"),
+      spread: :sample_sd(printed("9")),
+    },
+  )
+
+  expect refute(Summary { ..summary, printed_minimum: printed("1.40") })?.reason
+    == :minimum(Gap { below: 4, above: 5 })
+  expect refute(Summary { ..summary, printed_maximum: printed("7.33") })?.reason
+    == :maximum(Gap { below: 21 })
+}
+
+fn totals_with_minimum(text: Str, rounding: fitdata.Rounding) -> List<List<Int>> {
+  datasets_for(Summary { ..scores(1, 20, 1, 7), printed_minimum: Figure(text, rounding) })
+}
+
+test "any total on the scale that prints as an extreme fits it" {
+  expect totals_with_minimum("1.3", :half_either) == [[25], [26], [27]]
+  expect totals_with_minimum("1.3", :half_up) == [[25], [26]]
+  expect totals_with_minimum("1.3", :half_even) == [[26]]
+  expect totals_with_minimum("1.3", :truncated) == [[26], [27]]
+  expect totals_with_minimum("1.0", :half_either) == [[20], [21]]
+}
+
+test "a minimum and a maximum may print as some of the same totals" {
+  summary = Summary {
+    ..scores(2, 20, 1, 7),
+    printed_minimum: printed("1.4"),
+    printed_maximum: printed("1.3"),
+  }
+
+  expect datasets_for(summary) == [[27, 27]]
+  expect refute(Summary { ..summary, printed_minimum: Figure("1.4", :truncated) })?.reason
+    == :minimum_above_maximum
+}
+
+test "an extreme that's given both ways has to be both" {
+  summary = Summary { ..scores(1, 20, 1, 7), printed_minimum: printed("2.0"), minimum: 2 }
+  expect datasets_for(summary) == [[40]]
+  expect refute(Summary { ..summary, minimum: 3 })?.reason == :forms_disagree(:minimum)
 }
 
 test "the greatest SD is that of two equal groups at the lowest and the highest total" {
@@ -108,7 +172,7 @@ test "a true summary of real answers is reproduced" (seed: Int) {
   low = rng.between(-3, 1)
   scale = Scale { low: Value(low), high: Value(low + rng.between(1, 10)) }
   values = model.survey(rng.between(1, 60), scale, items, edit rng)
-  summary = model.describe(values, scale, edit rng, items)
+  summary = model.describe_scores(values, scale, items, edit rng)
   expect fits(summary, values)
   expect not datasets_for(summary, Options { wanted: 2, seed, patience: 500 }).is_empty()
 }

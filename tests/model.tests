@@ -114,9 +114,29 @@ pub fn fits(summary: Summary, values: [Int]) -> Bool {
   }
 
   if summary.range is some(range) and range_of(values, items).whole() != range { return false }
+  if summary.printed_minimum is some(minimum) and not minimum_of(values, items).rounds_to(minimum) {
+    return false
+  }
+
+  if summary.printed_maximum is some(maximum) and not maximum_of(values, items).rounds_to(maximum) {
+    return false
+  }
+
+  if summary.printed_range is some(range) and not range_of(values, items).rounds_to(range) {
+    return false
+  }
+
   summary.known.all(known => {
     values.count(value => value == known) >= summary.known.count(value => value == known)
   })
+}
+
+pub fn forms_of(summary: Summary, extreme: fitdata.Extreme) -> (Int?, Figure?) {
+  match extreme {
+    :minimum => (summary.minimum, summary.printed_minimum)
+    :maximum => (summary.maximum, summary.printed_maximum)
+    :range => (summary.range, summary.printed_range)
+  }
 }
 
 // Lists every dataset that fits, each in ascending order.
@@ -163,6 +183,28 @@ pub fn describe(values: [Int], scale: Scale, edit rng: Rng, items: Items = 1) ->
   summary
 }
 
+// Does the same, and may also give printed extremes.
+pub fn describe_scores(values: [Int], scale: Scale, items: Items, edit rng: Rng) -> Summary {
+  with_printed_extremes(describe(values, scale, edit rng, items), values, edit rng)
+}
+
+fn with_printed_extremes(take summary: Summary, values: [Int], edit rng: Rng) -> Summary {
+  items = summary.items
+  if rng.chance(0.4) {
+    summary.printed_minimum = print(minimum_of(values, items), edit rng)
+  }
+
+  if rng.chance(0.4) {
+    summary.printed_maximum = print(maximum_of(values, items), edit rng)
+  }
+
+  if rng.chance(0.4) {
+    summary.printed_range = print(range_of(values, items), edit rng)
+  }
+
+  summary
+}
+
 fn print(exact: Exact, edit rng: Rng) -> Figure {
   loop {
     places = rng.between(0, 2)
@@ -181,13 +223,36 @@ pub fn small_summary(edit rng: Rng) -> Summary {
   with_a_slip(count, scale, 1, edit rng)
 }
 
-// Does the same for scores of up to 20 items.
+// Does the same for scores of up to 20 items, whose extremes may be printed.
 fn small_summary_of_scores(edit rng: Rng) -> Summary {
   items = Items(if rng.chance(0.7) { rng.between(1, 4) } else { rng.between(5, 20) })
   low = rng.between(-2, 1)
   width = rng.between(if rng.chance(0.1) { 0 } else { 1 }, max(8 / items, 1))
   count = rng.between(1, if items * width <= 8 { 5 } else { 3 })
-  with_a_slip(count, Scale { low: Value(low), high: Value(low + width) }, items, edit rng)
+  scale = Scale { low: Value(low), high: Value(low + width) }
+  totals = totals_on(scale, items)
+  if rng.chance(0.3) { return with_a_slip(count, scale, items, edit rng) }
+
+  var summary = describe_scores(draw(count, totals, edit rng), scale, items, edit rng)
+  other = describe_scores(draw(count, totals, edit rng), scale, items, edit rng)
+  stray = Figure {
+    units: rng.between(10 * low - 3, 10 * (low + width) + 3),
+    places: 1,
+    rounding: Rounding.all[rng.below(Rounding.all.size)],
+  }
+
+  match rng.below(12) {
+    0 => summary.mean = other.mean
+    1 => summary.spread = other.spread
+    2 => summary.median = other.median
+    3 => summary.known = other.known
+    4 => summary.printed_minimum = if rng.chance(0.5) { stray } else { other.printed_minimum }
+    5 => summary.printed_maximum = if rng.chance(0.5) { stray } else { other.printed_maximum }
+    6 => summary.printed_range = if rng.chance(0.5) { stray } else { other.printed_range }
+    else => {}
+  }
+
+  summary
 }
 
 pub type Scoring = single | several_items

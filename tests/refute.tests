@@ -97,6 +97,8 @@ fn expect_true_numbers(summary: Summary, reason: Reason) {
     items: summary.items,
     minimum: summary.minimum,
     maximum: summary.maximum,
+    printed_minimum: summary.printed_minimum,
+    printed_maximum: summary.printed_maximum,
   }
 
   totals = model.totals_on(summary.scale, summary.items)
@@ -109,8 +111,13 @@ fn expect_true_numbers(summary: Summary, reason: Reason) {
         or (summary.minimum is some(minimum) and minimum == value)
         or (summary.maximum is some(maximum) and maximum == value)
     }
-    :minimum(gap) => expect_nearest(gap, Summary { ..extremes, count: 1, maximum: none })
-    :maximum(gap) => expect_nearest(gap, Summary { ..extremes, count: 1, minimum: none })
+    :minimum(gap) =>
+      expect_nearest(gap, Summary { ..extremes, count: 1, maximum: none, printed_maximum: none })
+    :maximum(gap) =>
+      expect_nearest(gap, Summary { ..extremes, count: 1, minimum: none, printed_minimum: none })
+    :forms_disagree(extreme) => expect model.forms_of(summary, extreme)
+        is (some(whole), some(figure))
+      and not model.Exact { top: whole, bottom: 1 }.rounds_to(figure)
     :minimum_above_maximum => expect model.all_that_fit(extremes).is_empty()
     :sample_of_one => expect count == 1
     :range(gap) => expect model.all_that_fit(extremes)
