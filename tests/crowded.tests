@@ -11,18 +11,18 @@ data Pin { position: Int, value: Int }
 // With a `margin`, the upper middle value may stray that far from where it makes sense.
 fn placings(summary: Summary, margin: Int) -> List<List<Pin>> {
   count = summary.count
-  scale = summary.scale
+  scale = model.totals_on(summary.scale, summary.items)
 
-  // If both extremes are stated, they're placed there whatever the range says.
-  extremes = model.all_that_fit(Summary {
-    count: 2,
-    scale,
-    minimum: summary.minimum,
-    maximum: summary.maximum,
-    range: if summary.minimum is none or summary.maximum is none { summary.range } else { none },
-  })
+  // One value can't have two extremes, but they're placed as if it could.
+  ends_only = Summary { ..summary, count: 2, mean: none, spread: none, median: none, known: [] }
+  var extremes = model.all_that_fit(ends_only)
 
-  highest = summary.maximum else scale.high
+  // Its range is 0, and if its extremes are further apart, they're placed there anyway.
+  if extremes.is_empty() {
+    extremes = model.all_that_fit(Summary { ..ends_only, range: none, printed_range: none })
+  }
+
+  highest = highest_maximum(summary)
   var found = List<List<Pin>>()
   for lower in scale.low..=highest {
     for upper in lower - margin..=highest + margin {
@@ -46,6 +46,19 @@ fn placings(summary: Summary, margin: Int) -> List<List<Pin>> {
   found
 }
 
+fn highest_maximum(summary: Summary) -> Int {
+  one_value = Summary {
+    count: 1,
+    scale: summary.scale,
+    items: summary.items,
+    maximum: summary.maximum,
+    printed_maximum: summary.printed_maximum,
+  }
+
+  model.all_that_fit(one_value).map(values => values[0]).max()
+    else panic("it would have been blamed")
+}
+
 // Adds values to the known ones until each pin has enough at or below it, and makes each as high as
 // it can be. Then counts those that are at most `threshold`.
 fn fewest_up_to(threshold: Int, known: [Int], pins: [Pin]) -> Int {
@@ -66,10 +79,11 @@ fn is_forced(clash: Clash, summary: Summary, pins: [Pin]) -> Bool {
 }
 
 // Draws small summaries, with known values that weren't in their data, until one is crowded.
-fn crowded_summary(edit rng: Rng) -> (Summary, List<Clash>) {
+fn crowded_summary(scoring: model.Scoring, edit rng: Rng) -> (Summary, List<Clash>) {
   loop {
-    var summary = model.small_summary(edit rng)
-    for value in model.draw(rng.between(0, 3), summary.scale, edit rng) {
+    var summary = scoring.small_summary(edit rng)
+    totals = model.totals_on(summary.scale, summary.items)
+    for value in model.draw(rng.between(0, 3), totals, edit rng) {
       summary.known.push(Value(value))
     }
 
@@ -79,8 +93,9 @@ fn crowded_summary(edit rng: Rng) -> (Summary, List<Clash>) {
 
 test "every placing forces one of the clashes, and every clash comes from a placing" (seed: Int) {
   var rng = random.new(seed)
+  scoring = each(model.Scoring.all)
   for _ in 0..5 {
-    (summary, clashes) = crowded_summary(edit rng)
+    (summary, clashes) = crowded_summary(scoring, edit rng)
     expect clashes.all(clash => clash.at_or_below + clash.above > summary.count)
 
     sensible = placings(summary, 0)
@@ -88,7 +103,7 @@ test "every placing forces one of the clashes, and every clash comes from a plac
     expect sensible.all(pins => clashes.any(clash => is_forced(clash, summary, pins)))
 
     // The arithmetic also rules out an upper middle value that's off the scale, or below the lower.
-    all = placings(summary, summary.scale.high - summary.scale.low)
+    all = placings(summary, summary.items * (summary.scale.high - summary.scale.low))
     expect clashes.all(clash => all.any(pins => is_forced(clash, summary, pins)))
   }
 }

@@ -42,3 +42,27 @@ test "numbers at the ends of their types don't overflow" {
     if fitdata.refute(huge) is some(refutation) { expect not refutation.explanation.is_empty() }
   }
 }
+
+// Does the same with the most items, and with printed extremes.
+fn odd_scores(count: Count, edit rng: Rng) -> Summary {
+  single = odd_summary(count, edit rng)
+  scale = Scale { low: single.scale.low / 1_000, high: single.scale.high / 1_000 }
+  var summary = Summary { ..single, scale, items: 1_000 }
+  if rng.chance(0.2) { summary.printed_minimum = odd_figure(edit rng) }
+  if rng.chance(0.2) { summary.printed_maximum = odd_figure(edit rng) }
+  if rng.chance(0.2) { summary.printed_range = odd_figure(edit rng) }
+  summary
+}
+
+test "nor do they with the most items" {
+  var rng = random.new(1)
+  for _ in 0..300 {
+    summary = odd_scores(Count(rng.between(1, 9)), edit rng)
+    if fitdata.fit(summary, Options { wanted: 2, patience: 5 }) is :found(findings) {
+      expect findings.datasets.all(values => fitdata.fits(summary, values))
+    }
+
+    huge = odd_scores(Count(rng.between(999_999_999, 1_000_000_000)), edit rng)
+    if fitdata.refute(huge) is some(refutation) { expect not refutation.explanation.is_empty() }
+  }
+}

@@ -1,6 +1,6 @@
 // Checks that a one-sided limit on a spread is one that some dataset reaches.
 
-import fitdata { Figure, Gap, Options, Refutation, Scale, Summary, Value, refute }
+import fitdata { Figure, Gap, Items, Options, Refutation, Scale, Summary, Value, refute }
 import random { Rng }
 import ./model
 
@@ -45,9 +45,8 @@ test "a range of 60 needs the SD of one mark at each end and the rest halfway" {
   expect refutation.explanation.ends_with("is at least 6.06…, which can't be 2.")
 }
 
-// Returns a true summary with no spread. Its values often keep to a part of the scale, and it often
-// has a range but no mean or extremes, which leaves the most cases open.
-fn without_spread(count: Int, scale: Scale, edit rng: Rng) -> Summary {
+// Returns values in ascending order, which often keep to a part of the scale.
+fn values_on(count: Int, scale: Scale, edit rng: Rng) -> List<Int> {
   (a, b) = (rng.between(scale.low, scale.high), rng.between(scale.low, scale.high))
   used = if rng.chance(0.3) {
     scale
@@ -55,7 +54,13 @@ fn without_spread(count: Int, scale: Scale, edit rng: Rng) -> Summary {
     Scale { low: Value(min(a, b)), high: Value(max(a, b)) }
   }
 
-  values = model.draw(count, used, edit rng).sorted()
+  model.draw(count, used, edit rng).sorted()
+}
+
+// Returns a true summary with no spread. It often has a range but no mean or extremes, which leaves
+// the most cases open.
+fn without_spread(count: Int, scale: Scale, edit rng: Rng) -> Summary {
+  values = values_on(count, scale, edit rng)
   var summary = Summary { ..model.describe(values, scale, edit rng), spread: none }
   if rng.chance(0.5) { summary.mean = none }
   if rng.chance(0.5) {
@@ -72,10 +77,12 @@ fn without_spread(count: Int, scale: Scale, edit rng: Rng) -> Summary {
 
 // States a variance to enough places that no other scatter gives it.
 fn with_scatter(summary: Summary, scatter: i128) -> Summary {
-  units = (scatter * 1_000_000).div_round(summary.count.pow(2), :half_even) else panic("it fits")
+  places = if summary.items == 1 { 6 } else { 10 }
+  answers = summary.count * summary.items
+  units = (scatter * 10.pow(places)).div_round(answers.pow(2), :half_even) else panic("it fits")
   Summary {
     ..summary,
-    spread: :population_variance(Figure { units: Int(units), places: 6, rounding: :half_either }),
+    spread: :population_variance(Figure { units: Int(units), places, rounding: :half_either }),
   }
 }
 
@@ -121,6 +128,29 @@ test "up to 200 values on 101 points, any spread that's out of reach gets a limi
   beyond = rng.between(1, 1 << rng.between(0, 24))
   scatter = limit_of(gap) + if gap.above is none { beyond } else { -beyond }
   expect refute(with_scatter(summary, scatter))?.reason == refutation.reason
+}
+
+test "up to 101 possible totals, a limit on the spread of scores is reached too" (seed: Int) {
+  set_time_limit(120s)
+  var rng = random.new(seed)
+  count = if rng.chance(0.2) { 200 } else { rng.between(2, 200) }
+  width = rng.between(1, 10)
+  items = Items(if rng.chance(0.7) { 100 / width } else { rng.between(1, 100 / width) })
+  scale = Scale { low: 1, high: Value(1 + width) }
+  values = values_on(count, model.totals_on(scale, items), edit rng)
+  var summary = Summary { ..model.describe_scores(values, scale, items, edit rng), spread: none }
+  if rng.chance(0.5) { summary.mean = none }
+
+  refutation = against_sd(summary, each("-1", "1000"))
+  expect_reached(summary, gap_of(refutation))
+  expect not refutation.explanation.contains("may be tighter")
+}
+
+test "the 101 points are counted as possible totals" {
+  // There are too many places for the smallest total to try each one, though an item has 101
+  // points.
+  summary = Summary { ..marks(), items: 1_000, median: printed("50"), range: 40 }
+  expect against_sd(summary, "40").explanation.ends_with(" The real limit may be tighter.")
 }
 
 test "beyond that size, a limit is reached or else is said to be possibly loose" (seed: Int) {

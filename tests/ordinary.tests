@@ -82,8 +82,9 @@ fn miss(values: [Int], least: F64, greatest: F64) -> F64 {
 
 test "a small summary's first dataset is near a third of the way, if any dataset is" (seed: Int) {
   var rng = random.new(seed)
+  scoring = each(model.Scoring.all)
   for _ in 0..5 {
-    summary = Summary { ..model.small_summary(edit rng), spread: none }
+    summary = Summary { ..scoring.small_summary(edit rng), spread: none }
     all = model.all_that_fit(summary)
     sds = all.map(values => population_sd(values))
     (some(least), some(greatest)) = (sds.min(), sds.max()) else continue

@@ -334,3 +334,21 @@ test "a figure is only blamed if some dataset has the figures that come before i
     }
   }
 }
+
+test "a figure of scores is only blamed if some dataset has the figures before it" (seed: Int) {
+  var rng = random.new(seed)
+  (scale, items) = (Scale { low: 1, high: 7 }, fitdata.Items(each(3, 20)))
+  for _ in 0..10 {
+    count = rng.between(2, 20)
+    truth =
+      model.describe_scores(model.survey(count, scale, items, edit rng), scale, items, edit rng)
+    other =
+      model.describe_scores(model.survey(count, scale, items, edit rng), scale, items, edit rng)
+    summary = Summary { ..truth, mean: other.mean, spread: other.spread }
+    match reason_against(summary) {
+      some(:mean(_)) => expect_some_dataset(Summary { ..summary, mean: none, spread: none })
+      some(:spread(_)) => expect_some_dataset(Summary { ..summary, spread: none })
+      other_reason => expect other_reason is none
+    }
+  }
+}
