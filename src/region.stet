@@ -108,16 +108,20 @@ pub fn Region.whole(target: Target) -> Region {
 
 // Returns the axis along which the region is least settled, or none if it's a single case. The
 // smallest and the middle values only need settling if a figure depends on them.
+//
+// Once the lower middle value is settled, the bands are exact for a span of middle sums. So that's
+// left whole for several items, where it can be long. Single ratings have at most three, and
+// settling them keeps the datasets that a seed has always given.
 pub fn Region.widest_axis(self, target: Target) -> Axis? {
   summary = target.summary
   var axis: Axis? = if @total.width() > 0 { :total } else { none }
   var widest = max(@total.width() / summary.count, 0)
-  for (other, span, is_stated) in [
+  for (other, span, needs_settling) in [
     (Axis.lower_middle, @lower_middle, summary.median is not none),
     (Axis.smallest, @smallest, summary.has_range()),
-    (Axis.middle_sum, @middle_sum, summary.median is not none),
+    (Axis.middle_sum, @middle_sum, summary.median is not none and summary.items == 1),
   ] {
-    if is_stated and span.width() > widest {
+    if needs_settling and span.width() > widest {
       axis = other
       widest = span.width()
     }

@@ -176,3 +176,15 @@ test "a true summary of real answers is reproduced" (seed: Int) {
   expect fits(summary, values)
   expect not datasets_for(summary, Options { wanted: 2, seed, patience: 500 }).is_empty()
 }
+
+test "a coarsely printed median isn't pushed to one end of what it stands for" {
+  // The two middle totals can add up to anything from 140 to 180.
+  summary = Summary { ..scores(Count(each(40, 41)), 20, 1, 7), median: printed("4") }
+  var high_ones = 0
+  for seed in 0..100 {
+    values = datasets_for(summary, Options { wanted: 1, seed })[0]
+    if values[(values.size - 1) / 2] + values[values.size / 2] > 160 { high_ones += 1 }
+  }
+
+  expect 25 <= high_ones <= 75
+}
