@@ -66,6 +66,11 @@ spec fn excess(top: Int, bottom: Int, is_root: Bool, mark: Int, one: Int) -> Int
   if mark < 0 { 1 } else { top * (one * one) - mark * mark * bottom }
 }
 
+internal proof fn Figure.rounds_alike(self, whole: Int, bottom: Int) {
+  require bottom >= 1
+  claim @is_rounding_of(whole * bottom, bottom, false) == @is_rounding_of(whole, 1, false)
+}
+
 // A figure's numerators are only told apart up to this size, which no dataset reaches.
 internal const beyond_reach: i128 = 10_000_000_000_000_000_000_000_000_000_000_000_000
 

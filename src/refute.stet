@@ -71,25 +71,45 @@ fn direct_conflict(target: Target) -> Reason? {
   }
 
   possible = Ladder { span: scale }
-  if forms_disagree(summary, :minimum, target.minimums) { return :forms_disagree(:minimum) }
+  if forms_disagree(summary, :minimum) { return :forms_disagree(:minimum) }
   if possible.gap_at(target.minimums) is some(gap) { return :minimum(gap) }
-  if forms_disagree(summary, :maximum, target.maximums) { return :forms_disagree(:maximum) }
+  if forms_disagree(summary, :maximum) { return :forms_disagree(:maximum) }
   if possible.gap_at(target.maximums) is some(gap) { return :maximum(gap) }
-  if target.smallest().low > target.largest().high { return :minimum_above_maximum }
+  if target.smallest().low > target.largest().high {
+    proof extremes_cross(target, target.smallest().low, target.largest().high)
+    return :minimum_above_maximum
+  }
+
   if summary.spread is some(spread) and spread.denominator(summary.count, summary.items) == 0 {
     return :sample_of_one
   }
 
-  if forms_disagree(summary, :range, target.ranges) { return :forms_disagree(:range) }
+  if forms_disagree(summary, :range) { return :forms_disagree(:range) }
   if possible_ranges(target).gap_at(target.ranges) is some(gap) { return :range(gap) }
 
   middle_sums = target.possible_middle_sums()
   :median(try middle_sums.gap_at(target.middle_sums))
 }
 
-// Some value gives any whole score, so if none is `allowed`, the printed figure ruled it out.
-fn forms_disagree(summary: Summary, extreme: Extreme, allowed: Span) -> Bool {
-  summary.forms_of(extreme).0 is not none and allowed.is_empty()
+fn forms_disagree(summary: Summary, extreme: Extreme) -> Bool {
+  claim result == is_true_of(:forms_disagree(extreme), summary)
+  claim every values: List<Int> {
+    if fits_positions(summary, values) { not result }
+  }
+
+  (some(whole), some(printed)) = summary.forms_of(extreme) else return false
+  proof printed.rounds_alike(whole, summary.items)
+  not printed.numerators(1).has(whole)
+}
+
+proof fn extremes_cross(target: Target, least: i128, most: i128) {
+  summary = target.summary
+
+  require is_on_scale(summary, least), fitting.gives_minimum(summary, least)
+  require is_on_scale(summary, most), fitting.gives_maximum(summary, most)
+  require target.smallest().low > target.largest().high
+
+  claim truth.has_minimum_above_maximum(summary)
 }
 
 spec fn has_room_for_known(summary: Summary) -> Bool {

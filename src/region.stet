@@ -195,10 +195,7 @@ pub fn Region.examine(self, target: Target) -> Finding {
     }
   } by {
     target.holds_for(values)
-    layout.free_part_is_the_rest(values, target.known)
-    bands.total_is_bounded(layout.free_part(values, target.known), free)
-    bands.totals_are_on_scale(layout.free_part(values, target.known), free, target.scale())
-    fitting.total_is_on_scale(target.known, target.scale().low, target.scale().high)
+    total_is_within_reach(values, target, free)
   }
 
   if Ladder { span: reach }.gap_at(target.totals) is some(gap) { return :wrong_total(gap) }

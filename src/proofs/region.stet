@@ -2,6 +2,25 @@
 
 part of region
 
+proof fn total_is_within_reach(values: [Int], target: Target, free: [Band]) {
+  scale = target.scale()
+  rest = layout.free_part(values, target.known)
+  least = target.known_total + bands.least_total(free)
+  most = target.known_total + bands.greatest_total(free)
+
+  require fits_positions(target.summary, values)
+  require bands.fill(rest, free), bands.stay_on(free, scale)
+
+  claim target.summary.count * scale.low <= least <= values.sum()
+  claim values.sum() <= most <= target.summary.count * scale.high
+
+  target.holds_for(values)
+  layout.free_part_is_the_rest(values, target.known)
+  bands.total_is_bounded(rest, free)
+  bands.totals_are_on_scale(rest, free, scale)
+  fitting.total_is_on_scale(target.known, scale.low, scale.high)
+}
+
 spec fn top_of(free: [Band]) -> Int {
   if free.last() is some(band) { band.high } else { 0 }
 }
