@@ -53,6 +53,13 @@ pub fn fit(summary: Summary, options: Options = Options {}) -> Outcome {
       and every values in findings.datasets { is_fit(summary, values) }
   }
 
+  // Every total can be made from that many answers on the scale.
+  claim if result is :found(findings) {
+    every values in findings.datasets {
+      every total in values { fitting.can_be_answered(summary, total) }
+    }
+  }
+
   // No two datasets have the same values in a different order.
   claim if result is :found(findings) {
     every j in 0..findings.datasets.size {
@@ -88,6 +95,12 @@ pub fn fit(summary: Summary, options: Options = Options {}) -> Outcome {
     every i in 0..j { not is_permutation(datasets[i], datasets[j]) }
   } by {
     fitting.has_one_ascending_order(datasets[i], datasets[j])
+  }
+
+  prove every total: Int {
+    if fitting.is_on_scale(summary, total) { fitting.can_be_answered(summary, total) }
+  } by {
+    fitting.scale_has_just_the_real_totals(summary, total)
   }
 
   if datasets.is_empty() { return :inconclusive(Inconclusive { attempts }) }

@@ -104,6 +104,50 @@ pub spec fn gives_spread(summary: Summary, scatter: Int) -> Bool {
   }
 }
 
+// Someone could answer every item on the scale, and have this total.
+pub spec fn can_be_answered(summary: Summary, total: Int) -> Bool {
+  any answers: List<Int> { are_answers(summary, answers) and answers.sum() == total }
+}
+
+pub spec fn are_answers(summary: Summary, answers: [Int]) -> Bool {
+  answers.size == summary.items
+    and every answer in answers { summary.scale.low <= answer <= summary.scale.high }
+}
+
+// So keeping totals to the scale rules out no real answers, and lets in no made-up total.
+pub proof fn scale_has_just_the_real_totals(summary: Summary, total: Int) {
+  claim is_on_scale(summary, total) == can_be_answered(summary, total)
+
+  scale = summary.scale
+  if is_on_scale(summary, total) {
+    answers_show_total(summary, answers_for(total, summary.items, scale.low, scale.high), total)
+  }
+
+  prove every answers: List<Int> {
+    if are_answers(summary, answers) { is_on_scale(summary, answers.sum()) }
+  } by {
+    total_is_on_scale(answers, scale.low, scale.high)
+  }
+}
+
+proof fn answers_show_total(summary: Summary, answers: [Int], total: Int) {
+  require are_answers(summary, answers), answers.sum() == total
+  claim can_be_answered(summary, total)
+}
+
+// Each answer is as high as the ones before it leave room for.
+spec fn answers_for(total: Int, items: Int, low: Int, high: Int) -> [Int] {
+  claim if items >= 0 and low <= high and items * low <= total <= items * high {
+    result.size == items
+      and result.sum() == total
+      and every answer in result { low <= answer <= high }
+  }
+
+  if items <= 0 { return [] }
+  last = min(high, total - (items - 1) * low)
+  answers_for(total - last, items - 1, low, high) + [last]
+}
+
 pub proof fn has_one_ascending_order(a: [Int], b: [Int]) {
   require is_ascending(a), is_ascending(b)
   claim if is_permutation(a, b) { a == b }

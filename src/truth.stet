@@ -34,8 +34,8 @@ pub spec fn is_true_of(reason: Reason, summary: Summary) -> Bool {
 
 spec fn is_given(value: Int, summary: Summary) -> Bool {
   (any known in summary.known { known == value })
-    or (summary.minimum is some(minimum) and minimum * summary.items == value)
-    or (summary.maximum is some(maximum) and maximum * summary.items == value)
+    or (summary.items == 1 and summary.minimum is some(minimum) and minimum == value)
+    or (summary.items == 1 and summary.maximum is some(maximum) and maximum == value)
 }
 
 spec fn disagree(whole: Int?, printed: Figure?) -> Bool {
