@@ -41,11 +41,50 @@ fn draw_an_ordinary_one(count: fitdata.Count, scale: Scale) {
   check(0.3 < (squares / F64(count)).sqrt() / F64(scale.high) < 0.37, "an ordinary spread")
 }
 
+// Draws scores with printed extremes, and returns how long that took.
+fn draw_scores(count: fitdata.Count, items: fitdata.Items, scale: Scale) -> Duration {
+  summary = Summary {
+    count,
+    items,
+    scale,
+    mean: printed("4.12"),
+    spread: :sample_sd(printed("1.07")),
+    median: printed("4.2"),
+    printed_minimum: printed("1.4"),
+    printed_range: printed("5.3"),
+  }
+
+  start = Clock.monotonic()
+  :found(findings) = fitdata.fit(summary, Options { wanted: 2 }) else panic("nothing was found")
+  taken = Clock.monotonic() - start
+  for totals in findings.datasets {
+    scores = totals.map(total => F64(total) / F64(items))
+    mean = F64(totals.sum()) / F64(count * items)
+    var squares = 0.0
+    for score in scores { squares += (score - mean).powi(2) }
+
+    check((mean - 4.12).abs() < 0.005_001, "the mean score")
+    check(((squares / F64(count - 1)).sqrt() - 1.07).abs() < 0.005_001, "the scores' spread")
+    check(
+      ((scores[(count - 1) / 2] + scores[count / 2]) / 2.0 - 4.2).abs() < 0.050_001,
+      "the median score",
+    )
+    check((scores[0] - 1.4).abs() < 0.050_001, "the least score")
+    check((scores[count - 1] - scores[0] - 5.3).abs() < 0.050_001, "the scores' range")
+  }
+
+  taken
+}
+
 fn main() {
   widest = Scale { low: -1_000_000_000, high: 1_000_000_000 }
   draw_and_check(1_000_000, Scale { low: 1, high: 7 }, 3.11, 1.6, 3)
   draw_and_check(1_000_000, widest, 52_000.12, 31_000.55, 41_000)
   draw_an_ordinary_one(1_000_000, widest)
+
+  widest_for_items = Scale { low: -1_000_000, high: 1_000_000 }
+  check(draw_scores(200, 20, Scale { low: 1, high: 7 }) < 1s, "the time of an ordinary call")
+  _ = draw_scores(1_000_000, 1_000, widest_for_items)
 
   // Refuting needs no dataset, so it can take the greatest count.
   largest = Summary { count: 1_000_000_000, scale: widest, mean: printed("0.00") }
@@ -57,6 +96,13 @@ fn main() {
     fitdata.refute(Summary { ..largest, spread: :population_sd(printed("1000000001")) })
       is not none,
     "a verdict",
+  )
+
+  most_items = Summary { ..largest, items: 1_000, scale: widest_for_items }
+  too_wide = fitdata.refute(Summary { ..most_items, spread: :population_sd(printed("1000001")) })
+  check(
+    too_wide is some(why) and why.explanation.contains("at most 1000000.00,"),
+    "a limit in scores",
   )
 
   narrow = Summary {
