@@ -31,20 +31,56 @@ That prints three datasets. With a mean of "3.47" it prints:
 
 demo/main.stet has an example for a teacher and one for a reviewer. Run it with `stet run demo/main.stet`.
 
+## Scores that are the mean of several items
+
+Most papers give each person the mean of their answers to several items, and summarize those scores. Say how many in `items`. The count is then of people, and the scale is each item's. **If you leave out the number of items, a true summary can look impossible.** The mean of 3.47 that was refused above is fine for three items:
+
+```stet
+import stats/fitdata { Figure, Options, Scale, Summary }
+
+fn main() {
+  // "20 people answered 3 items from 1 to 7 (M = 3.47, SD = 1.35, from 1.33 to 6.67)."
+  paper = Summary {
+    count: 20,
+    items: 3,
+    scale: Scale { low: 1, high: 7 },
+    mean: Figure("3.47", :half_either),
+    spread: :sample_sd(Figure("1.35", :half_either)),
+    printed_minimum: Figure("1.33", :half_either),
+    printed_maximum: Figure("6.67", :half_either),
+  }
+
+  match fitdata.fit(paper, Options { wanted: 3 }) {
+    :found(findings) => for totals in findings.datasets { Console.print("{totals}") }
+    :impossible(refutation) => Console.print("Impossible. {refutation}")
+    :inconclusive(_) => Console.print("Inconclusive: nothing was found, but something may fit.")
+  }
+}
+```
+
+That prints three datasets, each of 20 totals that go from 4 to 20 and add up to 208. With a minimum of "1.40" it prints:
+
+> Impossible. Each score is a whole total divided by 3, within the scale. So the minimum is at most 1.3333… or at least 1.6666…, and can't be 1.40.
+
+- **Data is in totals.** A person's total is the sum of their whole answers. The datasets, the known values, the frequencies, the values that you give `fits` and the numbers in a `reason` all go by totals.
+- **Figures are in scores.** A score is exactly a total divided by `items`, and none is rounded before a figure is worked out. An `explanation` gives a figure's limits in scores.
+
 ## The summary
 
 Only `count` and `scale` are needed. A statistic that's left out can be anything.
 
 | Field | What it says |
 |-|-|
-| `count` | How many values there are, from 1 to a billion. |
-| `scale` | The lowest and the highest that's allowed, within a billion of 0. Neither has to occur. |
+| `count` | How many values there are, one for each person, from 1 to a billion. |
+| `items` | How many answers each score is the mean of, from 1 to 1,000. It's 1 if left out. |
+| `scale` | The lowest and the highest answer that's allowed. Neither has to occur. Times `items`, each has to be within a billion of 0. |
 | `mean`, `median` | A `Figure`. The median of an even count is halfway between the two middle values. |
 | `spread` | A `Figure` in `:sample_sd`, `:population_sd`, `:sample_variance` or `:population_variance`. |
-| `minimum`, `maximum`, `range` | The smallest value, the largest, and the distance between them. |
-| `known` | Values that are in the data. One that's listed twice occurs at least twice. |
+| `minimum`, `maximum`, `range` | The smallest score, the largest, and the distance between them, as whole numbers that are exact. |
+| `printed_minimum`, `printed_maximum`, `printed_range` | The same, each as a `Figure`. Any score that prints that way fits, and the range is that of the exact scores. If you give one both ways, both have to hold. |
+| `known` | Totals that are in the data. One that's listed twice occurs at least twice. |
 
-A number outside those limits panics, so check outside input with `Count.of(n)` and `Value.of(n)`, and that a scale's `low` isn't above its `high`.
+A number outside those limits panics, so check outside input with `Count.of(n)`, `Items.of(n)` and `Value.of(n)`, that a scale's `low` isn't above its `high`, and then `scale.can_total(items)`.
 
 Give a `Figure` as it was printed, since "3.50" says more than "3.5", along with how it was rounded. It fails with `NotAFigure` if the text isn't a decimal number, or is scaled by an exponent.
 
@@ -60,7 +96,7 @@ Give a `Figure` as it was printed, since "3.50" says more than "3.5", along with
 `fit(summary, options)` has three outcomes:
 
 - **`:found`** has from one to `wanted` datasets, each in ascending order, and their `shapes`: the least and the greatest skewness and kurtosis, and the fewest and the most times that each value occurs. These are the shapes that were found. They aren't the limits of what's possible, and the datasets aren't a uniform sample, since all but the first are pulled toward unusual shapes.
-- **`:impossible`** has a `reason` to match on, and an `explanation` to print. Its limits are true. A one-sided limit on a spread is also one that some dataset reaches, for up to 200 values on a scale of up to 101 points. Beyond that size, it's either reached or the explanation ends with "The real limit may be tighter." Limits on both sides of a spread, and limits on a mean, can be loose, so they don't show how far off the figure is.
+- **`:impossible`** has a `reason` to match on, and an `explanation` to print. Its limits are true. A one-sided limit on a spread is also one that some dataset reaches, for up to 200 values and up to 101 possible totals. Beyond that size, it's either reached or the explanation ends with "The real limit may be tighter." Limits on both sides of a spread, and limits on a mean, can be loose, so they don't show how far off the figure is.
 - **`:inconclusive`** means that the arithmetic didn't rule the summary out, and the search found nothing. It's no evidence against the summary. Try more `patience`, or state the mean.
 
 With no spread stated, the first dataset is an ordinary one. Its SD is about a third of the way from the least that the other figures allow to the greatest: about 15 for 30 marks from 0 to 100 with a mean of 70. If none is found near there, any dataset that fits will do, so this never makes a summary inconclusive. The later datasets range over every spread, so that a reviewer sees the extremes. **If you're a teacher and want several ordinary datasets, state a spread.**
@@ -73,24 +109,26 @@ A dataset of a thousand values takes about a millisecond, and one of a million t
 
 ## How it works
 
-Each figure is converted exactly to the whole totals, or sums of squares, that round to it. The median, the extremes and the known values confine the other values to bands, which limits both sums. If no case is left, that's the reason, and a limit on a spread is tightened by looking for the case that goes furthest. Otherwise values are built for a random case, and varied by mirroring three or four at a time in their own mean, which keeps both sums.
+Each figure is converted exactly to the whole totals, sums or sums of squares that round to it. The median, the extremes and the known values confine the other values to bands, which limits both sums. If no case is left, that's the reason, and a limit on a spread is tightened by looking for the case that goes furthest. Otherwise values are built for a random case, and varied by mirroring three or four at a time in their own mean, which keeps both sums.
 
 ## What's proved
 
 src/fitting.stet says what it means for a dataset to fit a summary, and src/truth.stet says what it means for a reason to be true. The proofs cover calls that return.
 
 - A summary that some dataset fits is never called impossible, by `fit` or by `refute`.
+- The totals that count as on the scale are just those that `items` answers on it can add up to. So every total that you get can be made from real answers, and no real answers are ruled out.
 - `fit` says `:impossible` exactly when `refute` has a reason, and gives that reason. `refute` never searches. So a search that finds nothing is `:inconclusive`, even if nothing fits.
 - The numbers in a `reason` are true of your summary:
-  - A value that's called off the scale is one that you gave, and is off it. Too many known values, a minimum above the maximum and a sample of one are only named when they're so.
+  - A value that's called off the scale is one that you gave, and is off it. Too many known values, a minimum above the maximum, a whole extreme that doesn't print as its figure and a sample of one are only named when they're so.
+  - Every possible total is within the limits on a minimum or a maximum, and none within them would give the one that you stated.
   - The limits on a range, a median, a mean or a spread hold for every dataset that has the figures which the reason takes as given, and nothing within them would be printed as your figure. A range and a median take the count, the scale and the extremes as given. A mean takes everything but the spread, and a spread takes everything else.
   - Each clash of a `:crowded` reason needs more values than the count, and counts none off the scale. Wherever the middle and the extremes could go for their own figures, one of the clashes follows from them and the known values.
-- `fits` is true exactly when the values have the stated size, stay on the scale, contain the known values and reproduce each figure at its rounding.
+- `fits` is true exactly when the values have the stated size, stay on the scale, contain the known values and have exact scores that reproduce each figure at its rounding.
 - No two datasets in a result have the same values, in any order.
 - A result's shapes are worked out from exactly its own datasets. The least and the greatest skewness and kurtosis are what was measured for the datasets that they name, and no other dataset's measure is beyond them. The measuring itself is only tested.
 - Mirroring some values keeps their total and their sum of squares.
 
-**Checked on every call:** each dataset passes the same proved check as `fits` before `fit` returns it, and a median, mean or spread is only blamed if it was stated. Failing either would be a bug, and would panic. So would an overflow.
+**Checked on every call:** each dataset passes the same proved check as `fits` before `fit` returns it, and a figure is only blamed if it was stated. Failing either would be a bug, and would panic. So would an overflow.
 
 **Only tested:**
 
@@ -98,9 +136,10 @@ src/fitting.stet says what it means for a dataset to fit a summary, and src/trut
 - That the right figure is blamed. If no dataset has the figures that a reason takes as given, any limits would count as true. So for a mean or a spread, drawn summaries are checked by finding such a dataset.
 - The `explanation`. On drawn summaries, each of its numbers is compared with one that's worked out from the reason, and an argument from odd or even alone is worked through. A crowding's is read back, for the figures that it names and the order of its clashes. It's proved that a limit only counts as exact when no digit was lost, but printing the digits and the "…" is tested.
 - That a one-sided limit on a spread is reached, unless it's said to be possibly loose. For drawn summaries, a dataset with exactly that spread is found and checked.
-- Which of several true reasons is given, how tight its other limits are, and that each clash of a `:crowded` reason comes from some place for the middle and the extremes. Small summaries are compared with a list of every dataset, or of every place for the middle and the extremes.
+- Which of several true reasons is given, that the limits on a minimum or a maximum are the nearest scores, how tight the other limits are, and that each clash of a `:crowded` reason comes from some place for the middle and the extremes. Small summaries are compared with a list of every dataset, or of every place for the middle and the extremes.
 - That a false summary is refuted, and not left inconclusive. Of 3,000 small false ones, 2,990 are. One more test takes nearly all the work that the arithmetic is allowed.
 - That the search finds a dataset when there is one, and that a seed repeats. It can miss, mostly when a handful of values on a very wide scale have to give a spread to many digits.
+- That a summary with one item and whole extremes gets the words and the datasets that it did before `items` was added, for 1,300 drawn ones.
 - That the first dataset has an ordinary spread when none is stated, and that the later ones range widely.
 - Each dataset's skewness and kurtosis, and the frequencies. They're compared with exact sums and counts of the datasets in the same result.
 - That nothing overflows within the limits.
