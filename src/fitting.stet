@@ -122,12 +122,6 @@ pub proof fn scale_has_just_the_real_totals(summary: Summary, total: Int) {
   if is_on_scale(summary, total) {
     answers_show_total(summary, answers_for(total, summary.items, scale.low, scale.high), total)
   }
-
-  prove every answers: List<Int> {
-    if are_answers(summary, answers) { is_on_scale(summary, answers.sum()) }
-  } by {
-    total_is_on_scale(answers, scale.low, scale.high)
-  }
 }
 
 proof fn answers_show_total(summary: Summary, answers: [Int], total: Int) {

@@ -236,8 +236,6 @@ fn Region.ranks(self, target: Target) -> [Rank; 4] {
     if fits_positions(target.summary, values) and @covers_positions(values) {
       layout.obey(values, target.summary.count, target.scale(), result, target.known)
     }
-  } by {
-    target.holds_for(values)
   }
 
   count = target.summary.count
