@@ -27,7 +27,7 @@ None.
 - If the mean is left open too, that first dataset leans toward a mean that leaves its values room, so that they don't pile up at an end of the scale.
 - A summary that contradicts itself, such as by a known value off the scale, is impossible with a reason. It isn't an error.
 - One value has no sample spread, so stating one is impossible. Its population spread is 0.
-- A negative spread or range is impossible, unless the spread could be 0 at its rounding.
+- A negative spread or range is impossible, unless it could be 0 at its rounding.
 - A figure has up to 18 places, and its digits have to fit in an Int. One such as "1.2e3" is refused, since it doesn't say its rounding in decimal places. An exponent of 0 changes nothing, and is accepted.
 - If several figures are wrong, the reason names just one. The order is a value off the scale, a minimum that can't be, a maximum that can't be, a range that can't be, a median that can't be, a clash with the known values or the extremes, the mean, and then the size of the spread. A figure whose arithmetic stops at its limit (below) is passed over.
 - A reason's limits are always true. A limit on a mean only has to be true: 200 marks from 0 to 100 with a median of exactly 20 and a range of 10 are told "at least 10.00", though the real limit is 15.05. Some dataset does reach it, unless there are more than about a thousand cases. Limits on both sides of a spread may be looser than the tightest ones.

@@ -16,7 +16,7 @@ pub type Reason =
   | minimum_above_maximum
   | sample_of_one  // A sample's spread divides by the count minus 1, which is 0.
   | range(Gap)  // The ranges that the scale and the stated extremes allow.
-  | median(Gap)  // Twice the medians that they allow.
+  | median(Gap)  // The sums of the two middle totals that they allow.
   | crowded(List<Clash>)  // Wherever the middle and the extremes go, one of these clashes follows.
   | mean(Gap)  // The sums of the totals that everything but the mean and the spread allows.
   | spread(Gap)  // The values of count × sum of squares − sum² that all else allows.
@@ -103,8 +103,8 @@ fn explain_median(summary: Summary, gap: Gap) -> Text {
     }
   })
 
-  "The median of {summary.count.with_noun(noun(summary))} is {kind}, within the scale and the extremes. "
-    + "So it's {limits}, and can't be {median}."
+  "The median of {summary.count.with_noun(noun(summary))} is {kind}, "
+    + "within the scale and the extremes. So it's {limits}, and can't be {median}."
 }
 
 // Returns the word for what the figures are of.
@@ -171,7 +171,9 @@ fn explain_spread(summary: Summary, gap: Gap, may_be_loose: Bool) -> Text {
   cause = match (gap.below, gap.above) {
     (some(_), none) => "Even with the {noun(summary)}s as far apart as the other figures allow"
     (none, some(_)) => "Even with the {noun(summary)}s as close together as the other figures allow"
-    (some(below), some(above)) if is_one_step_of_parity(summary, above - below) => "The sum of {squares} is a whole number, odd or even as the {sum} is. So with the other figures"
+    (some(below), some(above)) if is_one_step_of_parity(summary, above - below) =>
+      "The sum of {squares} is a whole number, odd or even as the {sum} is. "
+        + "So with the other figures"
     else =>
       "Each {sum}, with each place for the middle and the extremes, puts limits on the sum of "
         + "{squares}, which is also odd or even as the {sum} is. Over all those cases"

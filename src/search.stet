@@ -125,6 +125,7 @@ fn pick_case(target: Target, wanted: Span, prefers_close_middles: Bool, edit rng
     axis = region.widest_axis(target) else return room
     (lower, upper) = region.halves(axis)
 
+    // In such a lower half, the upper middle value has to be above the lower one.
     leaves_a_hole = axis is :lower_middle and 2 * lower.lower_middle.high < lower.middle_sum.low
     is_upper_first = rng.chance(if prefers_close_middles and leaves_a_hole { 0.95 } else { 0.5 })
     pending.extend(if is_upper_first { [lower, upper] } else { [upper, lower] })
