@@ -1,7 +1,7 @@
 # Notes
 
 ## Open questions about the spec
-None.
+- Should a call that lists a dataset which doesn't fit be refused, or say so? Listed datasets are meant to come back first, but rules 1 to 3 forbid returning one that doesn't fit or that repeats an earlier one. For now it's left out without a word, and the rest are topped up. A caller can check each with `fits` first.
 
 ## Rules that must always hold
 1. Every dataset I get has the size I asked for, stays on my scale and contains the values I know. It has one total for each person, and every total can be made from that many answers on my scale.
@@ -9,11 +9,13 @@ None.
 3. I never get the same values twice in a different order.
 4. A summary that some dataset fits is never called impossible. So neither is a true summary of real answers, with the right number of items.
 5. When a summary is called impossible, I get an arithmetic reason, and its numbers are true.
-6. A search that finds nothing is called inconclusive.
+6. A search that finds nothing is called inconclusive, unless I listed a dataset that fits. Then the outcome is found, with just mine.
 7. The range of shapes describes exactly the datasets that I got.
-8. The same seed gives the same datasets.
+8. The same seed gives the same datasets, if I list the same ones.
 9. When I'm told how far the other figures let a spread go, some dataset goes that far, or I'm told that the limit may be loose.
-10. A summary with no number of items and no printed extremes gets the answer that it got before those were added, with the same words and the same datasets for a seed.
+10. A summary with no number of items and no printed extremes gets the answer that it got before those were added, with the same words and the same datasets for a seed, if I list none.
+11. No new dataset comes ahead of one that I listed, and mine keep their order.
+12. A call that lists no datasets gets the answer that it got before they could be listed, with the same datasets for a seed.
 
 ## Other rules
 - A range can be stated in three ways, by any of `minimum`, `maximum` and `range`. A stated extreme has to occur in the data, while the ends of the scale needn't.
@@ -22,8 +24,10 @@ None.
 - The caller says which spread is meant: a standard deviation or a variance, of a sample or of a population.
 - The caller says how each figure was rounded, and there's no default.
 - A search that finds nothing is no reason, even if it tried everything. A summary that the arithmetic allows and no dataset fits is inconclusive.
+- A listed dataset that's left out, because it doesn't fit or repeats an earlier one, doesn't count toward the number wanted. The answer is the one that I'd get without listing it, even if that's impossible or inconclusive.
+- Topping up works as well with the seed that gave me my datasets as with a fresh one. The new ones depend on the seed and on mine, so they needn't be those that wanting more in the first call would have given.
 - "-0.0" is read as "0.0", so a mean of 0.03 fits it.
-- With no spread stated, the first dataset's SD is about a third of the way from the least that the other figures allow to the greatest. If none is found near there, any dataset that fits will do, so this never makes a summary inconclusive. The later datasets range over every spread.
+- With no spread stated and none of mine to come first, the first dataset's SD is about a third of the way from the least that the other figures allow to the greatest. If none is found near there, any dataset that fits will do, so this never makes a summary inconclusive. The later datasets range over every spread, and so do all that follow mine.
 - If the mean is left open too, that first dataset leans toward a mean that leaves its values room, so that they don't pile up at an end of the scale.
 - A summary that contradicts itself, such as by a known value off the scale, is impossible with a reason. It isn't an error.
 - One value has no sample spread, so stating one is impossible. Its population spread is 0.
