@@ -1,5 +1,5 @@
-// Checks that a summary of single ratings, with whole extremes, keeps its answer. The digests were
-// taken before a summary could have items or printed extremes.
+// Checks that calls keep their answers. The digests for single ratings were taken before a summary
+// could have items or printed extremes, and those for scores before a call could list datasets.
 
 import codec
 import fitdata { Options, Scale, Summary, fit }
@@ -36,4 +36,26 @@ test "summaries of a class's marks keep their words and their datasets" {
   }
 
   expect digest(answers) == "95c96ea6bb0db591"
+}
+
+test "small summaries of scores keep their words and their datasets" {
+  var rng = random.new(1), answers = List<Text>()
+  for seed in 0..500 {
+    answers.push(answer(model.Scoring.several_items.small_summary(edit rng), seed))
+  }
+
+  expect digest(answers) == "3b178ba7b57722b9"
+}
+
+test "summaries of a survey keep their datasets, with a spread or without" {
+  var rng = random.new(1), answers = List<Text>()
+  scale = Scale { low: 1, high: 7 }
+  for seed in -50..50 {
+    totals = model.survey(rng.between(2, 40), scale, 5, edit rng)
+    truth = model.describe_scores(totals, scale, 5, edit rng)
+    answers.push(answer(truth, seed))
+    answers.push(answer(Summary { ..truth, spread: none }, seed))
+  }
+
+  expect digest(answers) == "c3d7502a707ad765"
 }
