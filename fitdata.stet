@@ -38,12 +38,12 @@ pub type Clash = layout.Clash
 pub type Outcome = found(Findings) | impossible(Refutation) | inconclusive(Inconclusive)
 
 // At least one dataset, each with a total for each person in ascending order, and no two the same.
-// If there are fewer than were wanted, the search found no more, which doesn't show that there are
-// no more.
+// The caller's existing ones come first. If there are fewer than were wanted, the search found no
+// more, which doesn't show that there are no more.
 pub data Findings { datasets: List<List<Int>>, shapes: Shapes }
 
-// The arithmetic didn't rule the summary out, and the search found no dataset. The summary may be
-// true or false.
+// The arithmetic didn't rule the summary out, no existing dataset fits it, and the search found
+// none. The summary may be true or false.
 pub data Inconclusive { attempts: Int }
 
 // Looks for datasets that fit the summary, unless arithmetic shows that none can.

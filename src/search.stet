@@ -12,7 +12,7 @@ import ./vary { Pull, no_pull, vary }
 pub type Positive = Int where it >= 1
 
 pub data Options {
-  // How many datasets to look for.
+  // How many datasets to return, counting the existing ones.
   wanted: Positive = 10,
 
   // The same seed gives the same datasets, and another seed gives fresh ones.
@@ -21,6 +21,10 @@ pub data Options {
   // How many attempts in a row may find nothing new before the search stops. If it's left out, it's
   // about 2,000 for a small count, and falls to 20 for a large one, whose attempts take longer.
   patience: Positive? = none,
+
+  // Datasets that the caller already has, each of totals in any order. They come first in the
+  // result, as listed. One that doesn't fit the summary, or repeats an earlier one, is left out.
+  existing: List<List<Int>> = [],
 }
 
 pub data Search { datasets: List<List<Int>>, attempts: Int }
@@ -42,7 +46,7 @@ const ordinary_attempts = 20
 // roomiest may have no dataset in the span.
 const cases_to_compare = 12
 
-// Returns up to `options.wanted` datasets, each in ascending order.
+// Returns up to `options.wanted` datasets, each in ascending order, with the existing ones first.
 pub fn search(target: Target, options: Options) -> Search {
   claim result.datasets.size <= options.wanted
   claim every values in result.datasets { is_fit(target.summary, values) }
@@ -51,8 +55,11 @@ pub fn search(target: Target, options: Options) -> Search {
   }
 
   patience = options.patience else max(200_000 / (target.summary.count + 100), 20)
-  var rng = random.new(options.seed), found = Set<List<Int>>(), attempts = 0, fruitless = 0
-  if target.summary.spread is none and ordinary_dataset(target, options.seed) is some(values) {
+  var found = usable_existing(target, options)
+  var rng = random.new(options.seed), attempts = 0, fruitless = 0
+  if found.is_empty()
+      and target.summary.spread is none
+      and ordinary_dataset(target, options.seed) is some(values) {
     found.add(values)
   }
 
@@ -77,6 +84,18 @@ pub fn search(target: Target, options: Options) -> Search {
   }
 
   Search { datasets: found.keys(), attempts }
+}
+
+// Returns the first `options.wanted` existing datasets that fit and differ, each sorted.
+fn usable_existing(target: Target, options: Options) -> Set<List<Int>> {
+  var usable = Set<List<Int>>()
+  for listed in options.existing {
+    if usable.size == options.wanted { break }
+    values = listed.sorted()
+    if target.accepts(values) { usable.add(values) }
+  }
+
+  usable
 }
 
 // Looks for a dataset with an ordinary spread. It has its own attempts and random numbers, so if it

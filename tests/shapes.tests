@@ -63,6 +63,17 @@ test "a result's shapes are those of its own datasets" (seed: Int) {
   if fit(summary, options) is :found(findings) { expect_own_shapes(findings) }
 }
 
+test "the shapes take in the existing datasets, by their places in the result" (seed: Int) {
+  var rng = random.new(seed)
+  scale = Scale { low: 1, high: 7 }
+  values = model.draw(rng.between(1, 30), scale, edit rng)
+  summary = model.describe(values, scale, edit rng)
+  existing: List<List<Int>> = [values + [0], values, values.reversed()]
+  :found(findings) =
+    fit(summary, Options { wanted: 4, seed, patience: 50, existing }) else panic("one was listed")
+  expect_own_shapes(findings)
+}
+
 test "datasets whose values are all equal don't shift the positions of the others" {
   summary = fitdata.Summary { count: 3, scale: Scale { low: 0, high: 2 } }
   :found(findings) = fit(summary, Options { seed: each(0..5) }) else panic("anything fits")

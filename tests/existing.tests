@@ -1,0 +1,149 @@
+// Checks calls that list the datasets which the caller already has.
+
+import fitdata { Figure, Findings, Frequency, Options, Positive, Scale, Summary, fit }
+import random
+import ./model
+
+fn findings_for(summary: Summary, options: Options) -> Findings {
+  :found(findings) = fit(summary, options) else panic("nothing was found")
+  expect findings.datasets.all(values => values.is_sorted() and model.fits(summary, values))
+  expect Set.of(findings.datasets).size == findings.datasets.size
+  findings
+}
+
+fn datasets_for(summary: Summary, options: Options) -> List<List<Int>> {
+  findings_for(summary, options).datasets
+}
+
+fn five_people() -> Summary {
+  Summary {
+    count: 5,
+    items: 3,
+    scale: Scale { low: 1, high: 5 },
+    mean: Figure("3.33", :half_either),
+    spread: :sample_sd(Figure("0.75", :half_either)),
+  }
+}
+
+// These are the only datasets that fit the five people.
+const a: List<Int> = [6, 11, 11, 11, 11]
+const b: List<Int> = [7, 9, 10, 11, 13]
+const c: List<Int> = [9, 9, 9, 9, 14]
+
+test "mine come first, and new ones follow" {
+  datasets = datasets_for(five_people(), Options { wanted: 3, seed: each(0..5), existing: [c] })
+  expect datasets == [c, a, b] or datasets == [c, b, a]
+}
+
+test "mine come back ascending, and the shapes name them by their places" {
+  findings = findings_for(five_people(), Options { wanted: 10, existing: [a, [14, 9, 9, 9, 9]] })
+  expect findings.datasets == [a, c, b]
+
+  skewness = findings.shapes.skewness else panic("the spread isn't 0")
+  expect (skewness.least + 1.5).abs() < 1e-9 and skewness.least_at == 0
+  expect (skewness.most - 1.5).abs() < 1e-9 and skewness.most_at == 1
+}
+
+test "if I list more than I want, I get the first ones, and the shapes are of just those" {
+  findings = findings_for(five_people(), Options { wanted: 2, existing: [b, c, a] })
+  expect findings.datasets == [b, c]
+
+  skewness = findings.shapes.skewness else panic("the spread isn't 0")
+  expect skewness.least.abs() < 1e-9 and (skewness.most - 1.5).abs() < 1e-9
+  expect findings.shapes.frequencies.has(Frequency { value: 9, fewest: 1, most: 4 })
+  expect not findings.shapes.frequencies.any(frequency => frequency.value == 6)
+}
+
+test "if there's nothing new, the outcome is found, with just mine" {
+  expect datasets_for(five_people(), Options { wanted: 10, existing: [c, b, a] }) == [c, b, a]
+}
+
+test "one of mine is found where the search alone is inconclusive" {
+  summary = Summary {
+    count: 4,
+    scale: Scale { low: 0, high: 1_000_000 },
+    mean: Figure("487359", :exact),
+    spread: :population_variance(Figure("84183167596", :exact)),
+  }
+
+  expect fit(summary, Options { seed: 1 }) is :inconclusive(_)
+  options = Options { seed: 1, existing: [[882_377, 104_729, 611_953, 350_377]] }
+  expect datasets_for(summary, options)[0] == [104_729, 350_377, 611_953, 882_377]
+}
+
+test "with no spread, mine comes first even if it isn't ordinary" {
+  summary = Summary { count: 5, scale: Scale { low: 0, high: 10 }, mean: Figure("7", :exact) }
+  sevens = List.filled(5, 7)
+  alone = findings_for(summary, Options { wanted: 1, existing: [sevens] })
+  expect alone.datasets == [sevens]
+  expect alone.shapes.skewness is none and alone.shapes.excess_kurtosis is none
+
+  datasets = datasets_for(summary, Options { wanted: 4, existing: [sevens] })
+  expect datasets[0] == sevens
+  expect datasets.map(values => values.sum()) == [35, 35, 35, 35]
+}
+
+fn marks() -> Summary {
+  Summary { count: 30, scale: Scale { low: 0, high: 100 }, mean: Figure("70", :exact) }
+}
+
+test "with no spread, even the first new dataset after mine ranges over every spread" {
+  sds = List.filled_by(200, seed => {
+    values = datasets_for(marks(), Options { wanted: 2, seed, existing: [List.filled(30, 70)] })[1]
+    F64(model.scatter_of(values)).sqrt() / 30.0
+  })
+
+  expect sds.any(sd => sd < 10.0) and sds.any(sd => sd > 35.0)
+}
+
+test "one of mine that doesn't fit, or repeats an earlier one, is left out and doesn't count" {
+  unusable: List<Int> = each(
+    [],
+    [7, 9, 10, 11],
+    [7, 9, 10, 11, 14],    // The mean is wrong.
+    [10, 10, 10, 10, 10],  // The spread is wrong.
+    [Int.min_value(), 9, 10, 11, Int.max_value()],
+    c,
+    [14, 9, 9, 9, 9],
+  )
+
+  expect datasets_for(five_people(), Options { wanted: 2, existing: [c, unusable, a, b] }) == [c, a]
+  expect datasets_for(five_people(), Options { wanted: 3, existing: [c, unusable, b] }) == [c, b, a]
+}
+
+test "listing only datasets that don't fit changes no outcome" {
+  summary = each(
+    Summary { ..five_people(), known: [13] },
+    Summary { ..five_people(), mean: Figure("3.35", :half_either) },  // It's impossible.
+    Summary { ..five_people(), known: [12] },                         // Nothing fits.
+    marks(),
+  )
+
+  expect fit(summary, Options { existing: [a, c] }) == fit(summary)
+}
+
+test "a small summary gets those of mine that fit, and then new ones" (seed: Int) {
+  var rng = random.new(seed)
+  summary = each(model.Scoring.all).small_summary(edit rng)
+  all = model.all_that_fit(summary)
+  totals = model.totals_on(summary.scale, summary.items)
+  var existing = List<List<Int>>(), mine = List<List<Int>>()
+  for _ in 0..rng.between(0, 6) {
+    stray = model.draw(summary.count, totals, edit rng)
+    var values = if rng.chance(0.7) { rng.choice(all) else stray } else { stray }
+    rng.shuffle(edit values)
+    if all.has(values.sorted()) { mine.push_unique(values.sorted()) }
+    existing.push(values)
+  }
+
+  wanted = Positive(rng.between(1, 6))
+  options = Options { wanted, seed, existing }
+  if all.is_empty() {
+    expect fit(summary, options) is not :found(_)
+    return
+  }
+
+  datasets = datasets_for(summary, options)
+  expect datasets.first_items(mine.size) == mine.first_items(wanted)
+  expect datasets.size == min(all.size, wanted)
+}
