@@ -56,7 +56,7 @@ pub fn search(target: Target, options: Options) -> Search {
 
   patience = options.patience else max(200_000 / (target.summary.count + 100), 20)
   var found = usable_existing(target, options)
-  var rng = random.new(options.seed), attempts = 0, fruitless = 0
+  var rng = random.new(seed_after(found, options.seed)), attempts = 0, fruitless = 0
   if found.is_empty()
       and target.summary.spread is none
       and ordinary_dataset(target, options.seed) is some(values) {
@@ -96,6 +96,17 @@ fn usable_existing(target: Target, options: Options) -> Set<List<Int>> {
   }
 
   usable
+}
+
+// The seed that gave some datasets would give them all again, and use up the patience before it got
+// to a new one. So their values are mixed into it. With no datasets, it stays as it is.
+fn seed_after(datasets: Set<List<Int>>, seed: Int) -> i128 {
+  var mixed: i128 = seed
+  for values in datasets {
+    for value in values { mixed = random.stream(mixed, value).next() }
+  }
+
+  mixed
 }
 
 // Looks for a dataset with an ordinary spread. It has its own attempts and random numbers, so if it

@@ -147,3 +147,63 @@ test "a small summary gets those of mine that fit, and then new ones" (seed: Int
   expect datasets.first_items(mine.size) == mine.first_items(wanted)
   expect datasets.size == min(all.size, wanted)
 }
+
+fn marks_with_a_spread() -> Summary {
+  Summary { ..marks(), spread: :sample_sd(Figure("12.0", :half_either)) }
+}
+
+// Returns the new datasets that follow `existing`.
+fn top_up(
+  summary: Summary,
+  existing: List<List<Int>>,
+  more: Positive,
+  seed: Int,
+) -> List<List<Int>> {
+  datasets = datasets_for(summary, Options { wanted: existing.size + more, seed, existing })
+  expect datasets.size == existing.size + more
+  expect datasets[..existing.size] == existing
+  copy datasets[existing.size..]
+}
+
+test "thousands can be topped up with the seed that gave them, or with a fresh one" {
+  mine = datasets_for(marks_with_a_spread(), Options { wanted: 2_000, seed: 1 })
+  expect mine.size == 2_000
+  for seed in [1, 2] {
+    expect top_up(marks_with_a_spread(), mine, 5, seed).size == 5
+  }
+}
+
+test "one seed tops up again and again, even if I only keep the latest datasets" {
+  summary = each(marks(), marks_with_a_spread())
+  keeps_all = each(true, false)
+  var mine = List<List<Int>>()
+  for _ in 0..4 {
+    // With so little patience, a search that went over old ground would give up.
+    options = Options { wanted: Positive(mine.size + 50), seed: 1, patience: 10, existing: mine }
+    datasets = datasets_for(summary, options)
+    expect datasets.size == options.wanted and datasets[..mine.size] == mine
+    mine = if keeps_all { datasets } else { copy datasets[mine.size..] }
+  }
+}
+
+test "five more pupils get datasets that weren't handed out" {
+  ratings = Summary {
+    count: 20,
+    scale: Scale { low: 1, high: 7 },
+    mean: Figure("3.45", :half_either),
+    spread: :sample_sd(Figure("1.64", :half_either)),
+  }
+
+  handed_out = datasets_for(ratings, Options { wanted: 30, seed: 1 })
+  for seed in 0..100 {
+    expect not top_up(ratings, handed_out, 5, seed).any(values => handed_out.has(values))
+  }
+}
+
+test "a seed repeats its top-up, whatever the order of my values, and another gives a fresh one" {
+  mine = datasets_for(marks(), Options { wanted: 3 })
+  options = Options { seed: 1, existing: mine }
+  expect fit(marks(), options)
+    == fit(marks(), Options { ..options, existing: mine.map(values => values.reversed()) })
+  expect top_up(marks(), mine, 1, 1) != top_up(marks(), mine, 1, 2)
+}
