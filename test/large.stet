@@ -41,6 +41,18 @@ fn draw_an_ordinary_one(count: fitdata.Count, scale: Scale) {
   check(0.3 < (squares / F64(count)).sqrt() / F64(scale.high) < 0.37, "an ordinary spread")
 }
 
+// Draws some datasets, and then lists them backward and asks for two more with the same seed.
+fn top_up(count: fitdata.Count, scale: Scale, first_wanted: fitdata.Positive) {
+  summary = Summary { count, scale, mean: Figure("0", :exact) }
+  :found(first) =
+    fitdata.fit(summary, Options { wanted: first_wanted }) else panic("nothing was found")
+  existing = first.datasets.map(values => values.reversed())
+  :found(topped_up) = fitdata.fit(summary, Options { wanted: first_wanted + 2, existing })
+    else panic("some were listed")
+  check(Set.of(topped_up.datasets).size == first_wanted + 2, "the number after topping up")
+  check(topped_up.datasets[..first_wanted] == first.datasets, "the start of a top-up")
+}
+
 // Draws scores with printed extremes, and returns how long that took.
 fn draw_scores(count: fitdata.Count, items: fitdata.Items, scale: Scale) -> Duration {
   summary = Summary {
@@ -81,6 +93,8 @@ fn main() {
   draw_and_check(1_000_000, Scale { low: 1, high: 7 }, 3.11, 1.6, 3)
   draw_and_check(1_000_000, widest, 52_000.12, 31_000.55, 41_000)
   draw_an_ordinary_one(1_000_000, widest)
+  top_up(1_000_000, widest, 1)
+  top_up(30, Scale { low: -50, high: 50 }, 10_000)
 
   widest_for_items = Scale { low: -1_000_000, high: 1_000_000 }
   check(draw_scores(200, 20, Scale { low: 1, high: 7 }) < 1s, "the time of an ordinary call")
