@@ -69,6 +69,25 @@ pub fn fit(summary: Summary, options: Options = Options {}) -> Outcome {
     }
   }
 
+  // The existing datasets that fit come first, in their order, as far as they're wanted. So if
+  // there's one, the outcome is found.
+  spec mine = fitting.distinct_fits(summary, options.existing).first_items(options.wanted)
+  claim if result is :found(findings) {
+    mine.size <= findings.datasets.size and findings.datasets[..mine.size] == mine
+  } else {
+    mine.is_empty()
+  }
+
+  // An existing dataset that fits is never dropped for a new one, or put behind one.
+  claim every listed in options.existing {
+    if is_fit(summary, listed.sorted()) {
+      result is :found(findings) and every at, values in findings.datasets {
+        findings.datasets[..at].has(listed.sorted())
+          or any other in options.existing { other.sorted() == values }
+      }
+    }
+  }
+
   // The shapes are worked out from exactly the datasets that come with them.
   claim if result is :found(findings) and shapes.shapes_of(findings.datasets) returns own {
     identical(findings.shapes, own)

@@ -10,6 +10,22 @@ pub spec fn is_fit(summary: Summary, values: [Int]) -> Bool {
   fits_all_but_spread(summary, values) and gives_spread(summary, scatter(values))
 }
 
+// The listed datasets that fit, each in ascending order, at the place where it's first listed.
+pub spec fn distinct_fits(summary: Summary, listed: [List<Int>]) -> [List<Int>] {
+  claim every values in listed {
+    if is_fit(summary, values.sorted()) { result.has(values.sorted()) }
+  }
+
+  claim every values in result {
+    any other in listed { other.sorted() == values }
+  }
+
+  last = listed.last() else return []
+  earlier = distinct_fits(summary, listed[..listed.size - 1])
+  values = last.sorted()
+  if is_fit(summary, values) and not earlier.has(values) { earlier + [values] } else { earlier }
+}
+
 // A reason takes some of the figures as given, so each of these leaves out more of them.
 pub spec fn fits_all_but_spread(summary: Summary, values: [Int]) -> Bool {
   fits_positions(summary, values) and gives_mean(summary, values.sum())
@@ -140,6 +156,19 @@ spec fn answers_for(total: Int, items: Int, low: Int, high: Int) -> [Int] {
   if items <= 0 { return [] }
   last = min(high, total - (items - 1) * low)
   answers_for(total - last, items - 1, low, high) + [last]
+}
+
+// Listing more datasets only adds to the end of those that fit.
+pub proof fn earlier_fits_stay_first(summary: Summary, listed: [List<Int>], size: Int) {
+  require 0 <= size <= listed.size
+
+  spec earlier = distinct_fits(summary, listed[..size])
+  claim earlier.size <= distinct_fits(summary, listed).size
+    and distinct_fits(summary, listed)[..earlier.size] == earlier
+
+  if size < listed.size {
+    earlier_fits_stay_first(summary, listed[..listed.size - 1], size)
+  }
 }
 
 pub proof fn has_one_ascending_order(a: [Int], b: [Int]) {

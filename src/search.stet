@@ -2,7 +2,7 @@
 
 import random { Rng }
 import ./build { build }
-import ./fitting { is_fit }
+import ./fitting { distinct_fits, is_fit }
 import ./ordinary { ordinary_scatters, way_across }
 import ./region { Axis, Region, Room }
 import ./span { Span }
@@ -54,6 +54,12 @@ pub fn search(target: Target, options: Options) -> Search {
     every i in 0..j { result.datasets[i] != result.datasets[j] }
   }
 
+  spec mine = distinct_fits(target.summary, options.existing).first_items(options.wanted)
+  claim mine.size <= result.datasets.size and result.datasets[..mine.size] == mine
+
+  // If the existing ones are enough, nothing is searched for. Every attempt starts with a case.
+  claim if mine.size == options.wanted { pick_case never called }
+
   patience = options.patience else max(200_000 / (target.summary.count + 100), 20)
   var found = usable_existing(target, options)
   var rng = random.new(seed_after(found, options.seed)), attempts = 0, fruitless = 0
@@ -65,6 +71,7 @@ pub fn search(target: Target, options: Options) -> Search {
 
   while found.size < options.wanted and fruitless < patience {
     invariant every values in found { is_fit(target.summary, values) }
+    invariant mine.size <= found.size and found.keys()[..mine.size] == mine
 
     attempts += 1
     fruitless += 1
@@ -88,8 +95,15 @@ pub fn search(target: Target, options: Options) -> Search {
 
 // Returns the first `options.wanted` existing datasets that fit and differ, each sorted.
 fn usable_existing(target: Target, options: Options) -> Set<List<Int>> {
+  claim every values in result { is_fit(target.summary, values) }
+  claim result.keys() == distinct_fits(target.summary, options.existing).first_items(options.wanted)
+
   var usable = Set<List<Int>>()
-  for listed in options.existing {
+  for at, listed in options.existing {
+    invariant usable.size <= options.wanted
+    invariant usable.keys() == distinct_fits(target.summary, options.existing[..at])
+
+    proof fitting.earlier_fits_stay_first(target.summary, options.existing, at)
     if usable.size == options.wanted { break }
     values = listed.sorted()
     if target.accepts(values) { usable.add(values) }
