@@ -31,6 +31,40 @@ That prints three datasets. With a mean of "3.47" it prints:
 
 demo/main.stet has an example for a teacher and one for a reviewer. Run it with `stet run demo/main.stet`.
 
+## Topping up the datasets that you have
+
+Asking again with a fresh seed often repeats a dataset that you've handed out. List the ones that you have in `existing`, and want the whole number:
+
+```stet
+import stats/fitdata { Figure, Options, Scale, Summary }
+
+fn main() {
+  ratings = Summary {
+    count: 20,
+    scale: Scale { low: 1, high: 7 },
+    mean: Figure("3.45", :half_either),
+    spread: :sample_sd(Figure("1.64", :half_either)),
+  }
+
+  :found(first) = fitdata.fit(ratings, Options { wanted: 30, seed: 1 }) else return
+  handed_out = first.datasets
+
+  // Five more pupils join the class.
+  options = Options { wanted: handed_out.size + 5, seed: 1, existing: handed_out }
+  :found(topped_up) = fitdata.fit(ratings, options) else return
+  for values in topped_up.datasets {
+    if not handed_out.has(values) { Console.print("{values}") }
+  }
+}
+```
+
+That prints five new datasets. The seed can be the one that gave you yours, or a fresh one.
+
+- **Yours come first,** in the order that you listed them. Each is in totals. Give its values in any order, and it comes back ascending.
+- **Yours count toward `wanted`.** If you list that many or more, you get the first that many, and nothing is searched for. If the search finds nothing new, the outcome is `:found`, with just yours.
+- **The shapes are of the whole result,** and name datasets by their places in it.
+- **One that doesn't fit the summary, or that repeats an earlier one, is left out** and doesn't count. The result doesn't say so, so check one that you worked out by hand with `fits` first.
+
 ## Scores that are the mean of several items
 
 Most papers give each person the mean of their answers to several items, and summarize those scores. Say how many in `items`. The count is then of people, and the scale is each item's. **If you leave out the number of items, a true summary can look impossible.** The mean of 3.47 that was refused above is fine for three items:
@@ -95,13 +129,13 @@ Give a `Figure` as it was printed, since "3.50" says more than "3.5", along with
 
 `fit(summary, options)` has three outcomes:
 
-- **`:found`** has from one to `wanted` datasets, each in ascending order, and their `shapes`: the least and the greatest skewness and kurtosis, and the fewest and the most times that each value occurs. These are the shapes that were found. They aren't the limits of what's possible, and the datasets aren't a uniform sample, since all but the first are pulled toward unusual shapes.
+- **`:found`** has from one to `wanted` datasets, each in ascending order, and their `shapes`: the least and the greatest skewness and kurtosis, and the fewest and the most times that each value occurs. These are the shapes that were found. They aren't the limits of what's possible, and the datasets aren't a uniform sample, since every new one but a result's first is pulled toward unusual shapes.
 - **`:impossible`** has a `reason` to match on, and an `explanation` to print. Its limits are true. A one-sided limit on a spread is also one that some dataset reaches, for up to 200 values and up to 101 possible totals. Beyond that size, it's either reached or the explanation ends with "The real limit may be tighter." Limits on both sides of a spread, and limits on a mean, can be loose, so they don't show how far off the figure is.
-- **`:inconclusive`** means that the arithmetic didn't rule the summary out, and the search found nothing. It's no evidence against the summary. Try more `patience`, or state the mean.
+- **`:inconclusive`** means that the arithmetic didn't rule the summary out, you listed no dataset that fits, and the search found nothing. It's no evidence against the summary. Try more `patience`, or state the mean.
 
-With no spread stated, the first dataset is an ordinary one. Its SD is about a third of the way from the least that the other figures allow to the greatest: about 15 for 30 marks from 0 to 100 with a mean of 70. If none is found near there, any dataset that fits will do, so this never makes a summary inconclusive. The later datasets range over every spread, so that a reviewer sees the extremes. **If you're a teacher and want several ordinary datasets, state a spread.**
+With no spread stated, the first dataset is an ordinary one, unless it's one of yours. Its SD is about a third of the way from the least that the other figures allow to the greatest: about 15 for 30 marks from 0 to 100 with a mean of 70. If none is found near there, any dataset that fits will do, so this never makes a summary inconclusive. The later datasets range over every spread, as do all that follow yours, so that a reviewer sees the extremes. **If you're a teacher and want several ordinary datasets, state a spread.**
 
-`Options` has `wanted` (10 by default), `seed` and `patience`, which is how many attempts in a row may find nothing new. One that finds no case to build from counts as about 100. The same seed gives the same datasets, so change it for fresh ones.
+`Options` has `wanted` (10 by default), `existing` (empty by default), `seed` and `patience`, which is how many attempts in a row may find nothing new. One that finds no case to build from counts as about 100. The same seed and the same `existing` give the same datasets, so change the seed for fresh ones.
 
 `refute(summary)` does just the arithmetic, and `fits(summary, values)` checks data that you already have.
 
@@ -117,7 +151,7 @@ src/fitting.stet says what it means for a dataset to fit a summary, and src/trut
 
 - A summary that some dataset fits is never called impossible, by `fit` or by `refute`.
 - The totals that count as on the scale are just those that `items` answers on it can add up to. So every total that you get can be made from real answers, and no real answers are ruled out.
-- `fit` says `:impossible` exactly when `refute` has a reason, and gives that reason. `refute` never searches. So a search that finds nothing is `:inconclusive`, even if nothing fits.
+- `fit` says `:impossible` exactly when `refute` has a reason, and gives that reason. `refute` never searches. So a search that finds nothing is never `:impossible`, even if nothing fits.
 - The numbers in a `reason` are true of your summary:
   - A value that's called off the scale is one that you gave, and is off it. Too many known values, a minimum above the maximum, a whole extreme that doesn't print as its figure and a sample of one are only named when they're so.
   - Every possible total is within the limits on a minimum or a maximum, and none within them would give the one that you stated.
@@ -125,6 +159,7 @@ src/fitting.stet says what it means for a dataset to fit a summary, and src/trut
   - Each clash of a `:crowded` reason needs more values than the count, and counts none off the scale. Wherever the middle and the extremes could go for their own figures, one of the clashes follows from them and the known values.
 - `fits` is true exactly when the values have the stated size, stay on the scale, contain the known values and have exact scores that reproduce each figure at its rounding.
 - No two datasets in a result have the same values, in any order.
+- A result starts with the datasets that you listed and that fit, each once, ascending and in your order, up to `wanted` of them. So if one of yours fits, the outcome is `:found`, and it's never dropped for a new one or put behind one. If there are enough of them, nothing is searched for.
 - A result's shapes are worked out from exactly its own datasets. The least and the greatest skewness and kurtosis are what was measured for the datasets that they name, and no other dataset's measure is beyond them. The measuring itself is only tested.
 - Mirroring some values keeps their total and their sum of squares.
 
@@ -140,6 +175,8 @@ src/fitting.stet says what it means for a dataset to fit a summary, and src/trut
 - That a false summary is refuted, and not left inconclusive. Of 3,000 small false ones, 2,990 are. One more test takes nearly all the work that the arithmetic is allowed.
 - That the search finds a dataset when there is one, and that a seed repeats. It can miss, mostly when a handful of values on a very wide scale have to give a spread to many digits.
 - That a summary with one item and whole extremes gets the words and the datasets that it did before `items` was added, for 1,300 drawn ones.
-- That the first dataset has an ordinary spread when none is stated, and that the later ones range widely.
+- That a call which lists no datasets gets the answer that it did before `existing` was added, for those and for 700 drawn summaries of scores.
+- That topping up finds new datasets, with the seed that gave you yours or with a fresh one.
+- That the first dataset has an ordinary spread when none is stated, and that the later ones, and those that follow yours, range widely.
 - Each dataset's skewness and kurtosis, and the frequencies. They're compared with exact sums and counts of the datasets in the same result.
 - That nothing overflows within the limits.
