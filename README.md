@@ -129,7 +129,7 @@ Give a `Figure` as it was printed, since "3.50" says more than "3.5", along with
 
 `fit(summary, options)` has three outcomes:
 
-- **`:found`** has from one to `wanted` datasets, each in ascending order, and their `shapes`: the least and the greatest skewness and kurtosis, and the fewest and the most times that each value occurs. These are the shapes that were found. They aren't the limits of what's possible, and the datasets aren't a uniform sample, since every new one but a result's first is pulled toward unusual shapes.
+- **`:found`** has from one to `wanted` datasets, each in ascending order, and their `shapes`: the least and the greatest skewness and kurtosis, and the fewest and the most times that each value occurs. If there are fewer than you wanted, more may still exist. The shapes are the ones that were found. They aren't the limits of what's possible, and the datasets aren't a uniform sample, since every new one but a result's first is pulled toward unusual shapes.
 - **`:impossible`** has a `reason` to match on, and an `explanation` to print. Its limits are true. A one-sided limit on a spread is also one that some dataset reaches, for up to 200 values and up to 101 possible totals. Beyond that size, it's either reached or the explanation ends with "The real limit may be tighter." Limits on both sides of a spread, and limits on a mean, can be loose, so they don't show how far off the figure is.
 - **`:inconclusive`** means that the arithmetic didn't rule the summary out, you listed no dataset that fits, and the search found nothing. It's no evidence against the summary. Try more `patience`, or state the mean.
 
@@ -147,23 +147,22 @@ Each figure is converted exactly to the whole totals, sums or sums of squares th
 
 ## What's proved
 
-src/fitting.stet says what it means for a dataset to fit a summary, and src/truth.stet says what it means for a reason to be true. The proofs cover calls that return.
+src/fitting.stet says what it means for a dataset to fit a summary, and src/truth.stet says what it means for a reason to be true. The proofs cover calls that return, and say nothing about how long one takes or how many new datasets it finds.
 
 - A summary that some dataset fits is never called impossible, by `fit` or by `refute`.
-- The totals that count as on the scale are just those that `items` answers on it can add up to. So every total that you get can be made from real answers, and no real answers are ruled out.
-- `fit` says `:impossible` exactly when `refute` has a reason, and gives that reason. `refute` never searches. So a search that finds nothing is never `:impossible`, even if nothing fits.
+- The totals that count as on the scale are just those that `items` answers on it can add up to. So a total on the scale can be made from real answers, and no real answers are ruled out.
+- A search that finds nothing is never `:impossible`, even if nothing fits. `fit` says `:impossible` exactly when `refute` has a reason, and gives that reason. `refute` never searches.
 - The numbers in a `reason` are true of your summary:
   - A value that's called off the scale is one that you gave, and is off it. Too many known values, a minimum above the maximum, a whole extreme that doesn't print as its figure and a sample of one are only named when they're so.
-  - Every possible total is within the limits on a minimum or a maximum, and none within them would give the one that you stated.
-  - The limits on a range, a median, a mean or a spread hold for every dataset that has the figures which the reason takes as given, and nothing within them would be printed as your figure. A range and a median take the count, the scale and the extremes as given. A mean takes everything but the spread, and a spread takes everything else.
-  - Each clash of a `:crowded` reason needs more values than the count, and counts none off the scale. Wherever the middle and the extremes could go for their own figures, one of the clashes follows from them and the known values.
+  - When a reason puts limits on a figure, nothing within them would be printed as yours, and they hold for every dataset that has what the reason takes as given. For a minimum or a maximum, that's the scale. For a range or a median, it's also the count, the minimum and the maximum. For a mean, it's also the range, the median and the known values. For a spread, it's also the mean.
+  - A `:crowded` reason lists clashes, such as "1 at or below 2 and 20 above it" for 20 values. Each needs more values than the count, and counts none off the scale. Whichever middle values and extremes give your figures, they and the known values force one of those clashes.
 - `fits` is true exactly when the values have the stated size, stay on the scale, contain the known values and have exact scores that reproduce each figure at its rounding.
 - No two datasets in a result have the same values, in any order.
 - A result starts with the datasets that you listed and that fit, each once, ascending and in your order, up to `wanted` of them. So if one of yours fits, the outcome is `:found`, and it's never dropped for a new one or put behind one. If there are enough of them, nothing is searched for.
-- A result's shapes are worked out from exactly its own datasets. The least and the greatest skewness and kurtosis are what was measured for the datasets that they name, and no other dataset's measure is beyond them. The measuring itself is only tested.
-- Mirroring some values keeps their total and their sum of squares.
+- The least and the greatest skewness and kurtosis belong to the datasets that they name, and no other dataset in the result goes beyond them. Measuring each dataset, and counting the frequencies, are only tested.
+- The move that varies a dataset, which mirrors some values in their mean, keeps their total and their sum of squares.
 
-**Checked on every call:** each dataset passes the same proved check as `fits` before `fit` returns it, and a figure is only blamed if it was stated. Failing either would be a bug, and would panic. So would an overflow.
+**Checked on every call:** every dataset that you get fits your summary, since it passes the same proved check as `fits` before `fit` returns it. And a figure is only blamed if it was stated. A new dataset that failed, or a blamed figure that wasn't stated, would be a bug, and would panic. So would an overflow.
 
 **Only tested:**
 
@@ -172,8 +171,8 @@ src/fitting.stet says what it means for a dataset to fit a summary, and src/trut
 - The `explanation`. On drawn summaries, each of its numbers is compared with one that's worked out from the reason, and an argument from odd or even alone is worked through. A crowding's is read back, for the figures that it names and the order of its clashes. It's proved that a limit only counts as exact when no digit was lost, but printing the digits and the "…" is tested.
 - That a one-sided limit on a spread is reached, unless it's said to be possibly loose. For drawn summaries, a dataset with exactly that spread is found and checked.
 - Which of several true reasons is given, that the limits on a minimum or a maximum are the nearest scores, how tight the other limits are, and that each clash of a `:crowded` reason comes from some place for the middle and the extremes. Small summaries are compared with a list of every dataset, or of every place for the middle and the extremes.
-- That a false summary is refuted, and not left inconclusive. Of 3,000 small false ones, 2,990 are. One more test takes nearly all the work that the arithmetic is allowed.
-- That the search finds a dataset when there is one, and that a seed repeats. It can miss, mostly when a handful of values on a very wide scale have to give a spread to many digits.
+- That a false summary is refuted, and not left inconclusive. Of 3,000 small false ones, 2,990 are refuted.
+- That the search finds a dataset when there is one, and that a seed repeats. It can miss, mostly when a spread on a wide scale is exact or has many digits. That happens with thousands of values as well as with a handful.
 - That a summary with one item and whole extremes gets the words and the datasets that it did before `items` was added, for 1,300 drawn ones.
 - That a call which lists no datasets gets the answer that it did before `existing` was added, for those and for 700 drawn summaries of scores.
 - That topping up finds new datasets, with the seed that gave you yours or with a fresh one.
