@@ -1,6 +1,8 @@
 // Checks the warning for a figure with so many digits that a program may have got the last wrong.
 
-import fitdata { Figure, Refutation, Scale, Summary, fit }
+import fitdata { Count, Figure, Refutation, Scale, Summary, fit, refute }
+import random { Rng }
+import ./model
 
 const warning = " A program's last digits can be wrong, so try this figure with fewer."
 
@@ -34,4 +36,87 @@ test "only the blamed figure's digits count" {
     each(("3.67", "1.5811388300841898", warning), ("3.66666666666667", "5.00", ""))
   refutation = refutation_of(Summary { ..nine_ratings(mean), spread: :sample_sd(printed(sd)) })
   expect refutation.reason is :spread(_) and refutation.explanation.ends_with("be {sd}.{ending}")
+}
+
+test "the warning follows the one about a loose limit" {
+  summary = Summary {
+    count: 50,
+    scale: Scale { low: 0, high: 1_000_000 },
+    range: 1_000,
+    spread: :sample_sd(printed("40000.0000000001")),
+  }
+
+  expect refutation_of(summary).explanation.ends_with(" The real limit may be tighter.{warning}")
+}
+
+test "a whole range is a figure too, even at the ends of its type" {
+  range = each(100_000_000_000_000, Int.max_value(), Int.min_value())
+  expect refutation_of(Summary { ..nine_ratings("4"), range }).explanation.ends_with(warning)
+}
+
+test "a true summary that's pasted in full is never refused without the warning" (seed: Int) {
+  var rng = random.new(seed)
+  scale = Scale { low: 1, high: 7 }
+  values = model.draw(rng.between(10, 60), scale, edit rng).map(value => F64(value))
+  count = F64(values.size)
+  mean = values.sum() / count
+  sd = (values.sum(value => (value - mean).powi(2)) / (count - 1.0)).sqrt()
+  summary = Summary {
+    count: Count(values.size),
+    scale,
+    mean: printed("{mean}"),
+    spread: :sample_sd(printed("{sd}")),
+  }
+
+  if refute(summary) is some(refutation) { expect refutation.explanation.ends_with(warning) }
+}
+
+// Gives a figure about 15 digits, and may put a slip in the last.
+fn lengthen(edit figure: Figure, edit rng: Rng) {
+  more = rng.between(12, 15)
+  figure.units = figure.units * 10.pow(more) + rng.between(-1, 1)
+  figure.places += more
+}
+
+fn with_long_figures(take summary: Summary, edit rng: Rng) -> Summary {
+  if edit summary.mean is some(figure) and rng.chance(0.4) { lengthen(edit figure, edit rng) }
+  if edit summary.median is some(figure) and rng.chance(0.4) { lengthen(edit figure, edit rng) }
+  if edit summary.printed_minimum is some(figure) and rng.chance(0.4) {
+    lengthen(edit figure, edit rng)
+  }
+
+  if edit summary.printed_maximum is some(figure) and rng.chance(0.4) {
+    lengthen(edit figure, edit rng)
+  }
+
+  if edit summary.printed_range is some(figure) and rng.chance(0.4) {
+    lengthen(edit figure, edit rng)
+  }
+
+  if edit summary.spread is some(spread) and rng.chance(0.4) {
+    match edit spread {
+      :sample_sd(figure) | :population_sd(figure) => lengthen(edit figure, edit rng)
+      :sample_variance(figure) | :population_variance(figure) => lengthen(edit figure, edit rng)
+    }
+  }
+
+  summary
+}
+
+// Counts the digits of the figure that an explanation says can't be, as its reader would.
+fn digits_of_blamed(explanation: Str) -> Int {
+  rest = explanation.replace("printed as ", "")
+  figure = rest.cut_text("can't be ").1?.words().first() else return 0
+  digits = figure.bytes.filter(byte => byte.is_digit())
+  digits.size - (digits.find_where(digit => digit != '0') else digits.size)
+}
+
+test "any explanation has the warning just when the figure that it blames is long" (seed: Int) {
+  var rng = random.new(seed)
+  scoring = each(model.Scoring.all)
+  for _ in 0..50 {
+    refutation = refute(with_long_figures(scoring.small_summary(edit rng), edit rng)) else continue
+    text = refutation.explanation
+    expect text.ends_with(warning) == (digits_of_blamed(text) >= 15)
+  }
 }
