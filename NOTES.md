@@ -2,6 +2,7 @@
 
 ## Open questions about the spec
 - Should a call that lists a dataset which doesn't fit be refused, or say so? Listed datasets are meant to come back first, but rules 1 to 3 forbid returning one that doesn't fit or that repeats an earlier one. For now it's left out without a word, and the rest are topped up. A caller can check each with `fits` first.
+- Which figure is "blamed", for the warning about 15 or more digits, when a reason doesn't name just one that can't be? For now a crowding, a minimum above the maximum and a sample of one get no warning, since fewer digits aren't the cure. If an extreme's two forms disagree, it's the printed one. Otherwise an extreme that's given both ways goes by its whole form, as its explanation does.
 
 ## Rules that must always hold
 1. Every dataset I get has the size I asked for, stays on my scale and contains the values I know. It has one total for each person, and every total can be made from that many answers on my scale.
@@ -18,6 +19,7 @@
 12. A call that lists no datasets gets the answer that it got before they could be listed, with the same datasets for a seed.
 
 ## Other rules
+- The warning about a figure of 15 or more digits follows any other warning. Zeros at a figure's end count as digits, and a whole `range` counts as a figure.
 - A range can be stated in three ways, by any of `minimum`, `maximum` and `range`. A stated extreme has to occur in the data, while the ends of the scale needn't.
 - Each of those three is a whole score, or a printed figure in `printed_minimum`, `printed_maximum` or `printed_range`. If it's given both ways, both have to hold, so a whole number that doesn't print as the figure is impossible.
 - With several items, a whole minimum or maximum that's off the scale is refused as a printed one is, with the nearest possible score. With one item it's a value off the scale.

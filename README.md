@@ -118,6 +118,11 @@ A number outside those limits panics, so check outside input with `Count.of(n)`,
 
 Give a `Figure` as it was printed, since "3.50" says more than "3.5", along with how it was rounded. It fails with `NotAFigure` if the text isn't a decimal number, or is scaled by an exponent.
 
+**A true figure can be called impossible if its last digits aren't real.** That happens in two ways:
+
+- **It was pasted from a program.** A float's last digits can be wrong, as in 3.6666666666666665 for 33 / 9. If the figure that's blamed has 15 or more digits, counted from its first that isn't 0, the explanation ends with "A program's last digits can be wrong, so try this figure with fewer."
+- **It was rounded twice.** 3.4449 becomes 3.445 and then 3.45, though it's nearer to 3.44. No rounding here allows for that, and the explanation can't warn of it. So try the figure with one place fewer before you doubt its author.
+
 | Rounding | Use it for |
 |-|-|
 | `:exact` | A tidy answer that needs no rounding. |
@@ -130,7 +135,7 @@ Give a `Figure` as it was printed, since "3.50" says more than "3.5", along with
 `fit(summary, options)` has three outcomes:
 
 - **`:found`** has from one to `wanted` datasets, each in ascending order, and their `shapes`: the least and the greatest skewness and kurtosis, and the fewest and the most times that each value occurs. If there are fewer than you wanted, more may still exist. The shapes are the ones that were found. They aren't the limits of what's possible, and the datasets aren't a uniform sample, since every new one but a result's first is pulled toward unusual shapes.
-- **`:impossible`** has a `reason` to match on, and an `explanation` to print. Its limits are true. A one-sided limit on a spread is also one that some dataset reaches, for up to 200 values and up to 101 possible totals. Beyond that size, it's either reached or the explanation ends with "The real limit may be tighter." Limits on both sides of a spread, and limits on a mean, can be loose, so they don't show how far off the figure is.
+- **`:impossible`** has a `reason` to match on, and an `explanation` to print. Its limits are true. A one-sided limit on a spread is also one that some dataset reaches, for up to 200 values and up to 101 possible totals. Beyond that size, it's either reached or the explanation says "The real limit may be tighter." Limits on both sides of a spread, and limits on a mean, can be loose, so they don't show how far off the figure is.
 - **`:inconclusive`** means that the arithmetic didn't rule the summary out, you listed no dataset that fits, and the search found nothing. It's no evidence against the summary. Try more `patience`, or state the mean.
 
 With no spread stated, the first dataset is an ordinary one, unless it's one of yours. Its SD is about a third of the way from the least that the other figures allow to the greatest: about 15 for 30 marks from 0 to 100 with a mean of 70. If none is found near there, any dataset that fits will do, so this never makes a summary inconclusive. The later datasets range over every spread, as do all that follow yours, so that a reviewer sees the extremes. **If you're a teacher and want several ordinary datasets, state a spread.**
@@ -168,7 +173,7 @@ src/fitting.stet says what it means for a dataset to fit a summary, and src/trut
 
 - Reading a figure from its text.
 - That the right figure is blamed. If no dataset has the figures that a reason takes as given, any limits would count as true. So for a mean or a spread, drawn summaries are checked by finding such a dataset.
-- The `explanation`. On drawn summaries, each of its numbers is compared with one that's worked out from the reason, and an argument from odd or even alone is worked through. A crowding's is read back, for the figures that it names and the order of its clashes. It's proved that a limit only counts as exact when no digit was lost, but printing the digits and the "…" is tested.
+- The `explanation`. On drawn summaries, each of its numbers is compared with one that's worked out from the reason, and an argument from odd or even alone is worked through. A crowding's is read back, for the figures that it names and the order of its clashes. It's proved that a limit only counts as exact when no digit was lost, but printing the digits and the "…" is tested. So is the warning about a figure of 15 or more digits.
 - That a one-sided limit on a spread is reached, unless it's said to be possibly loose. For drawn summaries, a dataset with exactly that spread is found and checked.
 - Which of several true reasons is given, that the limits on a minimum or a maximum are the nearest scores, how tight the other limits are, and that each clash of a `:crowded` reason comes from some place for the middle and the extremes. Small summaries are compared with a list of every dataset, or of every place for the middle and the extremes.
 - That a false summary is refuted, and not left inconclusive. Of 3,000 small false ones, 2,990 are refuted.

@@ -2,6 +2,7 @@
 
 import big { Integer, Nat }
 import decimal
+import ./figure { Figure }
 import ./ladder { Gap }
 import ./layout { Clash }
 import ./summary { Extreme, Summary }
@@ -31,6 +32,36 @@ Refutation is Shown {
 // The reason has to be one that was found for this summary. `may_be_loose` says that it has a
 // one-sided limit on the spread, which no dataset is known to reach.
 pub fn explain(summary: Summary, reason: Reason, may_be_loose: Bool) -> Text {
+  text = explain_arithmetic(summary, reason, may_be_loose)
+  if blamed_figure(summary, reason) is some(figure) and may_have_float_error(figure) {
+    return "{text} A program's last digits can be wrong, so try this figure with fewer."
+  }
+
+  text
+}
+
+// Returns none if the reason doesn't rest on one figure's digits.
+fn blamed_figure(summary: Summary, reason: Reason) -> Figure? {
+  match reason {
+    :minimum(_) => summary.figure_for(:minimum)
+    :maximum(_) => summary.figure_for(:maximum)
+    :range(_) => summary.figure_for(:range)
+    :forms_disagree(extreme) => summary.forms_of(extreme).1
+    :median(_) => summary.median
+    :mean(_) => summary.mean
+    :spread(_) => summary.spread?.figure()
+    :too_many_known | :off_scale(_) | :minimum_above_maximum | :sample_of_one | :crowded(_) => none
+  }
+}
+
+// From this many digits on, not counting leading zeros, a float's error can show in a figure.
+const doubtful_digits = 15
+
+fn may_have_float_error(figure: Figure) -> Bool {
+  i128(figure.units).abs() >= 10.pow(doubtful_digits - 1)
+}
+
+fn explain_arithmetic(summary: Summary, reason: Reason, may_be_loose: Bool) -> Text {
   count = summary.count
   match reason {
     :too_many_known => "There are {summary.known.size} known values, but the count is {count}."
