@@ -3,6 +3,7 @@
 
 pub module
 
+import ./src/existing
 import ./src/figure
 import ./src/fitting { is_fit }
 import ./src/ladder
@@ -27,6 +28,8 @@ pub type Spread = summary.Spread
 pub type Extreme = summary.Extreme
 pub type Options = search.Options
 pub type Positive = search.Positive
+pub type LeftOut = existing.LeftOut
+pub type Flaw = existing.Flaw
 pub type Shapes = shapes.Shapes
 pub type Extent = shapes.Extent
 pub type Frequency = shapes.Frequency
@@ -40,7 +43,14 @@ pub type Outcome = found(Findings) | impossible(Refutation) | inconclusive(Incon
 // At least one dataset, each with a total for each person in ascending order, and no two the same.
 // The caller's existing ones come first. If there are fewer than were wanted, the search found no
 // more, which doesn't show that there are no more.
-pub data Findings { datasets: List<List<Int>>, shapes: Shapes }
+pub data Findings {
+  datasets: List<List<Int>>,
+  shapes: Shapes,
+
+  // Each existing dataset that doesn't fit or repeats an earlier one, in the order of their list.
+  // The later ones move up, so check that this is empty before you go by places.
+  left_out: List<LeftOut>,
+}
 
 // The arithmetic didn't rule the summary out, no existing dataset fits it, and the search found
 // none. The summary may be true or false.
@@ -123,7 +133,7 @@ pub fn fit(summary: Summary, options: Options = Options {}) -> Outcome {
   }
 
   if datasets.is_empty() { return :inconclusive(Inconclusive { attempts }) }
-  :found(Findings { shapes: shapes.shapes_of(datasets), datasets })
+  :found(Findings { shapes: shapes.shapes_of(datasets), datasets, left_out: [] })
 }
 
 // Returns true if the values, which are totals in any order, have the summary's size, stay on its

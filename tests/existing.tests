@@ -1,6 +1,6 @@
 // Checks calls that list the datasets which the caller already has.
 
-import fitdata { Figure, Findings, Frequency, Options, Positive, Scale, Summary, fit }
+import fitdata { Figure, Findings, Frequency, LeftOut, Options, Positive, Scale, Summary, fit }
 import random
 import ./model
 
@@ -109,6 +109,28 @@ test "one of mine that doesn't fit, or repeats an earlier one, is left out and d
 
   expect datasets_for(five_people(), Options { wanted: 2, existing: [c, unusable, a, b] }) == [c, a]
   expect datasets_for(five_people(), Options { wanted: 3, existing: [c, unusable, b] }) == [c, b, a]
+}
+
+const mistyped: List<Int> = [9, 9, 9, 9, 15]
+
+test "a mistyped dataset is named, though the next one moves up" {
+  findings = findings_for(five_people(), Options { wanted: 3, existing: [mistyped, b] })
+  expect findings.datasets.size == 3 and findings.datasets[0] == b
+  expect findings.left_out == [LeftOut { at: 0, flaw: :does_not_fit }]
+
+  expect findings_for(five_people(), Options { wanted: 3, existing: [b] }).left_out.is_empty()
+  expect findings_for(five_people(), Options { wanted: 3 }).left_out.is_empty()
+}
+
+test "my whole list is checked, however few I want" {
+  existing: List<List<Int>> = [mistyped, b, b.reversed(), a, mistyped]
+  findings = findings_for(five_people(), Options { wanted: 1, existing })
+  expect findings.datasets == [b]
+  expect findings.left_out == [
+    LeftOut { at: 0, flaw: :does_not_fit },
+    LeftOut { at: 2, flaw: :repeat },
+    LeftOut { at: 4, flaw: :does_not_fit },
+  ]
 }
 
 test "listing only datasets that don't fit changes no outcome" {
