@@ -98,6 +98,29 @@ pub fn fit(summary: Summary, options: Options = Options {}) -> Outcome {
     }
   }
 
+  claim if result is :found(findings) {
+    fitting.names_every_flaw(findings.left_out, summary, options.existing)
+  }
+
+  // No existing dataset is dropped without a word. It's returned or named, or else the result is
+  // full of ones that were listed before it.
+  claim if result is :found(findings) {
+    every at, listed in options.existing {
+      findings.datasets.has(listed.sorted())
+        or (any named in findings.left_out { named.at == at })
+        or (findings.datasets.size == options.wanted and every values in findings.datasets {
+          any earlier in options.existing[..at] { earlier.sorted() == values }
+        })
+    }
+  }
+
+  // If none is named, nobody's dataset has moved to another place.
+  claim if result is :found(findings) and findings.left_out.is_empty() {
+    every at in 0..min(options.existing.size, options.wanted) {
+      findings.datasets[at] == options.existing[at].sorted()
+    }
+  }
+
   // The shapes are worked out from exactly the datasets that come with them.
   claim if result is :found(findings) and shapes.shapes_of(findings.datasets) returns own {
     identical(findings.shapes, own)

@@ -1,6 +1,7 @@
 // What it means for a dataset to fit a summary. Only claims use this, and it calls none of the code
 // that they judge.
 
+import ./existing { Flaw, LeftOut }
 import ./figure { Figure, beyond_reach }
 import ./summary { Summary }
 
@@ -24,6 +25,24 @@ pub spec fn distinct_fits(summary: Summary, listed: [List<Int>]) -> [List<Int>] 
   earlier = distinct_fits(summary, listed[..listed.size - 1])
   values = last.sorted()
   if is_fit(summary, values) and not earlier.has(values) { earlier + [values] } else { earlier }
+}
+
+// What's wrong with the listed dataset at this place, if anything.
+pub spec fn flaw_at(summary: Summary, listed: [List<Int>], at: Int) -> Flaw? {
+  values = listed[at].sorted()
+  if not is_fit(summary, values) { return :does_not_fit }
+  if any earlier in listed[..at] { earlier.sorted() == values } { :repeat } else { none }
+}
+
+// Just the listed datasets that have a flaw are named, each once, in order and with that flaw.
+pub spec fn names_every_flaw(left_out: [LeftOut], summary: Summary, listed: [List<Int>]) -> Bool {
+  (every named in left_out {
+    0 <= named.at < listed.size and flaw_at(summary, listed, named.at) == named.flaw
+  })
+    and (every at in 0..listed.size {
+      flaw_at(summary, listed, at) is none or any named in left_out { named.at == at }
+    })
+    and every i in 1..left_out.size { left_out[i - 1].at < left_out[i].at }
 }
 
 // A reason takes some of the figures as given, so each of these leaves out more of them.

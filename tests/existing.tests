@@ -150,11 +150,19 @@ test "a small summary gets those of mine that fit, and then new ones" (seed: Int
   all = model.all_that_fit(summary)
   totals = model.totals_on(summary.scale, summary.items)
   var existing = List<List<Int>>(), mine = List<List<Int>>()
-  for _ in 0..rng.between(0, 6) {
+  var left_out = List<LeftOut>()
+  for at in 0..rng.between(0, 6) {
     stray = model.draw(summary.count, totals, edit rng)
     var values = if rng.chance(0.7) { rng.choice(all) else stray } else { stray }
     rng.shuffle(edit values)
-    if all.has(values.sorted()) { mine.push_unique(values.sorted()) }
+    if not all.has(values.sorted()) {
+      left_out.push(LeftOut { at, flaw: :does_not_fit })
+    } else if mine.has(values.sorted()) {
+      left_out.push(LeftOut { at, flaw: :repeat })
+    } else {
+      mine.push(values.sorted())
+    }
+
     existing.push(values)
   }
 
@@ -165,9 +173,10 @@ test "a small summary gets those of mine that fit, and then new ones" (seed: Int
     return
   }
 
-  datasets = datasets_for(summary, options)
-  expect datasets.first_items(mine.size) == mine.first_items(wanted)
-  expect datasets.size == min(all.size, wanted)
+  findings = findings_for(summary, options)
+  expect findings.datasets.first_items(mine.size) == mine.first_items(wanted)
+  expect findings.datasets.size == min(all.size, wanted)
+  expect findings.left_out == left_out
 }
 
 fn marks_with_a_spread() -> Summary {
