@@ -1,7 +1,6 @@
 # Notes
 
 ## Open questions about the spec
-- Should a call that lists a dataset which doesn't fit be refused, or say so? Listed datasets are meant to come back first, but rules 1 to 3 forbid returning one that doesn't fit or that repeats an earlier one. For now it's left out without a word, and the rest are topped up. A caller can check each with `fits` first.
 - Which figure is "blamed", for the warning about 15 or more digits, when a reason doesn't name just one that can't be? For now a crowding, a minimum above the maximum and a sample of one get no warning, since fewer digits aren't the cure. If an extreme's two forms disagree, it's the printed one. Otherwise an extreme that's given both ways goes by its whole form, as its explanation does.
 
 ## Rules that must always hold
@@ -17,6 +16,7 @@
 10. A summary with no number of items and no printed extremes gets the answer that it got before those were added, with the same words and the same datasets for a seed, if I list none.
 11. No new dataset comes ahead of one that I listed, and mine keep their order.
 12. A call that lists no datasets gets the answer that it got before they could be listed, with the same datasets for a seed.
+13. In a found result, each dataset that I listed is returned, named as left out, or beyond the number wanted.
 
 ## Other rules
 - The warning about a figure of 15 or more digits follows any other warning. Zeros at a figure's end count as digits, and a whole `range` counts as a figure.
@@ -26,7 +26,7 @@
 - The caller says which spread is meant: a standard deviation or a variance, of a sample or of a population.
 - The caller says how each figure was rounded, and there's no default.
 - A search that finds nothing is no reason, even if it tried everything. A summary that the arithmetic allows and no dataset fits is inconclusive.
-- A listed dataset that's left out, because it doesn't fit or repeats an earlier one, doesn't count toward the number wanted. The answer is the one that I'd get without listing it, even if that's impossible or inconclusive.
+- A listed dataset that's left out, because it doesn't fit or repeats an earlier one, doesn't count toward the number wanted. Apart from naming it, the answer is the one that I'd get without listing it. If that's impossible or inconclusive, nothing is named, since none of mine fits.
 - Topping up works as well with the seed that gave me my datasets as with a fresh one. The new ones depend on the seed and on mine, so they needn't be those that wanting more in the first call would have given.
 - "-0.0" is read as "0.0", so a mean of 0.03 fits it.
 - With no spread stated and none of mine to come first, the first dataset's SD is about a third of the way from the least that the other figures allow to the greatest. If none is found near there, any dataset that fits will do, so this never makes a summary inconclusive. The later datasets range over every spread, and so do all that follow mine.

@@ -52,6 +52,19 @@ fn main() {
   // Five more pupils join the class.
   options = Options { wanted: handed_out.size + 5, seed: 1, existing: handed_out }
   :found(topped_up) = fitdata.fit(ratings, options) else return
+
+  // If one of the list was mistyped, the real one could come back as new.
+  if not topped_up.left_out.is_empty() {
+    for named in topped_up.left_out {
+      match named.flaw {
+        :does_not_fit => Console.print("Dataset {named.at} doesn't fit.")
+        :repeat => Console.print("Dataset {named.at} repeats an earlier one.")
+      }
+    }
+
+    return
+  }
+
   for values in topped_up.datasets {
     if not handed_out.has(values) { Console.print("{values}") }
   }
@@ -63,7 +76,7 @@ That prints five new datasets. The seed can be the one that gave you yours, or a
 - **Yours come first,** in the order that you listed them. Each is in totals. Give its values in any order, and it comes back ascending.
 - **Yours count toward `wanted`.** If you list that many or more, you get the first that many, and nothing is searched for. If the search finds nothing new, the outcome is `:found`, with just yours.
 - **The shapes are of the whole result,** and name datasets by their places in it.
-- **One that doesn't fit the summary, or that repeats an earlier one, is left out** and doesn't count. The result doesn't say so, so check one that you worked out by hand with `fits` first.
+- **One that doesn't fit the summary, or that repeats an earlier one, is left out** and doesn't count. The later ones move up, so **check `left_out` before you hand anything out.** It names each such dataset, in the order of your list, with its place `at`, counted from 0, and its `flaw`, which is `:does_not_fit` or `:repeat`. One that's both doesn't fit. Your whole list is checked, however few you want, and a good one that's only beyond `wanted` isn't named.
 
 ## Scores that are the mean of several items
 
@@ -164,6 +177,7 @@ src/fitting.stet says what it means for a dataset to fit a summary, and src/trut
 - `fits` is true exactly when the values have the stated size, stay on the scale, contain the known values and have exact scores that reproduce each figure at its rounding.
 - No two datasets in a result have the same values, in any order.
 - A result starts with the datasets that you listed and that fit, each once, ascending and in your order, up to `wanted` of them. So if one of yours fits, the outcome is `:found`, and it's never dropped for a new one or put behind one. If there are enough of them, nothing is searched for.
+- A found result's `left_out` names just the datasets in your list that don't fit or that repeat an earlier one, each once, in order and with the right flaw. Every other one is returned, unless the result is full of ones that you listed before it. If none is named, each of yours up to `wanted` is in the place where you listed it.
 - The least and the greatest skewness and kurtosis belong to the datasets that they name, and no other dataset in the result goes beyond them. Measuring each dataset, and counting the frequencies, are only tested.
 - The move that varies a dataset, which mirrors some values in their mean, keeps their total and their sum of squares.
 

@@ -142,7 +142,7 @@ pub fn fit(summary: Summary, options: Options = Options {}) -> Outcome {
   target = Target(summary)
   if refuting.refute(target) is some(refutation) { return :impossible(refutation) }
 
-  search.Search { datasets, attempts } = search.search(target, options)
+  search.Search { datasets, left_out, attempts } = search.search(target, options)
   prove every j in 0..datasets.size {
     every i in 0..j { not is_permutation(datasets[i], datasets[j]) }
   } by {
@@ -155,8 +155,22 @@ pub fn fit(summary: Summary, options: Options = Options {}) -> Outcome {
     fitting.scale_has_just_the_real_totals(summary, total)
   }
 
+  prove every at in 0..options.existing.size {
+    if fitting.flaw_at(summary, options.existing, at) is none
+        and not mine.has(options.existing[at].sorted()) {
+      mine.size == options.wanted and every values in mine {
+        any earlier in options.existing[..at] { earlier.sorted() == values }
+      }
+    }
+  } by {
+    fitting.earlier_fits_stay_first(summary, options.existing, at)
+    fitting.earlier_fits_stay_first(summary, options.existing, at + 1)
+  }
+
+  proof fitting.flawless_ones_keep_their_places(summary, options.existing, options.existing.size)
+
   if datasets.is_empty() { return :inconclusive(Inconclusive { attempts }) }
-  :found(Findings { shapes: shapes.shapes_of(datasets), datasets, left_out: [] })
+  :found(Findings { shapes: shapes.shapes_of(datasets), datasets, left_out })
 }
 
 // Returns true if the values, which are totals in any order, have the summary's size, stay on its

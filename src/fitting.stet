@@ -190,6 +190,23 @@ pub proof fn earlier_fits_stay_first(summary: Summary, listed: [List<Int>], size
   }
 }
 
+pub proof fn repeats_are_among_the_fits(summary: Summary, listed: [List<Int>], at: Int) {
+  require 0 <= at < listed.size
+  claim (flaw_at(summary, listed, at) == :repeat)
+    == distinct_fits(summary, listed[..at]).has(listed[at].sorted())
+}
+
+pub proof fn flawless_ones_keep_their_places(summary: Summary, listed: [List<Int>], size: Int) {
+  require 0 <= size <= listed.size
+
+  spec fits = distinct_fits(summary, listed[..size])
+  claim if every at in 0..size { flaw_at(summary, listed, at) is none } {
+    fits.size == size and every at in 0..size { fits[at] == listed[at].sorted() }
+  }
+
+  if size > 0 { flawless_ones_keep_their_places(summary, listed, size - 1) }
+}
+
 pub proof fn has_one_ascending_order(a: [Int], b: [Int]) {
   require is_ascending(a), is_ascending(b)
   claim if is_permutation(a, b) { a == b }

@@ -2,6 +2,7 @@
 
 import random { Rng }
 import ./build { build }
+import ./existing { LeftOut, Sifted, sift }
 import ./fitting { distinct_fits, is_fit }
 import ./ordinary { ordinary_scatters, way_across }
 import ./region { Axis, Region, Room }
@@ -23,11 +24,12 @@ pub data Options {
   patience: Positive? = none,
 
   // Datasets that the caller already has, each of totals in any order. They come first in the
-  // result, as listed. One that doesn't fit the summary, or repeats an earlier one, is left out.
+  // result, as listed. One that doesn't fit the summary, or repeats an earlier one, is left out,
+  // and named in the result's `left_out`.
   existing: List<List<Int>> = [],
 }
 
-pub data Search { datasets: List<List<Int>>, attempts: Int }
+pub data Search { datasets: List<List<Int>>, left_out: List<LeftOut>, attempts: Int }
 
 // How many regions an attempt may examine, to find a case that the arithmetic allows.
 const regions_per_attempt = 50_000
@@ -56,12 +58,18 @@ pub fn search(target: Target, options: Options) -> Search {
 
   spec mine = distinct_fits(target.summary, options.existing).first_items(options.wanted)
   claim mine.size <= result.datasets.size and result.datasets[..mine.size] == mine
+  claim fitting.names_every_flaw(result.left_out, target.summary, options.existing)
 
   // If the existing ones are enough, nothing is searched for. Every attempt starts with a case.
   claim if mine.size == options.wanted { pick_case never called }
 
+  Sifted { usable, left_out } = sift(target, options.existing)
+  if usable.size >= options.wanted {
+    return Search { datasets: usable.keys().first_items(options.wanted), left_out, attempts: 0 }
+  }
+
   patience = options.patience else max(200_000 / (target.summary.count + 100), 20)
-  var found = usable_existing(target, options)
+  var found = usable
   var rng = random.new(seed_after(found, options.seed)), attempts = 0, fruitless = 0
   if found.is_empty()
       and target.summary.spread is none
@@ -90,26 +98,7 @@ pub fn search(target: Target, options: Options) -> Search {
     }
   }
 
-  Search { datasets: found.keys(), attempts }
-}
-
-// Returns the first `options.wanted` existing datasets that fit and differ, each sorted.
-fn usable_existing(target: Target, options: Options) -> Set<List<Int>> {
-  claim every values in result { is_fit(target.summary, values) }
-  claim result.keys() == distinct_fits(target.summary, options.existing).first_items(options.wanted)
-
-  var usable = Set<List<Int>>()
-  for at, listed in options.existing {
-    invariant usable.size <= options.wanted
-    invariant usable.keys() == distinct_fits(target.summary, options.existing[..at])
-
-    proof fitting.earlier_fits_stay_first(target.summary, options.existing, at)
-    if usable.size == options.wanted { break }
-    values = listed.sorted()
-    if target.accepts(values) { usable.add(values) }
-  }
-
-  usable
+  Search { datasets: found.keys(), left_out, attempts }
 }
 
 // The seed that gave some datasets would give them all again, and use up the patience before it got

@@ -133,7 +133,7 @@ test "my whole list is checked, however few I want" {
   ]
 }
 
-test "listing only datasets that don't fit changes no outcome" {
+test "listing only datasets that don't fit changes nothing but what's named" {
   summary = each(
     Summary { ..five_people(), known: [13] },
     Summary { ..five_people(), mean: Figure("3.35", :half_either) },  // It's impossible.
@@ -141,7 +141,12 @@ test "listing only datasets that don't fit changes no outcome" {
     marks(),
   )
 
-  expect fit(summary, Options { existing: [a, c] }) == fit(summary)
+  var expected = fit(summary)
+  if edit expected is :found(findings) {
+    findings.left_out = List.filled_by(2, at => LeftOut { at, flaw: :does_not_fit })
+  }
+
+  expect fit(summary, Options { existing: [a, c] }) == expected
 }
 
 test "a small summary gets those of mine that fit, and then new ones" (seed: Int) {
