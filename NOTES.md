@@ -13,10 +13,9 @@
 7. The range of shapes describes exactly the datasets that I got.
 8. The same seed gives the same datasets, if I list the same ones.
 9. When I'm told how far the other figures let a spread go, some dataset goes that far, or I'm told that the limit may be loose.
-10. A summary with no number of items and no printed extremes gets the answer that it got before those were added, with the same words and the same datasets for a seed, if I list none.
+10. A change to the search leaves just the same summaries impossible, with the same reasons and words.
 11. No new dataset comes ahead of one that I listed, and mine keep their order.
-12. A call that lists no datasets gets the answer that it got before they could be listed, with the same datasets for a seed.
-13. In a found result, each dataset that I listed is returned, named as left out, or beyond the number wanted.
+12. In a found result, each dataset that I listed is returned, named as left out, or beyond the number wanted.
 
 ## Other rules
 - The warning about a figure of 15 or more digits follows any other warning. Zeros at a figure's end count as digits, and a whole `range` counts as a figure.

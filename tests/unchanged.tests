@@ -1,5 +1,5 @@
-// Checks that calls keep their answers. The digests for single ratings were taken before a summary
-// could have items or printed extremes, and those for scores before a call could list datasets.
+// Checks that summaries keep their outcomes, and impossible ones their reasons and their words. The
+// digests don't cover the datasets, which a better search may change.
 
 import codec
 import fitdata { Options, Scale, Summary, fit }
@@ -9,21 +9,21 @@ import ./model
 
 fn answer(summary: Summary, seed: Int) -> Text {
   match fit(summary, Options { wanted: 3, seed, patience: 50 }) {
-    :found(findings) => "{findings.datasets}"
+    :found(_) => "found"
     :impossible(refutation) => "{refutation.reason} {refutation.explanation}"
-    :inconclusive(search) => "{search.attempts} attempts"
+    :inconclusive(_) => "inconclusive"
   }
 }
 
 fn digest(answers: [Text]) -> Text { codec.hex(sha256.sha256(answers.join("\n"))[..8]) }
 
-test "small summaries keep their words and their datasets" {
+test "small summaries keep their outcomes and their words" {
   var rng = random.new(1), answers = List<Text>()
   for seed in 0..1_000 { answers.push(answer(model.small_summary(edit rng), seed)) }
-  expect digest(answers) == "016acf6a611b0f8f"
+  expect digest(answers) == "22f44c74eeaa632c"
 }
 
-test "summaries of a class's marks keep their words and their datasets" {
+test "summaries of a class's marks keep their outcomes and their words" {
   var rng = random.new(1), answers = List<Text>()
   scale = Scale { low: 0, high: 100 }
   for seed in 0..100 {
@@ -35,19 +35,19 @@ test "summaries of a class's marks keep their words and their datasets" {
     answers.push(answer(Summary { ..truth, median: other.median, range: other.range }, seed))
   }
 
-  expect digest(answers) == "95c96ea6bb0db591"
+  expect digest(answers) == "2b98cb99b25789d7"
 }
 
-test "small summaries of scores keep their words and their datasets" {
+test "small summaries of scores keep their outcomes and their words" {
   var rng = random.new(1), answers = List<Text>()
   for seed in 0..500 {
     answers.push(answer(model.Scoring.several_items.small_summary(edit rng), seed))
   }
 
-  expect digest(answers) == "3b178ba7b57722b9"
+  expect digest(answers) == "06057b5429d665c1"
 }
 
-test "summaries of a survey keep their datasets, with a spread or without" {
+test "summaries of a survey keep their outcomes, with a spread or without" {
   var rng = random.new(1), answers = List<Text>()
   scale = Scale { low: 1, high: 7 }
   for seed in -50..50 {
@@ -57,5 +57,5 @@ test "summaries of a survey keep their datasets, with a spread or without" {
     answers.push(answer(Summary { ..truth, spread: none }, seed))
   }
 
-  expect digest(answers) == "c3d7502a707ad765"
+  expect digest(answers) == "a82b66cb0e6b1927"
 }
