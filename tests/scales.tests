@@ -1,6 +1,7 @@
 // Checks that a generous scale doesn't cost the answer.
 
-import fitdata { Figure, Options, Scale, Summary, Value, fit }
+import fitdata { Count, Figure, Items, Options, Scale, Summary, Value, fit }
+import random { Rng }
 import ./model
 
 fn datasets_for(summary: Summary, options: Options) -> List<List<Int>> {
@@ -19,4 +20,56 @@ test "four values get ten datasets, however wide their scale" {
 
   expect fitdata.fits(summary, [70, 90, 349, 584])
   for seed in 0..20 { expect datasets_for(summary, Options { seed }).size == 10 }
+}
+
+// Returns a true summary of a few values, on a scale that only just holds them. Its SD has so many
+// places that few datasets fit.
+fn tight_summary(edit rng: Rng) -> Summary {
+  items = Items(if rng.chance(0.7) { 1 } else { 5 })
+  low = rng.between(-300, 300) / items
+  scale = Scale { low: Value(low), high: Value(low + 500 / items) }
+  values = model.draw(rng.between(3, 5), model.totals_on(scale, items), edit rng)
+  bare = Summary { count: Count(values.size), items, scale }
+  Summary {
+    ..if rng.chance(0.5) { bare } else { model.describe_scores(values, scale, items, edit rng) },
+    median: to_three_places(model.median_of(values, items)),
+    spread: :sample_sd(to_three_places(model.spread_of(values, items, true, true))),
+  }
+}
+
+fn to_three_places(exact: model.Exact) -> Figure {
+  Figure { units: exact.printed(3, :half_either)[0], places: 3, rounding: :half_either }
+}
+
+type Side = above | below | both
+
+fn widened(summary: Summary, side: Side, end: Value) -> Summary {
+  low = if side is :above { summary.scale.low } else { -end }
+  high = if side is :below { summary.scale.high } else { end }
+  Summary { ..summary, scale: Scale { low, high } }
+}
+
+test "a true summary gets as many datasets on a generous scale as on a tight one" {
+  set_time_limit(120s)
+  var rng = random.new(1)
+  side = each(Side.all)
+  for seed in 0..60 {
+    summary = tight_summary(edit rng)
+    options = Options { wanted: 2, seed }
+    on_tight = datasets_for(summary, options).size
+    expect on_tight >= 1
+    expect datasets_for(widened(summary, side, 200_000_000), options).size >= on_tight
+  }
+}
+
+test "room that the figures can't use changes no answer" {
+  set_time_limit(120s)
+  var rng = random.new(2)
+  side = each(Side.all)
+  for seed in 0..20 {
+    summary = tight_summary(edit rng)
+    options = Options { wanted: 2, seed }
+    expect fit(widened(summary, side, 10_000), options)
+      == fit(widened(summary, side, 200_000_000), options)
+  }
 }
