@@ -161,7 +161,7 @@ A dataset of a thousand values takes about a millisecond, and one of a million t
 
 ## How it works
 
-Each figure is converted exactly to the whole totals, sums or sums of squares that round to it. The median, the extremes and the known values confine the other values to bands, which limits both sums. If no case is left, that's the reason, and a limit on a spread is tightened by looking for the case that goes furthest. Otherwise values are built for a random case, and varied by mirroring three or four at a time in their own mean, which keeps both sums.
+Each figure is converted exactly to the whole totals, sums or sums of squares that round to it. The median, the extremes and the known values confine the other values to bands, which limits both sums. If no case is left, that's the reason, and a limit on a spread is tightened by looking for the case that goes furthest. Otherwise the scale is cut down to what the spread lets the values reach. Values are built for a random case, and varied by mirroring three or four at a time in their own mean, which keeps both sums.
 
 ## What's proved
 
@@ -179,6 +179,7 @@ src/fitting.stet says what it means for a dataset to fit a summary, and src/trut
 - A result starts with the datasets that you listed and that fit, each once, ascending and in your order, up to `wanted` of them. So if one of yours fits, the outcome is `:found`, and it's never dropped for a new one or put behind one. If there are enough of them, nothing is searched for.
 - A found result's `left_out` names just the datasets in your list that don't fit or that repeat an earlier one, each once, in order and with the right flaw. Every other one is returned, unless the result is full of ones that you listed before it. If none is named, each of yours up to `wanted` is in the place where you listed it.
 - The least and the greatest skewness and kurtosis belong to the datasets that they name, and no other dataset in the result goes beyond them. Measuring each dataset, and counting the frequencies, are only tested.
+- Cutting a generous scale down for the search loses no dataset, and lets in none.
 - The move that varies a dataset, which mirrors some values in their mean, keeps their total and their sum of squares.
 
 **Checked on every call:** every dataset that you get fits your summary, since it passes the same proved check as `fits` before `fit` returns it. And a figure is only blamed if it was stated. A new dataset that failed, or a blamed figure that wasn't stated, would be a bug, and would panic. So would an overflow.
@@ -192,6 +193,7 @@ src/fitting.stet says what it means for a dataset to fit a summary, and src/trut
 - Which of several true reasons is given, that the limits on a minimum or a maximum are the nearest scores, how tight the other limits are, and that each clash of a `:crowded` reason comes from some place for the middle and the extremes. Small summaries are compared with a list of every dataset, or of every place for the middle and the extremes.
 - That a false summary is refuted, and not left inconclusive. Of 3,000 small false ones, 2,990 are refuted.
 - That the search finds a dataset when there is one, and that a seed repeats. It can miss, mostly when a spread on a wide scale is exact or has many digits. That happens with thousands of values as well as with a handful.
+- That a generous scale gets as many datasets as a tight one, for drawn summaries of a few values.
 - That 2,000 drawn summaries keep their outcomes from one version to the next, and the impossible ones their reasons and their words.
 - That topping up finds new datasets, with the seed that gave you yours or with a fresh one.
 - That the first dataset has an ordinary spread when none is stated, and that the later ones, and those that follow yours, range widely.

@@ -220,6 +220,31 @@ pub proof fn scatter_is_not_negative(values: [Int]) {
   distances_are_not_negative(values, values.size, values.sum())
 }
 
+// The smallest and the largest value alone give this much scatter.
+pub proof fn range_needs_scatter(values: [Int]) {
+  require values.size >= 1
+
+  spec count = values.size
+  spec first = values[0]
+  spec last = values[count - 1]
+  claim count * ((last - first) * (last - first)) <= 2 * scatter(values)
+
+  scatter_is_not_negative(values)
+  if count >= 2 {
+    total = values.sum()
+    inner = values[1..count - 1]
+    distances_are_not_negative(inner, count, total)
+    prove values == [first] + inner + [last]
+    prove total == first + inner.sum() + last
+    prove sum_of_squares(values) == first * first + sum_of_squares(inner) + last * last
+    below = count * first - total
+    above = count * last - total
+    prove count * scatter(values) >= below * below + above * above
+    prove (below + above) * (below + above) >= 0
+    prove count * (2 * scatter(values) - count * ((last - first) * (last - first))) >= 0
+  }
+}
+
 // The sum of (stretch × value − center)², multiplied out.
 proof fn distances_are_not_negative(values: [Int], stretch: Int, center: Int) {
   claim stretch * stretch * sum_of_squares(values)

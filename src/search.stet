@@ -4,6 +4,7 @@ import random { Rng }
 import ./build { build }
 import ./existing { LeftOut, Sifted, sift }
 import ./fitting { distinct_fits, is_fit }
+import ./narrow { narrowed }
 import ./ordinary { ordinary_scatters, way_across }
 import ./region { Axis, Region, Room }
 import ./span { Span }
@@ -77,6 +78,7 @@ pub fn search(target: Target, options: Options) -> Search {
     found.add(values)
   }
 
+  near = Target(narrowed(target))
   while found.size < options.wanted and fruitless < patience {
     invariant every values in found { is_fit(target.summary, values) }
     invariant mine.size <= found.size and found.keys()[..mine.size] == mine
@@ -84,7 +86,7 @@ pub fn search(target: Target, options: Options) -> Search {
     attempts += 1
     fruitless += 1
 
-    room = pick_case(target, target.scatters, fruitless <= choosy_attempts, edit rng) else {
+    room = pick_case(near, target.scatters, fruitless <= choosy_attempts, edit rng) else {
       fruitless += cost_of_no_case
       continue
     }
