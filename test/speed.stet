@@ -1,6 +1,7 @@
 // Times searches of summaries that few datasets fit, and counts what they find.
 
-import fitdata { Figure, Options, Scale, Summary }
+import fitdata { Count, Figure, Options, Scale, Summary, Value }
+import random { Rng }
 
 fn printed(text: Str) -> Figure { Figure(text, :half_either) }
 
@@ -18,7 +19,7 @@ fn datasets_in_time(summary: Summary, options: Options = Options {}) -> List<Lis
   if outcome is :found(findings) { findings.datasets } else { [] }
 }
 
-fn around_median(count: fitdata.Count, high: fitdata.Value, median: Str, sd: Str) -> Summary {
+fn around_median(count: Count, high: Value, median: Str, sd: Str) -> Summary {
   Summary {
     count,
     scale: Scale { low: 0, high },
@@ -53,4 +54,69 @@ fn search_known_summaries() {
   )
 }
 
-fn main() { search_known_summaries() }
+fn sample_sd(values: [Int]) -> F64 {
+  count = values.size
+  scatter = count * values.sum(value => value * value) - values.sum().pow(2)
+  (F64(scatter) / F64(count * (count - 1))).sqrt()
+}
+
+// Describes ascending values by their median and their SD, on a scale that may be generous.
+fn describe(values: [Int], places: Size, edit rng: Rng) -> Summary {
+  count = values.size
+  median = F64(values[(count - 1) / 2] + values[count / 2]) / 2.0
+  high = min(values[count - 1] * 1_000.pow(rng.between(0, 3)), 1_000_000_000)
+  around_median(Count(count), Value(high), median.to_fixed(1), sample_sd(values).to_fixed(places))
+}
+
+// Counts the datasets of four values that fit, up to the ten that are wanted, by trying them all.
+fn count_of_four(summary: Summary, middle_sum: Int, sd: F64) -> Int {
+  reach = (4.0 * sd).to_int() else panic("it's small")
+  var found = 0
+  for second in 0..=middle_sum / 2 {
+    third = middle_sum - second
+    for first in 0..=second {
+      for last in third..=third + reach {
+        values = [first, second, third, last]
+        if (sample_sd(values) - sd).abs() < 0.1 and fitdata.fits(summary, values) { found += 1 }
+        if found == 10 { return found }
+      }
+    }
+  }
+
+  found
+}
+
+fn search_four_values(edit rng: Rng) {
+  values = List.filled_by(4, _ => rng.between(1, 400)).sorted()
+  summary = describe(values, Size(rng.between(2, 4)), edit rng)
+  all = count_of_four(summary, values[1] + values[2], sample_sd(values))
+  found = datasets_in_time(summary).size
+  check(found == all, "finding {found} of {all} for {summary}")
+}
+
+// The values are spread evenly or in two camps, and a range or known values may pin most of them.
+fn search_pinned_values(edit rng: Rng) {
+  is_in_camps = rng.chance(0.3)
+  count = if is_in_camps { 2 * rng.between(2, 30) } else { rng.between(2, 8) }
+  (low, width) = (rng.between(1, 1_000), rng.between(10, 3_000))
+  values = List
+    .filled_by(Size(count), at => {
+      low + if is_in_camps { width * (at % 2) } else { rng.between(0, width) }
+    })
+    .sorted()
+
+  var summary = describe(values, Size(rng.between(0, 3)), edit rng)
+  if rng.chance(0.5) { summary.range = values[count - 1] - values[0] }
+  if rng.chance(0.5) {
+    summary.known = rng.sample(values, Size(rng.between(1, count))).map(value => Value(value))
+  }
+
+  check(not datasets_in_time(summary).is_empty(), "finding nothing for {summary}")
+}
+
+fn main() {
+  var rng = random.new(1)
+  for _ in 0..60 { search_four_values(edit rng) }
+  for _ in 0..300 { search_pinned_values(edit rng) }
+  search_known_summaries()
+}
