@@ -153,11 +153,11 @@ Give a `Figure` as it was printed, since "3.50" says more than "3.5", along with
 
 With no spread stated, the first dataset is an ordinary one, unless it's one of yours. Its SD is about a third of the way from the least that the other figures allow to the greatest: about 15 for 30 marks from 0 to 100 with a mean of 70. If none is found near there, any dataset that fits will do, so this never makes a summary inconclusive. The later datasets range over every spread, as do all that follow yours, so that a reviewer sees the extremes. **If you're a teacher and want several ordinary datasets, state a spread.**
 
-`Options` has `wanted` (10 by default), `existing` (empty by default), `seed` and `patience`, which is how many attempts in a row may find nothing new. One that finds no case to build from counts as about 100. The same seed and the same `existing` give the same datasets, so change the seed for fresh ones. Another version of the package may give others, so keep the datasets that you hand out, and not just their seed.
+`Options` has `wanted` (10 by default), `existing` (empty by default), `seed` and `patience`, which is how many attempts in a row may find nothing new. One that's slow to find a case to build from counts as up to about 100. The same seed and the same `existing` give the same datasets, so change the seed for fresh ones. Another version of the package may give others, so keep the datasets that you hand out, and not just their seed.
 
 `refute(summary)` does just the arithmetic, and `fits(summary, values)` checks data that you already have.
 
-A dataset of a thousand values takes about a millisecond, and one of a million takes about two seconds. Building one needs about 80 bytes for each value, so memory limits the count before `Count` does. `refute` builds nothing, and takes any count.
+A dataset of a thousand values takes about a millisecond, and one of a million takes about two seconds. Searching a small summary for ten usually takes milliseconds, or a few seconds if very few datasets fit. Building a dataset needs about 80 bytes for each value, so memory limits the count before `Count` does. `refute` builds nothing, and takes any count.
 
 ## How it works
 
@@ -193,6 +193,7 @@ src/fitting.stet says what it means for a dataset to fit a summary, and src/trut
 - Which of several true reasons is given, that the limits on a minimum or a maximum are the nearest scores, how tight the other limits are, and that each clash of a `:crowded` reason comes from some place for the middle and the extremes. Small summaries are compared with a list of every dataset, or of every place for the middle and the extremes.
 - That a false summary is refuted, and not left inconclusive. Of 3,000 small false ones, 2,990 are refuted.
 - That the search finds a dataset when there is one, and that a seed repeats. It can miss, mostly when a spread on a wide scale is exact or has many digits. That happens with thousands of values as well as with a handful.
+- That small summaries with a median and an SD are answered within five seconds. For drawn ones of four values, the search also has to find every dataset, up to the ten wanted.
 - That a generous scale gets as many datasets as a tight one, for drawn summaries of a few values.
 - That 2,000 drawn summaries keep their outcomes from one version to the next, and the impossible ones their reasons and their words.
 - That topping up finds new datasets, with the seed that gave you yours or with a fresh one.

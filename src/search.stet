@@ -2,11 +2,12 @@
 
 import random { Rng }
 import ./build { build }
+import ./cases { Cases }
 import ./existing { LeftOut, Sifted, sift }
 import ./fitting { distinct_fits, is_fit }
 import ./narrow { narrowed }
 import ./ordinary { ordinary_scatters, way_across }
-import ./region { Axis, Region, Room }
+import ./region { Room }
 import ./span { Span }
 import ./target { Target }
 import ./vary { Pull, no_pull, vary }
@@ -32,11 +33,8 @@ pub data Options {
 
 pub data Search { datasets: List<List<Int>>, left_out: List<LeftOut>, attempts: Int }
 
-// How many regions an attempt may examine, to find a case that the arithmetic allows.
-const regions_per_attempt = 50_000
-
-// An attempt that uses them all up is so slow that it counts as this many more.
-const cost_of_no_case = 100
+// An attempt that's slow to find its case counts as one more for every this many regions.
+const regions_per_attempt = 500
 
 // Two middle values that are far apart leave a hole in the data, so close ones are preferred, until
 // this many attempts in a row have found nothing new.
@@ -62,7 +60,7 @@ pub fn search(target: Target, options: Options) -> Search {
   claim fitting.names_every_flaw(result.left_out, target.summary, options.existing)
 
   // If the existing ones are enough, nothing is searched for. Every attempt starts with a case.
-  claim if mine.size == options.wanted { pick_case never called }
+  claim if mine.size == options.wanted { Cases.pick never called }
 
   Sifted { usable, left_out } = sift(target, options.existing)
   if usable.size >= options.wanted {
@@ -78,18 +76,15 @@ pub fn search(target: Target, options: Options) -> Search {
     found.add(values)
   }
 
-  near = Target(narrowed(target))
+  var cases = Cases(Target(narrowed(target)), target.scatters)
   while found.size < options.wanted and fruitless < patience {
     invariant every values in found { is_fit(target.summary, values) }
     invariant mine.size <= found.size and found.keys()[..mine.size] == mine
 
     attempts += 1
-    fruitless += 1
-
-    room = pick_case(near, target.scatters, fruitless <= choosy_attempts, edit rng) else {
-      fruitless += cost_of_no_case
-      continue
-    }
+    picked = cases.pick(fruitless < choosy_attempts, edit rng)
+    fruitless += 1 + cases.examined / regions_per_attempt
+    room = picked else continue
 
     // The first dataset isn't pulled out of shape, for callers who only want one.
     pull = if found.is_empty() { no_pull } else { Pull.random(edit rng) }
@@ -121,11 +116,12 @@ fn ordinary_dataset(target: Target, seed: Int) -> List<Int>? {
 
   var rng = random.stream(seed, 1)
   for wanted in ordinary_scatters(target.summary) {
+    var cases = Cases(target, wanted)
     for attempt in 0..ordinary_attempts {
       picked = if attempt == 0 {
-        pick_roomy_case(target, wanted, edit rng)
+        pick_roomy_case(edit cases, edit rng)
       } else {
-        pick_case(target, wanted, attempt < choosy_attempts, edit rng)
+        cases.pick(attempt < choosy_attempts, edit rng)
       }
 
       var room = picked else break
@@ -139,34 +135,14 @@ fn ordinary_dataset(target: Target, seed: Int) -> List<Int>? {
 
 // A case that allows few spreads, such as a total near its limit, piles the values up at the ends
 // of their bands. So this takes the one that allows the most, out of several.
-fn pick_roomy_case(target: Target, wanted: Span, edit rng: Rng) -> Room? {
-  var best = try pick_case(target, wanted, true, edit rng)
+fn pick_roomy_case(edit cases: Cases, edit rng: Rng) -> Room? {
+  var best = try cases.pick(true, edit rng)
   for _ in 1..cases_to_compare {
-    room = pick_case(target, wanted, true, edit rng) else break
+    room = cases.pick(true, edit rng) else break
     if way_across(room.scatters) > way_across(best.scatters) { best = room }
   }
 
   best
-}
-
-// Cuts the regions down to a single case that allows a `wanted` scatter, taking a random half each
-// time.
-fn pick_case(target: Target, wanted: Span, prefers_close_middles: Bool, edit rng: Rng) -> Room? {
-  var pending: List<Region> = [Region.whole(target)]
-  for _ in 0..regions_per_attempt {
-    region = try pending.pop()
-    :room(room) = region.examine(target) else continue
-    if room.scatters_within(wanted, target).is_empty() { continue }
-    axis = region.widest_axis(target) else return room
-    (lower, upper) = region.halves(axis)
-
-    // In such a lower half, the upper middle value has to be above the lower one.
-    leaves_a_hole = axis is :lower_middle and 2 * lower.lower_middle.high < lower.middle_sum.low
-    is_upper_first = rng.chance(if prefers_close_middles and leaves_a_hole { 0.95 } else { 0.5 })
-    pending.extend(if is_upper_first { [lower, upper] } else { [upper, lower] })
-  }
-
-  none
 }
 
 // Tries to make a dataset for a single case.
