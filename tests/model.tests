@@ -1,5 +1,6 @@
 // A slow, plain model of the spec. It uses the package's types, and none of its code.
 
+import decimal
 import fitdata { Count, Figure, Items, Rounding, Scale, Spread, Summary, Value }
 import random { Rng }
 
@@ -32,6 +33,11 @@ pub fn Exact.printed(self, places: Int, rounding: Rounding) -> List<Int> {
   }
 
   sizes.map(size => if @top < 0 { -size } else { size })
+}
+
+// Prints the value as a paper would.
+pub fn Exact.to_figure(self, places: decimal.Places) -> Figure {
+  Figure { units: @printed(places, :half_either)[0], places, rounding: :half_either }
 }
 
 pub fn Exact.rounds_to(self, figure: Figure) -> Bool {

@@ -1,6 +1,7 @@
 // Checks summaries of ratings that have missing-value codes left in.
 
-import fitdata { Figure, Options, Scale, Summary, fit }
+import fitdata { Count, Figure, Options, Scale, Summary, Value, fit }
+import random { Rng }
 import ./model
 
 fn datasets_for(summary: Summary, options: Options = Options {}) -> List<List<Int>> {
@@ -30,4 +31,43 @@ test "35 ratings and a code of 9999 are found" {
   }
 
   expect not datasets_for(summary).is_empty()
+}
+
+fn ratings_with_codes(code: Int, edit rng: Rng) -> List<Int> {
+  codes = rng.between(1, 3)
+  List.filled_by(Size(rng.between(10, 60)), at => if at < codes { code } else { rng.between(1, 7) })
+}
+
+fn with_mean_and_sd(summary: Summary, values: [Int]) -> Summary {
+  Summary {
+    ..summary,
+    mean: model.mean_of(values, 1).to_figure(2),
+    spread: :sample_sd(model.spread_of(values, 1, true, true).to_figure(2)),
+  }
+}
+
+test "ratings with one to three codes at the top of their scale are found" {
+  set_time_limit(120s)
+  var rng = random.new(1), missed = 0
+  code = each(999, 9_999)
+  for _ in 0..500 {
+    values = ratings_with_codes(code, edit rng)
+    bare = Summary { count: Count(values.size), scale: Scale { low: 1, high: Value(code) } }
+    if datasets_for(with_mean_and_sd(bare, values)).is_empty() { missed += 1 }
+  }
+
+  expect missed == 0
+}
+
+test "so are those with a low code, a generous scale or more figures" {
+  set_time_limit(120s)
+  var rng = random.new(2)
+  code = each(-9_999, -999, 999, 9_999)
+  spare = each(0, 1_000_000)
+  scale = Scale { low: Value(min(code - spare, 1)), high: Value(max(code + spare, 7)) }
+  for _ in 0..50 {
+    values = ratings_with_codes(code, edit rng)
+    summary = with_mean_and_sd(model.describe(values, scale, edit rng), values)
+    expect not datasets_for(summary, Options { wanted: 1 }).is_empty()
+  }
 }

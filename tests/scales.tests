@@ -32,13 +32,9 @@ fn tight_summary(edit rng: Rng) -> Summary {
   bare = Summary { count: Count(values.size), items, scale }
   Summary {
     ..if rng.chance(0.5) { bare } else { model.describe_scores(values, scale, items, edit rng) },
-    median: to_three_places(model.median_of(values, items)),
-    spread: :sample_sd(to_three_places(model.spread_of(values, items, true, true))),
+    median: model.median_of(values, items).to_figure(3),
+    spread: :sample_sd(model.spread_of(values, items, true, true).to_figure(3)),
   }
-}
-
-fn to_three_places(exact: model.Exact) -> Figure {
-  Figure { units: exact.printed(3, :half_either)[0], places: 3, rounding: :half_either }
 }
 
 type Side = above | below | both
