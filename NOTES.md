@@ -25,6 +25,7 @@
 - The caller says which spread is meant: a standard deviation or a variance, of a sample or of a population.
 - The caller says how each figure was rounded, and there's no default.
 - If a spread is stated with a mean, a median, a minimum, a maximum or a known value, two scales that both go well beyond what that spread can reach get the same datasets for a seed.
+- The search only builds from the outside in after ten attempts in a row have found nothing new. So a patience of ten or less can miss a summary with missing-value codes.
 - A search that finds nothing is no reason, even if it tried everything. A summary that the arithmetic allows and no dataset fits is inconclusive.
 - A listed dataset that's left out, because it doesn't fit or repeats an earlier one, doesn't count toward the number wanted. Apart from naming it, the answer is the one that I'd get without listing it. If that's impossible or inconclusive, nothing is named, since none of mine fits.
 - Topping up works as well with the seed that gave me my datasets as with a fresh one. The new ones depend on the seed and on mine, so they needn't be those that wanting more in the first call would have given.

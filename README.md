@@ -161,7 +161,7 @@ A dataset of a thousand values takes about a millisecond, and one of a million t
 
 ## How it works
 
-Each figure is converted exactly to the whole totals, sums or sums of squares that round to it. The median, the extremes and the known values confine the other values to bands, which limits both sums. If no case is left, that's the reason, and a limit on a spread is tightened by looking for the case that goes furthest. Otherwise the scale is cut down to what the spread lets the values reach. Values are built for a random case, and varied by mirroring three or four at a time in their own mean, which keeps both sums.
+Each figure is converted exactly to the whole totals, sums or sums of squares that round to it. The median, the extremes and the known values confine the other values to bands, which limits both sums. If no case is left, that's the reason, and a limit on a spread is tightened by looking for the case that goes furthest. Otherwise the scale is cut down to what the spread lets the values reach. Values are built for a random case, and varied by mirroring three or four at a time in their own mean, which keeps both sums. The values start from a bell curve. If that keeps failing, they're chosen one at a time from the outside in, which finds outliers such as missing-value codes.
 
 ## What's proved
 
@@ -192,7 +192,8 @@ src/fitting.stet says what it means for a dataset to fit a summary, and src/trut
 - That a one-sided limit on a spread is reached, unless it's said to be possibly loose. For drawn summaries, a dataset with exactly that spread is found and checked.
 - Which of several true reasons is given, that the limits on a minimum or a maximum are the nearest scores, how tight the other limits are, and that each clash of a `:crowded` reason comes from some place for the middle and the extremes. Small summaries are compared with a list of every dataset, or of every place for the middle and the extremes.
 - That a false summary is refuted, and not left inconclusive. Of 3,000 small false ones, 2,990 are refuted.
-- That the search finds a dataset when there is one, and that a seed repeats. It can miss, mostly when a spread on a wide scale is exact or has many digits. That happens with thousands of values as well as with a handful.
+- That the search finds a dataset when there is one, and that a seed repeats. It can miss, mostly when a large spread is exact or has many digits, or is nearly the greatest that the other figures allow. That happens with hundreds of values as well as with a handful.
+- That ratings with missing-value codes left in are found. All of 1,000 drawn summaries are, with one to three codes of 999 or 9999.
 - That small summaries with a median and an SD are answered within five seconds. For drawn ones of four values, the search also has to find every dataset, up to the ten wanted.
 - That a generous scale gets as many datasets as a tight one, for drawn summaries of a few values.
 - That 2,000 drawn summaries keep their outcomes from one version to the next, and the impossible ones their reasons and their words.

@@ -7,6 +7,7 @@ import ./existing { LeftOut, Sifted, sift }
 import ./fitting { distinct_fits, is_fit }
 import ./narrow { narrowed }
 import ./ordinary { ordinary_scatters, way_across }
+import ./peel { peel }
 import ./region { Room }
 import ./span { Span }
 import ./target { Target }
@@ -36,8 +37,8 @@ pub data Search { datasets: List<List<Int>>, left_out: List<LeftOut>, attempts: 
 // An attempt that's slow to find its case counts as one more for every this many regions.
 const regions_per_attempt = 500
 
-// Two middle values that are far apart leave a hole in the data, so close ones are preferred, until
-// this many attempts in a row have found nothing new.
+// Until this many attempts in a row have found nothing new, the search keeps to what looks natural.
+// It prefers close middle values, since far ones leave a hole in the data, and it doesn't peel.
 const choosy_attempts = 10
 
 // How many attempts each span of ordinary scatters gets.
@@ -82,13 +83,14 @@ pub fn search(target: Target, options: Options) -> Search {
     invariant mine.size <= found.size and found.keys()[..mine.size] == mine
 
     attempts += 1
-    picked = cases.pick(fruitless < choosy_attempts, edit rng)
+    is_choosy = fruitless < choosy_attempts
+    picked = cases.pick(is_choosy, edit rng)
     fruitless += 1 + cases.examined / regions_per_attempt
     room = picked else continue
 
     // The first dataset isn't pulled out of shape, for callers who only want one.
     pull = if found.is_empty() { no_pull } else { Pull.random(edit rng) }
-    values = draw(target, room, pull, edit rng) else continue
+    values = draw(target, room, pull, edit rng, may_peel: not is_choosy) else continue
     if not found.has(values) {
       found.add(values)
       fruitless = 0
@@ -146,7 +148,13 @@ fn pick_roomy_case(edit cases: Cases, edit rng: Rng) -> Room? {
 }
 
 // Tries to make a dataset for a single case.
-fn draw(target: Target, room: Room, pull: Pull, edit rng: Rng) -> List<Int>? {
+fn draw(
+  target: Target,
+  room: Room,
+  pull: Pull,
+  edit rng: Rng,
+  may_peel: Bool = false,
+) -> List<Int>? {
   claim if result is some(values) { is_fit(target.summary, values) }
 
   total = room.totals.low
@@ -155,7 +163,11 @@ fn draw(target: Target, room: Room, pull: Pull, edit rng: Rng) -> List<Int>? {
     high: target.free_squares(total, room.scatters.high),
   }
 
-  var draft = try build(room.bands, Int(total - target.known_total), squares, edit rng)
+  free_total = Int(total - target.known_total)
+  var built = build(room.bands, free_total, squares, edit rng)
+  if built is none and may_peel { built = peel(room.bands, free_total, squares, edit rng) }
+
+  var draft = try built
   vary(edit draft, pull, edit rng)
 
   var values = draft.values()

@@ -41,6 +41,21 @@ fn draw_an_ordinary_one(count: fitdata.Count, scale: Scale) {
   check(0.3 < (squares / F64(count)).sqrt() / F64(scale.high) < 0.37, "an ordinary spread")
 }
 
+// An exact spread this large is only hit by building from the outside in.
+fn draw_an_exact_spread(count: fitdata.Count, scale: Scale, sd: Int) {
+  summary = Summary {
+    count,
+    scale,
+    mean: Figure("0", :exact),
+    spread: :population_sd(Figure("{sd}", :exact)),
+  }
+
+  :found(findings) = fitdata.fit(summary, Options { wanted: 1 }) else panic("nothing was found")
+  var squares: i128 = 0
+  for value in findings.datasets[0] { squares += value * value }
+  check(findings.datasets[0].sum() == 0 and squares == i128(count) * sd * sd, "an exact spread")
+}
+
 // Draws some datasets, and then lists them backward and asks for two more with the same seed.
 fn top_up(count: fitdata.Count, scale: Scale, first_wanted: fitdata.Positive) {
   summary = Summary { count, scale, mean: Figure("0", :exact) }
@@ -93,6 +108,7 @@ fn main() {
   draw_and_check(1_000_000, Scale { low: 1, high: 7 }, 3.11, 1.6, 3)
   draw_and_check(1_000_000, widest, 52_000.12, 31_000.55, 41_000)
   draw_an_ordinary_one(1_000_000, widest)
+  draw_an_exact_spread(1_000_000, widest, 150_000_000)
   top_up(1_000_000, widest, 1)
   top_up(30, Scale { low: -50, high: 50 }, 10_000)
 

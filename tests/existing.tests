@@ -61,14 +61,14 @@ test "if there's nothing new, the outcome is found, with just mine" {
 test "one of mine is found where the search alone is inconclusive" {
   summary = Summary {
     count: 4,
-    scale: Scale { low: 0, high: 1_000_000 },
-    mean: Figure("487359", :exact),
-    spread: :population_variance(Figure("84183167596", :exact)),
+    scale: Scale { low: 0, high: 100_000_000 },
+    mean: Figure("48735900", :exact),
+    spread: :population_variance(Figure("841831675960000", :exact)),
   }
 
   expect fit(summary, Options { seed: 1 }) is :inconclusive(_)
-  options = Options { seed: 1, existing: [[882_377, 104_729, 611_953, 350_377]] }
-  expect datasets_for(summary, options)[0] == [104_729, 350_377, 611_953, 882_377]
+  options = Options { seed: 1, existing: [[88_237_700, 10_472_900, 61_195_300, 35_037_700]] }
+  expect datasets_for(summary, options)[0] == [10_472_900, 35_037_700, 61_195_300, 88_237_700]
 }
 
 test "with no spread, mine comes first even if it isn't ordinary" {
