@@ -64,6 +64,8 @@ fn Cases.pick_in(
   is_upper_first = rng.chance(if prefers_close_middles and leaves_a_hole { 0.95 } else { 0.5 })
   for is_upper in [is_upper_first, not is_upper_first] {
     (half, half_at) = if is_upper { (upper, first + 1) } else { (lower, first) }
+
+    // allow(may-not-terminate): each level halves one of four spans, so there are under 200.
     pick = @pick_in(half, half_at, prefers_close_middles, edit rng)
     if pick is not :barren { return pick }
   }

@@ -45,15 +45,8 @@ fn greatest_range(target: Target) -> i128 {
   min(root, target.ranges.high)
 }
 
-spec fn range_of(values: [Int]) -> Int { (values.last() else 0) - (values.first() else 0) }
-
-proof fn is_within_root(range: Int, count: Int, limit: Int, width: Int, root: Int) {
-  require count >= 1, 0 <= range <= width, count * (range * range) <= limit
-  require root >= 0, min(limit / count, width * width) < (root + 1) * (root + 1)
-  claim range <= root
-}
-
-// The largest value is at least the result's `low`, and the smallest is at most its `high`.
+// The largest value is at least the result's `low`, and the smallest is at most its `high`. Those
+// two cross if the stated figures are apart.
 fn anchor(target: Target) -> Span {
   claim every values: List<Int> {
     if is_fit(target.summary, values) {
@@ -80,4 +73,12 @@ proof fn mean_is_between(least: Int, most: Int, count: Int, totals: Span) {
   require count >= 1
   claim if totals.low <= count * most { totals.low.floor_div(count) <= most }
   claim if count * least <= totals.high { least <= totals.high.floor_div(count) }
+}
+
+spec fn range_of(values: [Int]) -> Int { (values.last() else 0) - (values.first() else 0) }
+
+proof fn is_within_root(range: Int, count: Int, limit: Int, width: Int, root: Int) {
+  require count >= 1, 0 <= range <= width, count * (range * range) <= limit
+  require root >= 0, min(limit / count, width * width) < (root + 1) * (root + 1)
+  claim range <= root
 }
