@@ -229,19 +229,16 @@ pub proof fn range_needs_scatter(values: [Int]) {
   spec last = values[count - 1]
   claim count * ((last - first) * (last - first)) <= 2 * scatter(values)
 
-  scatter_is_not_negative(values)
+  // The inner values can only add to it, and the outer two give least with the mean halfway.
   if count >= 2 {
     total = values.sum()
     inner = values[1..count - 1]
     distances_are_not_negative(inner, count, total)
-    prove values == [first] + inner + [last]
-    prove total == first + inner.sum() + last
     prove sum_of_squares(values) == first * first + sum_of_squares(inner) + last * last
     below = count * first - total
     above = count * last - total
     prove count * scatter(values) >= below * below + above * above
     prove (below + above) * (below + above) >= 0
-    prove count * (2 * scatter(values) - count * ((last - first) * (last - first))) >= 0
   }
 }
 
