@@ -147,7 +147,7 @@ Give a `Figure` as it was printed, since "3.50" says more than "3.5", along with
 
 `fit(summary, options)` has three outcomes:
 
-- **`:found`** has from one to `wanted` datasets, each in ascending order, and their `shapes`: the least and the greatest skewness and kurtosis, and the fewest and the most times that each value occurs. If there are fewer than you wanted, more may still exist. The shapes are the ones that were found. They aren't the limits of what's possible, and the datasets aren't a uniform sample, since every new one but a result's first is pulled toward unusual shapes.
+- **`:found`** has from one to `wanted` datasets, each in ascending order, and their `shapes`: the least and the greatest skewness and kurtosis, and the fewest and the most times that each value occurs. Its `left_out` names any that you listed and that it couldn't use. If there are fewer datasets than you wanted, more may still exist. The shapes are the ones that were found. They aren't the limits of what's possible, and the datasets aren't a uniform sample, since every new one but a result's first is pulled toward unusual shapes.
 - **`:impossible`** has a `reason` to match on, and an `explanation` to print. Its limits are true. A one-sided limit on a spread is also one that some dataset reaches, for up to 200 values and up to 101 possible totals. Beyond that size, it's either reached or the explanation says "The real limit may be tighter." Limits on both sides of a spread, and limits on a mean, can be loose, so they don't show how far off the figure is.
 - **`:inconclusive`** means that the arithmetic didn't rule the summary out, you listed no dataset that fits, and the search found nothing. It's no evidence against the summary. Try more `patience`, or state the mean.
 
@@ -194,7 +194,7 @@ src/fitting.stet says what it means for a dataset to fit a summary, and src/trut
 - That a false summary is refuted, and not left inconclusive. Of 3,000 small false ones, 2,990 are refuted.
 - That the search finds a dataset when there is one, and that a seed repeats. It can miss, mostly when a large spread is exact or has many digits, or is nearly the greatest that the other figures allow. That happens with hundreds of values as well as with a handful.
 - That ratings with missing-value codes left in are found. All of 1,000 drawn summaries are, with one to three codes of 999 or 9999.
-- That small summaries with a median and an SD are answered within five seconds. For drawn ones of four values, the search also has to find every dataset, up to the ten wanted.
+- That drawn small summaries with a median and an SD are answered within five seconds. Nothing enforces that time. For those of four values, the search also has to find every dataset, up to the ten wanted.
 - That a generous scale gets as many datasets as a tight one, for drawn summaries of a few values.
 - That 2,000 drawn summaries keep their outcomes from one version to the next, and the impossible ones their reasons and their words.
 - That topping up finds new datasets, with the seed that gave you yours or with a fresh one.
