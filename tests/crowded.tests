@@ -2,6 +2,7 @@
 
 import fitdata { Clash, Scale, Summary, Value, refute }
 import random { Rng }
+import ./drawing
 import ./model
 
 // The value at a position in ascending order, counting from 0.
@@ -79,11 +80,11 @@ fn is_forced(clash: Clash, summary: Summary, pins: [Pin]) -> Bool {
 }
 
 // Draws small summaries, with known values that weren't in their data, until one is crowded.
-fn crowded_summary(scoring: model.Scoring, edit rng: Rng) -> (Summary, List<Clash>) {
+fn crowded_summary(scoring: drawing.Scoring, edit rng: Rng) -> (Summary, List<Clash>) {
   loop {
-    var summary = scoring.small_summary(edit rng)
+    var summary = drawing.small_summary(scoring, edit rng)
     totals = model.totals_on(summary.scale, summary.items)
-    for value in model.draw(rng.between(0, 3), totals, edit rng) {
+    for value in drawing.draw(rng.between(0, 3), totals, edit rng) {
       summary.known.push(Value(value))
     }
 
@@ -93,7 +94,7 @@ fn crowded_summary(scoring: model.Scoring, edit rng: Rng) -> (Summary, List<Clas
 
 test "every placing forces one of the clashes, and every clash comes from a placing" (seed: Int) {
   var rng = random.new(seed)
-  scoring = each(model.Scoring.all)
+  scoring = each(drawing.Scoring.all)
   for _ in 0..5 {
     (summary, clashes) = crowded_summary(scoring, edit rng)
     expect clashes.all(clash => clash.at_or_below + clash.above > summary.count)

@@ -2,6 +2,7 @@
 
 import fitdata { Figure, Findings, Frequency, LeftOut, Options, Positive, Scale, Summary, fit }
 import random
+import ./drawing
 import ./model
 
 fn findings_for(summary: Summary, options: Options) -> Findings {
@@ -151,13 +152,13 @@ test "listing only datasets that don't fit changes nothing but what's named" {
 
 test "a small summary gets those of mine that fit, and then new ones" (seed: Int) {
   var rng = random.new(seed)
-  summary = each(model.Scoring.all).small_summary(edit rng)
+  summary = drawing.small_summary(each(drawing.Scoring.all), edit rng)
   all = model.all_that_fit(summary)
   totals = model.totals_on(summary.scale, summary.items)
   var existing = List<List<Int>>(), mine = List<List<Int>>()
   var left_out = List<LeftOut>()
   for at in 0..rng.between(0, 6) {
-    stray = model.draw(summary.count, totals, edit rng)
+    stray = drawing.draw(summary.count, totals, edit rng)
     var values = if rng.chance(0.7) { rng.choice(all) else stray } else { stray }
     rng.shuffle(edit values)
     if not all.has(values.sorted()) {

@@ -1,5 +1,6 @@
 import fitdata { Clash, Figure, Gap, Refutation, Scale, Summary, refute }
 import random
+import ./drawing
 import ./model { Exact }
 
 fn ratings(count: fitdata.Count) -> Summary { Summary { count, scale: Scale { low: 1, high: 7 } } }
@@ -373,9 +374,9 @@ fn expect_explained(summary: Summary, refutation: Refutation) {
 
 test "an explanation gives its reason's numbers, each in its own place" (seed: Int) {
   var rng = random.new(seed)
-  scoring = each(model.Scoring.all)
+  scoring = each(drawing.Scoring.all)
   for _ in 0..50 {
-    summary = scoring.small_summary(edit rng)
+    summary = drawing.small_summary(scoring, edit rng)
     if refute(summary) is some(refutation) { expect_explained(summary, refutation) }
   }
 }
@@ -384,8 +385,8 @@ test "an explanation gives its reason's numbers for more values on a wider scale
   var rng = random.new(seed)
   scale = Scale { low: -40, high: 60 }
   count = rng.between(2, 50)
-  truth = model.describe(model.draw(count, scale, edit rng), scale, edit rng)
-  other = model.describe(model.draw(count, scale, edit rng), scale, edit rng)
+  truth = drawing.true_summary(count, scale, edit rng)
+  other = drawing.true_summary(count, scale, edit rng)
   summary = each(
     Summary { ..truth, mean: other.mean },
     Summary { ..truth, spread: other.spread },
@@ -400,9 +401,9 @@ test "any crowding is explained by the stated figures, and its first clashes" (s
   scale = Scale { low: -2, high: each(2, 98, 2_000) }
   while crowded < 5 {
     count = rng.between(1, 12)
-    values = model.draw(count, scale, edit rng).sorted()
-    other = model.describe(model.draw(count, scale, edit rng), scale, edit rng)
-    var summary = Summary { ..model.describe(values, scale, edit rng), mean: none, spread: none }
+    values = drawing.draw(count, scale, edit rng).sorted()
+    other = drawing.true_summary(count, scale, edit rng)
+    var summary = Summary { ..drawing.describe(values, scale, edit rng), mean: none, spread: none }
     if rng.chance(0.5) { summary.median = other.median }
     if rng.chance(0.5) { summary.range = rng.between(0, scale.high - scale.low) }
     if rng.chance(0.5) { summary.known = other.known }
@@ -434,13 +435,10 @@ fn parity_leaves_room(summary: Summary, below: Int, above: Int) -> Bool {
 test "when odd or even is the whole argument, it gives the limits by itself" (seed: Int) {
   var rng = random.new(seed)
   (scale, items) = each((Scale { low: -2, high: 8 }, 1), (Scale { low: -1, high: 2 }, 3))
-  totals = model.totals_on(scale, items)
   for _ in 0..100 {
     count = rng.between(2, 12)
-    truth =
-      model.describe(model.draw(count, totals, edit rng), scale, edit rng, fitdata.Items(items))
-    other =
-      model.describe(model.draw(count, totals, edit rng), scale, edit rng, fitdata.Items(items))
+    truth = drawing.true_summary(count, scale, edit rng, fitdata.Items(items))
+    other = drawing.true_summary(count, scale, edit rng, fitdata.Items(items))
     summary = Summary { ..truth, spread: other.spread }
     refutation = refute(summary) else continue
     :spread(Gap { below: some(below), above: some(above) }) = refutation.reason else continue

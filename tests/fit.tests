@@ -1,5 +1,6 @@
 import fitdata { Count, Figure, Options, Positive, Scale, Summary, Value, fit }
 import random
+import ./drawing
 import ./model
 
 fn ratings() -> Summary {
@@ -59,9 +60,9 @@ test "a search that fails is inconclusive, even if nothing fits" {
 
 test "a small summary gets datasets exactly when some fit" (seed: Int) {
   var rng = random.new(seed)
-  scoring = each(model.Scoring.all)
+  scoring = each(drawing.Scoring.all)
   for _ in 0..5 {
-    summary = scoring.small_summary(edit rng)
+    summary = drawing.small_summary(scoring, edit rng)
     datasets = datasets_for(summary, Options { wanted: 3, seed, patience: 200 })
     expect_fitting_and_distinct(summary, datasets)
     expect datasets.is_empty() == model.all_that_fit(summary).is_empty()
@@ -85,7 +86,7 @@ test "a true summary of real data is reproduced" (seed: Int) {
   var rng = random.new(seed)
   low = rng.between(-50, 5)
   scale = Scale { low: Value(low), high: Value(low + each(1, 4, 10, 100, 1_000)) }
-  summary = model.describe(model.draw(rng.between(1, 60), scale, edit rng), scale, edit rng)
+  summary = drawing.true_summary(rng.between(1, 60), scale, edit rng)
   datasets = datasets_for(summary, Options { wanted: 2, seed, patience: 500 })
   expect not datasets.is_empty()
   expect_fitting_and_distinct(summary, datasets)

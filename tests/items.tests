@@ -4,6 +4,7 @@ import fitdata { Count, Figure, Gap, Items, Options, Scale, Summary, Value, fit,
 import random
 import sim
 import tasks
+import ./drawing
 import ./model
 
 fn printed(text: Str) -> Figure { Figure(text, :half_either) }
@@ -171,8 +172,8 @@ test "a true summary of real answers is reproduced" (seed: Int) {
   items = Items(each(2, 3, 20, 1_000))
   low = rng.between(-3, 1)
   scale = Scale { low: Value(low), high: Value(low + rng.between(1, 10)) }
-  values = model.survey(rng.between(1, 60), scale, items, edit rng)
-  summary = model.describe_scores(values, scale, items, edit rng)
+  values = drawing.survey(rng.between(1, 60), scale, edit rng, items)
+  summary = drawing.describe_with_printed_extremes(values, scale, edit rng, items)
   expect fits(summary, values)
   expect not datasets_for(summary, Options { wanted: 2, seed, patience: 500 }).is_empty()
 }

@@ -2,6 +2,7 @@
 
 import fitdata { Figure, Gap, Items, Options, Refutation, Scale, Summary, Value, refute }
 import random { Rng }
+import ./drawing
 import ./model
 
 fn marks() -> Summary { Summary { count: 50, scale: Scale { low: 0, high: 100 } } }
@@ -54,14 +55,14 @@ fn values_on(count: Int, scale: Scale, edit rng: Rng) -> List<Int> {
     Scale { low: Value(min(a, b)), high: Value(max(a, b)) }
   }
 
-  model.draw(count, used, edit rng).sorted()
+  drawing.draw(count, used, edit rng).sorted()
 }
 
 // Returns a true summary with no spread. It often has a range but no mean or extremes, which leaves
 // the most cases open.
 fn without_spread(count: Int, scale: Scale, edit rng: Rng) -> Summary {
   values = values_on(count, scale, edit rng)
-  var summary = Summary { ..model.describe(values, scale, edit rng), spread: none }
+  var summary = Summary { ..drawing.describe(values, scale, edit rng), spread: none }
   if rng.chance(0.5) { summary.mean = none }
   if rng.chance(0.5) {
     summary = Summary {
@@ -138,7 +139,11 @@ test "up to 101 possible totals, a limit on the spread of scores is reached too"
   items = Items(if rng.chance(0.7) { 100 / width } else { rng.between(1, 100 / width) })
   scale = Scale { low: 1, high: Value(1 + width) }
   values = values_on(count, model.totals_on(scale, items), edit rng)
-  var summary = Summary { ..model.describe_scores(values, scale, items, edit rng), spread: none }
+  var summary = Summary {
+    ..drawing.describe_with_printed_extremes(values, scale, edit rng, items),
+    spread: none,
+  }
+
   if rng.chance(0.5) { summary.mean = none }
 
   refutation = against_sd(summary, each("-1", "1000"))

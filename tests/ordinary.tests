@@ -2,6 +2,7 @@
 
 import fitdata { Figure, Options, Scale, Summary, fit }
 import random
+import ./drawing
 import ./model
 
 fn marks() -> Summary {
@@ -82,9 +83,9 @@ fn miss(values: [Int], least: F64, greatest: F64) -> F64 {
 
 test "a small summary's first dataset is near a third of the way, if any dataset is" (seed: Int) {
   var rng = random.new(seed)
-  scoring = each(model.Scoring.all)
+  scoring = each(drawing.Scoring.all)
   for _ in 0..5 {
-    summary = Summary { ..scoring.small_summary(edit rng), spread: none }
+    summary = Summary { ..drawing.small_summary(scoring, edit rng), spread: none }
     all = model.all_that_fit(summary)
     sds = all.map(values => population_sd(values))
     (some(least), some(greatest)) = (sds.min(), sds.max()) else continue
@@ -105,8 +106,7 @@ fn limit_against(summary: Summary, sd: Str) -> F64 {
 test "whatever else is stated of a class, its first SD is a third of the way" (seed: Int) {
   var rng = random.new(seed)
   scale = marks().scale
-  values = model.draw(rng.between(15, 60), scale, edit rng)
-  summary = Summary { ..model.describe(values, scale, edit rng), spread: none }
+  summary = Summary { ..drawing.true_summary(rng.between(15, 60), scale, edit rng), spread: none }
   (least, greatest) = (limit_against(summary, "-1"), limit_against(summary, "1000"))
   if greatest - least > 1.0 {
     expect miss(first_for(summary, seed), least, greatest) < 0.07

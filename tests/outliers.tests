@@ -2,6 +2,7 @@
 
 import fitdata { Count, Figure, Options, Scale, Summary, Value, fit }
 import random { Rng }
+import ./drawing
 import ./model
 
 fn datasets_for(summary: Summary, options: Options = Options {}) -> List<List<Int>> {
@@ -67,7 +68,7 @@ test "so are those with a low code, a generous scale or more figures" {
   scale = Scale { low: Value(min(code - spare, 1)), high: Value(max(code + spare, 7)) }
   for _ in 0..50 {
     values = ratings_with_codes(code, edit rng)
-    summary = with_mean_and_sd(model.describe(values, scale, edit rng), values)
+    summary = with_mean_and_sd(drawing.describe(values, scale, edit rng), values)
     expect not datasets_for(summary, Options { wanted: 1 }).is_empty()
   }
 }

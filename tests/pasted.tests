@@ -2,7 +2,7 @@
 
 import fitdata { Count, Figure, Refutation, Scale, Summary, fit, refute }
 import random { Rng }
-import ./model
+import ./drawing
 
 const warning = " A program's last digits can be wrong, so try this figure with fewer."
 
@@ -57,7 +57,7 @@ test "a whole range is a figure too, even at the ends of its type" {
 test "a true summary that's pasted in full is never refused without the warning" (seed: Int) {
   var rng = random.new(seed)
   scale = Scale { low: 1, high: 7 }
-  values = model.draw(rng.between(10, 60), scale, edit rng).map(value => F64(value))
+  values = drawing.draw(rng.between(10, 60), scale, edit rng).map(value => F64(value))
   count = F64(values.size)
   mean = values.sum() / count
   sd = (values.sum(value => (value - mean).powi(2)) / (count - 1.0)).sqrt()
@@ -113,9 +113,10 @@ fn digits_of_blamed(explanation: Str) -> Int {
 
 test "any explanation has the warning just when the figure that it blames is long" (seed: Int) {
   var rng = random.new(seed)
-  scoring = each(model.Scoring.all)
+  scoring = each(drawing.Scoring.all)
   for _ in 0..50 {
-    refutation = refute(with_long_figures(scoring.small_summary(edit rng), edit rng)) else continue
+    refutation =
+      refute(with_long_figures(drawing.small_summary(scoring, edit rng), edit rng)) else continue
     text = refutation.explanation
     expect text.ends_with(warning) == (digits_of_blamed(text) >= 15)
   }

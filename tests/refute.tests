@@ -1,5 +1,6 @@
 import fitdata { Clash, Figure, Gap, Options, Reason, Scale, Summary, Value, refute }
 import random
+import ./drawing
 import ./model
 
 fn ratings(count: fitdata.Count) -> Summary { Summary { count, scale: Scale { low: 1, high: 7 } } }
@@ -143,9 +144,9 @@ fn expect_true_numbers(summary: Summary, reason: Reason) {
 
 test "a summary is only refuted if nothing fits, and then with true numbers" (seed: Int) {
   var rng = random.new(seed)
-  scoring = each(model.Scoring.all)
+  scoring = each(drawing.Scoring.all)
   for _ in 0..20 {
-    summary = scoring.small_summary(edit rng)
+    summary = drawing.small_summary(scoring, edit rng)
     reason = reason_against(summary) else continue
     expect model.all_that_fit(summary).is_empty()
     expect_true_numbers(summary, reason)
@@ -155,7 +156,7 @@ test "a summary is only refuted if nothing fits, and then with true numbers" (se
 test "nearly every small summary that nothing fits is refuted" {
   var rng = random.new(1), false_ones = 0, refuted = 0
   while false_ones < 3_000 {
-    summary = model.small_summary(edit rng)
+    summary = drawing.small_summary(:single_ratings, edit rng)
     if not model.all_that_fit(summary).is_empty() { continue }
     false_ones += 1
     if reason_against(summary) is not none { refuted += 1 }
@@ -179,9 +180,9 @@ test "on a wide scale, a reason's numbers hold for the values that a slip was ma
   var rng = random.new(seed)
   scale = Scale { low: -2_000, high: 3_000 }
   count = rng.between(2, 12)
-  values = model.draw(count, scale, edit rng)
-  other = model.describe(model.draw(count, scale, edit rng), scale, edit rng)
-  truth = model.describe(values, scale, edit rng)
+  values = drawing.draw(count, scale, edit rng)
+  other = drawing.true_summary(count, scale, edit rng)
+  truth = drawing.describe(values, scale, edit rng)
   expect reason_against(truth) is none
 
   if reason_against(Summary { ..truth, mean: other.mean, spread: none }) is some(reason) {
@@ -236,9 +237,9 @@ fn expect_reached(limit: i128?, numbers: [Int]) {
 
 test "a small summary's limits on the mean and the spread are reached by some dataset" (seed: Int) {
   var rng = random.new(seed)
-  scoring = each(model.Scoring.all)
+  scoring = each(drawing.Scoring.all)
   for _ in 0..20 {
-    summary = scoring.small_summary(edit rng)
+    summary = drawing.small_summary(scoring, edit rng)
     match reason_against(summary) {
       some(:mean(gap)) => {
         all = model.all_that_fit(Summary { ..summary, mean: none, spread: none })
@@ -318,10 +319,10 @@ test "a figure is only blamed if some dataset has the figures that come before i
   scale = Scale { low: 0, high: each(100, 2_000) }
   for _ in 0..20 {
     count = rng.between(2, 20)
-    values = model.draw(count, scale, edit rng).sorted()
-    other = model.describe(model.draw(count, scale, edit rng), scale, edit rng)
+    values = drawing.draw(count, scale, edit rng).sorted()
+    other = drawing.true_summary(count, scale, edit rng)
     summary = Summary {
-      ..model.describe(values, scale, edit rng),
+      ..drawing.describe(values, scale, edit rng),
       range: values[count - 1] - values[0],
       mean: other.mean,
       spread: other.spread,
@@ -340,10 +341,8 @@ test "a figure of scores is only blamed if some dataset has the figures before i
   (scale, items) = (Scale { low: 1, high: 7 }, fitdata.Items(each(3, 20)))
   for _ in 0..10 {
     count = rng.between(2, 20)
-    truth =
-      model.describe_scores(model.survey(count, scale, items, edit rng), scale, items, edit rng)
-    other =
-      model.describe_scores(model.survey(count, scale, items, edit rng), scale, items, edit rng)
+    truth = drawing.true_summary_of_survey(count, scale, edit rng, items)
+    other = drawing.true_summary_of_survey(count, scale, edit rng, items)
     summary = Summary { ..truth, mean: other.mean, spread: other.spread }
     match reason_against(summary) {
       some(:mean(_)) => expect_some_dataset(Summary { ..summary, mean: none, spread: none })

@@ -2,6 +2,7 @@
 
 import fitdata { Count, Figure, Items, Options, Scale, Summary, Value, fit }
 import random { Rng }
+import ./drawing
 import ./model
 
 fn datasets_for(summary: Summary, options: Options) -> List<List<Int>> {
@@ -28,10 +29,14 @@ fn tight_summary(edit rng: Rng) -> Summary {
   items = Items(if rng.chance(0.7) { 1 } else { 5 })
   low = rng.between(-300, 300) / items
   scale = Scale { low: Value(low), high: Value(low + 500 / items) }
-  values = model.draw(rng.between(3, 5), model.totals_on(scale, items), edit rng)
-  bare = Summary { count: Count(values.size), items, scale }
+  values = drawing.draw(rng.between(3, 5), model.totals_on(scale, items), edit rng)
+  var summary = Summary { count: Count(values.size), items, scale }
+  if not rng.chance(0.5) {
+    summary = drawing.describe_with_printed_extremes(values, scale, edit rng, items)
+  }
+
   Summary {
-    ..if rng.chance(0.5) { bare } else { model.describe_scores(values, scale, items, edit rng) },
+    ..summary,
     median: model.median_of(values, items).to_figure(3),
     spread: :sample_sd(model.spread_of(values, items, true, true).to_figure(3)),
   }

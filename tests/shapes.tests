@@ -2,7 +2,7 @@
 
 import fitdata { Extent, Findings, Frequency, Options, Scale, Value, fit }
 import random
-import ./model
+import ./drawing
 
 // Adds up a power of the distances from the mean exactly, each stretched by the count to be whole.
 fn moment(values: [Int], power: u32) -> F64 {
@@ -58,7 +58,7 @@ test "a result's shapes are those of its own datasets" (seed: Int) {
   var rng = random.new(seed)
   low = each(-3, 999_999_000)
   scale = Scale { low: Value(low), high: Value(low + each(1, 6, 100)) }
-  summary = model.describe(model.draw(rng.between(1, 30), scale, edit rng), scale, edit rng)
+  summary = drawing.true_summary(rng.between(1, 30), scale, edit rng)
   options = Options { wanted: fitdata.Positive(rng.between(1, 8)), seed, patience: 50 }
   if fit(summary, options) is :found(findings) { expect_own_shapes(findings) }
 }
@@ -66,8 +66,8 @@ test "a result's shapes are those of its own datasets" (seed: Int) {
 test "the shapes take in the existing datasets, by their places in the result" (seed: Int) {
   var rng = random.new(seed)
   scale = Scale { low: 1, high: 7 }
-  values = model.draw(rng.between(1, 30), scale, edit rng)
-  summary = model.describe(values, scale, edit rng)
+  values = drawing.draw(rng.between(1, 30), scale, edit rng)
+  summary = drawing.describe(values, scale, edit rng)
   existing: List<List<Int>> = [values + [0], values, values.reversed()]
   :found(findings) =
     fit(summary, Options { wanted: 4, seed, patience: 50, existing }) else panic("one was listed")

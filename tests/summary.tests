@@ -1,5 +1,6 @@
 import fitdata { Figure, Scale, Summary, fits }
 import random
+import ./drawing
 import ./model
 
 fn ratings() -> Summary {
@@ -41,7 +42,7 @@ test "any list of numbers can be checked" (values: List<Int>) {
 
 test "the check agrees with the model on every small dataset" (seed: Int) {
   var rng = random.new(seed)
-  summary = each(model.Scoring.all).small_summary(edit rng)
+  summary = drawing.small_summary(each(drawing.Scoring.all), edit rng)
   totals = model.totals_on(summary.scale, summary.items)
   for values in model.ascending_lists(summary.count, totals.low, totals.high + 1) {
     expect fits(summary, values) == model.fits(summary, values)

@@ -5,7 +5,7 @@ import codec
 import fitdata { Options, Scale, Summary, fit }
 import random
 import sha256
-import ./model
+import ./drawing
 
 fn answer(summary: Summary, seed: Int) -> Text {
   match fit(summary, Options { wanted: 3, seed, patience: 50 }) {
@@ -19,7 +19,10 @@ fn digest(answers: [Text]) -> Text { codec.hex(sha256.sha256(answers.join("\n"))
 
 test "small summaries keep their outcomes and their words" {
   var rng = random.new(1), answers = List<Text>()
-  for seed in 0..1_000 { answers.push(answer(model.small_summary(edit rng), seed)) }
+  for seed in 0..1_000 {
+    answers.push(answer(drawing.small_summary(:single_ratings, edit rng), seed))
+  }
+
   expect digest(answers) == "22f44c74eeaa632c"
 }
 
@@ -28,8 +31,8 @@ test "summaries of a class's marks keep their outcomes and their words" {
   scale = Scale { low: 0, high: 100 }
   for seed in 0..100 {
     count = rng.between(2, 40)
-    truth = model.describe(model.draw(count, scale, edit rng), scale, edit rng)
-    other = model.describe(model.draw(count, scale, edit rng), scale, edit rng)
+    truth = drawing.true_summary(count, scale, edit rng)
+    other = drawing.true_summary(count, scale, edit rng)
     answers.push(answer(truth, seed))
     answers.push(answer(Summary { ..truth, spread: other.spread }, seed))
     answers.push(answer(Summary { ..truth, median: other.median, range: other.range }, seed))
@@ -41,7 +44,7 @@ test "summaries of a class's marks keep their outcomes and their words" {
 test "small summaries of scores keep their outcomes and their words" {
   var rng = random.new(1), answers = List<Text>()
   for seed in 0..500 {
-    answers.push(answer(model.Scoring.several_items.small_summary(edit rng), seed))
+    answers.push(answer(drawing.small_summary(:scores, edit rng), seed))
   }
 
   expect digest(answers) == "06057b5429d665c1"
@@ -51,8 +54,7 @@ test "summaries of a survey keep their outcomes, with a spread or without" {
   var rng = random.new(1), answers = List<Text>()
   scale = Scale { low: 1, high: 7 }
   for seed in -50..50 {
-    totals = model.survey(rng.between(2, 40), scale, 5, edit rng)
-    truth = model.describe_scores(totals, scale, 5, edit rng)
+    truth = drawing.true_summary_of_survey(rng.between(2, 40), scale, edit rng, items: 5)
     answers.push(answer(truth, seed))
     answers.push(answer(Summary { ..truth, spread: none }, seed))
   }
