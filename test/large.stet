@@ -1,12 +1,8 @@
 // Runs large summaries through the package, and checks the datasets in floating point.
 
 import fitdata { Figure, Options, Scale, Summary }
-
-fn printed(text: Str) -> Figure { Figure(text, :half_either) }
-
-fn check(holds: Bool, what: Str) {
-  if not holds { panic("{what} is wrong") }
-}
+import /tests/samples { printed }
+import ./checking { check }
 
 fn draw_and_check(count: fitdata.Count, scale: Scale, mean: F64, sd: F64, median: Int) {
   summary = Summary {

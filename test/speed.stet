@@ -2,14 +2,8 @@
 
 import fitdata { Count, Figure, Options, Scale, Summary, Value }
 import random { Rng }
-
-fn printed(text: Str) -> Figure { Figure(text, :half_either) }
-
-fn check(holds: Bool, what: Str) {
-  if holds { return }
-  Console.print("{what} is wrong")
-  panic("a check failed")
-}
+import /tests/samples { printed }
+import ./checking { check }
 
 fn datasets_in_time(summary: Summary, options: Options = Options {}) -> List<List<Int>> {
   start = Clock.monotonic()

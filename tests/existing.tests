@@ -4,6 +4,7 @@ import fitdata { Figure, Findings, Frequency, LeftOut, Options, Positive, Scale,
 import random
 import ./drawing
 import ./model
+import ./samples { five_people, marks_averaging_70, printed, twenty_ratings }
 
 fn findings_for(summary: Summary, options: Options) -> Findings {
   :found(findings) = fit(summary, options) else panic("nothing was found")
@@ -14,16 +15,6 @@ fn findings_for(summary: Summary, options: Options) -> Findings {
 
 fn datasets_for(summary: Summary, options: Options) -> List<List<Int>> {
   findings_for(summary, options).datasets
-}
-
-fn five_people() -> Summary {
-  Summary {
-    count: 5,
-    items: 3,
-    scale: Scale { low: 1, high: 5 },
-    mean: Figure("3.33", :half_either),
-    spread: :sample_sd(Figure("0.75", :half_either)),
-  }
 }
 
 // These are the only datasets that fit the five people.
@@ -84,13 +75,14 @@ test "with no spread, mine comes first even if it isn't ordinary" {
   expect datasets.map(values => values.sum()) == [35, 35, 35, 35]
 }
 
-fn marks() -> Summary {
-  Summary { count: 30, scale: Scale { low: 0, high: 100 }, mean: Figure("70", :exact) }
-}
-
 test "with no spread, even the first new dataset after mine ranges over every spread" {
   sds = List.filled_by(200, seed => {
-    values = datasets_for(marks(), Options { wanted: 2, seed, existing: [List.filled(30, 70)] })[1]
+    values = datasets_for(marks_averaging_70(), Options {
+      wanted: 2,
+      seed,
+      existing: [List.filled(30, 70)],
+    })[1]
+
     F64(model.scatter_of(values)).sqrt() / 30.0
   })
 
@@ -137,9 +129,9 @@ test "my whole list is checked, however few I want" {
 test "listing only datasets that don't fit changes nothing but what's named" {
   summary = each(
     Summary { ..five_people(), known: [13] },
-    Summary { ..five_people(), mean: Figure("3.35", :half_either) },  // It's impossible.
-    Summary { ..five_people(), known: [12] },                         // Nothing fits.
-    marks(),
+    Summary { ..five_people(), mean: printed("3.35") },  // It's impossible.
+    Summary { ..five_people(), known: [12] },            // Nothing fits.
+    marks_averaging_70(),
   )
 
   var expected = fit(summary)
@@ -186,7 +178,7 @@ test "a small summary gets those of mine that fit, and then new ones" (seed: Int
 }
 
 fn marks_with_a_spread() -> Summary {
-  Summary { ..marks(), spread: :sample_sd(Figure("12.0", :half_either)) }
+  Summary { ..marks_averaging_70(), spread: :sample_sd(printed("12.0")) }
 }
 
 // Returns the new datasets that follow `existing`.
@@ -211,7 +203,7 @@ test "thousands can be topped up with the seed that gave them, or with a fresh o
 }
 
 test "one seed tops up again and again, even if I only keep the latest datasets" {
-  summary = each(marks(), marks_with_a_spread())
+  summary = each(marks_averaging_70(), marks_with_a_spread())
   keeps_all = each(true, false)
   var mine = List<List<Int>>()
   for _ in 0..4 {
@@ -224,23 +216,19 @@ test "one seed tops up again and again, even if I only keep the latest datasets"
 }
 
 test "five more pupils get datasets that weren't handed out" {
-  ratings = Summary {
-    count: 20,
-    scale: Scale { low: 1, high: 7 },
-    mean: Figure("3.45", :half_either),
-    spread: :sample_sd(Figure("1.64", :half_either)),
-  }
-
-  handed_out = datasets_for(ratings, Options { wanted: 30, seed: 1 })
+  handed_out = datasets_for(twenty_ratings(), Options { wanted: 30, seed: 1 })
   for seed in 0..100 {
-    expect not top_up(ratings, handed_out, 5, seed).any(values => handed_out.has(values))
+    expect not top_up(twenty_ratings(), handed_out, 5, seed).any(values => handed_out.has(values))
   }
 }
 
 test "a seed repeats its top-up, whatever the order of my values, and another gives a fresh one" {
-  mine = datasets_for(marks(), Options { wanted: 3 })
+  mine = datasets_for(marks_averaging_70(), Options { wanted: 3 })
   options = Options { seed: 1, existing: mine }
-  expect fit(marks(), options)
-    == fit(marks(), Options { ..options, existing: mine.map(values => values.reversed()) })
-  expect top_up(marks(), mine, 1, 1) != top_up(marks(), mine, 1, 2)
+  expect fit(marks_averaging_70(), options) == fit(marks_averaging_70(), Options {
+    ..options,
+    existing: mine.map(values => values.reversed()),
+  })
+
+  expect top_up(marks_averaging_70(), mine, 1, 1) != top_up(marks_averaging_70(), mine, 1, 2)
 }

@@ -2,10 +2,7 @@ import fitdata { Clash, Figure, Gap, Refutation, Scale, Summary, refute }
 import random
 import ./drawing
 import ./model { Exact }
-
-fn ratings(count: fitdata.Count) -> Summary { Summary { count, scale: Scale { low: 1, high: 7 } } }
-
-fn printed(text: Str) -> Figure { Figure(text, :half_either) }
+import ./samples { printed, ratings }
 
 fn why_not(summary: Summary) -> Text { "{refute(summary) else panic("it's impossible")}" }
 

@@ -2,15 +2,7 @@ import fitdata { Count, Figure, Options, Positive, Scale, Summary, Value, fit }
 import random
 import ./drawing
 import ./model
-
-fn ratings() -> Summary {
-  Summary {
-    count: 20,
-    scale: Scale { low: 1, high: 7 },
-    mean: Figure("3.45", :half_either),
-    spread: :sample_sd(Figure("1.64", :half_either)),
-  }
-}
+import ./samples { printed, twenty_ratings }
 
 fn datasets_for(summary: Summary, options: Options) -> List<List<Int>> {
   :found(findings) = fit(summary, options) else return []
@@ -23,14 +15,14 @@ fn expect_fitting_and_distinct(summary: Summary, datasets: [List<Int>]) {
 }
 
 test "as many datasets come back as were wanted" {
-  datasets = datasets_for(ratings(), Options { wanted: 50 })
+  datasets = datasets_for(twenty_ratings(), Options { wanted: 50 })
   expect datasets.size == 50
-  expect_fitting_and_distinct(ratings(), datasets)
+  expect_fitting_and_distinct(twenty_ratings(), datasets)
 }
 
 test "a seed repeats its datasets, and another gives fresh ones" {
-  expect fit(ratings(), Options { seed: 1 }) == fit(ratings(), Options { seed: 1 })
-  expect fit(ratings(), Options { seed: 1 }) != fit(ratings(), Options { seed: 2 })
+  expect fit(twenty_ratings(), Options { seed: 1 }) == fit(twenty_ratings(), Options { seed: 1 })
+  expect fit(twenty_ratings(), Options { seed: 1 }) != fit(twenty_ratings(), Options { seed: 2 })
 }
 
 test "a summary that only one dataset fits gives that one, once" {
@@ -40,7 +32,7 @@ test "a summary that only one dataset fits gives that one, once" {
 }
 
 test "an impossible summary comes with its reason" {
-  summary = Summary { ..ratings(), mean: Figure("3.47", :half_either) }
+  summary = Summary { ..twenty_ratings(), mean: printed("3.47") }
   expect fit(summary) == :impossible(fitdata.refute(summary) else panic("it's impossible"))
 }
 
@@ -71,7 +63,7 @@ test "a small summary gets datasets exactly when some fit" (seed: Int) {
 
 test "a search finds every dataset when there are few" {
   summary = Summary {
-    ..ratings(),
+    ..twenty_ratings(),
     count: 9,
     mean: Figure("3.4", :half_up),
     spread: :sample_sd(Figure("1.7", :half_up)),
@@ -105,7 +97,7 @@ test "a dataset is found when it needs its middle values far apart" {
 }
 
 test "the shapes are those of the datasets, and vary widely" {
-  :found(findings) = fit(ratings(), Options { wanted: 100 }) else panic("it's possible")
+  :found(findings) = fit(twenty_ratings(), Options { wanted: 100 }) else panic("it's possible")
   expect findings.shapes.frequencies.map(frequency => frequency.value) == [1, 2, 3, 4, 5, 6, 7]
   for frequency in findings.shapes.frequencies {
     counts = findings.datasets.map(values => values.count(value => value == frequency.value))

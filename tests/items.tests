@@ -6,8 +6,7 @@ import sim
 import tasks
 import ./drawing
 import ./model
-
-fn printed(text: Str) -> Figure { Figure(text, :half_either) }
+import ./samples { five_people, printed }
 
 fn scores(count: Count, items: Items, low: Value, high: Value) -> Summary {
   Summary { count, items, scale: Scale { low, high } }
@@ -17,10 +16,6 @@ fn datasets_for(summary: Summary, options: Options = Options {}) -> List<List<In
   :found(findings) = fit(summary, options) else return []
   expect findings.datasets.all(values => model.fits(summary, values))
   findings.datasets.sorted()
-}
-
-fn five_people() -> Summary {
-  Summary { ..scores(5, 3, 1, 5), mean: printed("3.33"), spread: :sample_sd(printed("0.75")) }
 }
 
 test "datasets are in totals, and figures are in scores" {

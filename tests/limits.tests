@@ -4,10 +4,7 @@ import fitdata { Figure, Gap, Items, Options, Refutation, Scale, Summary, Value,
 import random { Rng }
 import ./drawing
 import ./model
-
-fn marks() -> Summary { Summary { count: 50, scale: Scale { low: 0, high: 100 } } }
-
-fn printed(text: Str) -> Figure { Figure(text, :half_either) }
+import ./samples { marks, printed }
 
 fn against_sd(summary: Summary, sd: Str) -> Refutation {
   refute(Summary { ..summary, spread: :sample_sd(printed(sd)) }) else panic("it's impossible")
@@ -19,28 +16,28 @@ fn half_and_half(lower: Int, upper: Int) -> List<Int> {
 
 test "a range of 10 limits the SD to that of two equal groups 10 apart" {
   sd = each("40", "6")
-  refutation = against_sd(Summary { ..marks(), range: 10 }, sd)
+  refutation = against_sd(Summary { ..marks(50), range: 10 }, sd)
   expect refutation.reason == :spread(Gap { below: model.scatter_of(half_and_half(0, 10)) })
   expect refutation.explanation.ends_with("is at most 5.05…, which can't be {sd}.")
 }
 
 test "the scale alone limits the SD to that of two equal groups at its ends" {
   sd = each("60", "80")
-  refutation = against_sd(marks(), sd)
+  refutation = against_sd(marks(50), sd)
   expect refutation.reason == :spread(Gap { below: model.scatter_of(half_and_half(0, 100)) })
   expect refutation.explanation.ends_with("is at most 50.50…, which can't be {sd}.")
-  expect fitdata.fit(Summary { ..marks(), spread: :sample_sd(printed("51")) }) is :found(_)
+  expect fitdata.fit(Summary { ..marks(50), spread: :sample_sd(printed("51")) }) is :found(_)
 }
 
 test "a mean, a median and a range limit the SD together" {
-  summary = Summary { ..marks(), mean: printed("70"), median: printed("70"), range: 20 }
+  summary = Summary { ..marks(50), mean: printed("70"), median: printed("70"), range: 20 }
   refutation = against_sd(summary, "25")
   expect refutation.reason == :spread(Gap { below: model.scatter_of(half_and_half(60, 80)) })
   expect refutation.explanation.ends_with("is at most 10.10…, which can't be 25.")
 }
 
 test "a range of 60 needs the SD of one mark at each end and the rest halfway" {
-  refutation = against_sd(Summary { ..marks(), range: 60 }, "2")
+  refutation = against_sd(Summary { ..marks(50), range: 60 }, "2")
   expect refutation.reason
     == :spread(Gap { above: model.scatter_of(List.filled(48, 30) + [0, 60]) })
   expect refutation.explanation.ends_with("is at least 6.06…, which can't be 2.")
@@ -154,7 +151,7 @@ test "up to 101 possible totals, a limit on the spread of scores is reached too"
 test "the 101 points are counted as possible totals" {
   // There are too many places for the smallest total to try each one, though an item has 101
   // points.
-  summary = Summary { ..marks(), items: 1_000, median: printed("50"), range: 40 }
+  summary = Summary { ..marks(50), items: 1_000, median: printed("50"), range: 40 }
   expect against_sd(summary, "40").explanation.ends_with(" The real limit may be tighter.")
 }
 
@@ -176,16 +173,16 @@ test "beyond that size, a limit is reached or else is said to be possibly loose"
 
 test "a spread far above every dataset's isn't said to fall between two limits" {
   // Some regions with no dataset in them have bounds above this spread.
-  summary = Summary { ..marks(), count: 199, median: printed("85.0"), range: 26 }
+  summary = Summary { ..marks(199), median: printed("85.0"), range: 26 }
   expect against_sd(summary, "28").explanation.ends_with("is at most 13.03…, which can't be 28.")
 }
 
 test "a large summary's limit is only called loose when it may be" {
-  expect against_sd(Summary { ..marks(), count: 1_000 }, "60").explanation
+  expect against_sd(marks(1_000), "60").explanation
     .ends_with("is at most 50.02…, which can't be 60.")
 
   // There are too many places for the smallest value to try each one.
-  salaries = Summary { ..marks(), scale: Scale { low: 0, high: 1_000_000 }, range: 1_000 }
+  salaries = Summary { ..marks(50), scale: Scale { low: 0, high: 1_000_000 }, range: 1_000 }
   refutation = against_sd(salaries, "40000")
   expect limit_of(gap_of(refutation)) > model.scatter_of(half_and_half(0, 1_000))
   expect refutation.explanation.ends_with("can't be 40000. The real limit may be tighter.")

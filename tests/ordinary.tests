@@ -4,10 +4,7 @@ import fitdata { Figure, Options, Scale, Summary, fit }
 import random
 import ./drawing
 import ./model
-
-fn marks() -> Summary {
-  Summary { count: 30, scale: Scale { low: 0, high: 100 }, mean: Figure("70", :exact) }
-}
+import ./samples { marks_averaging_70 }
 
 fn datasets_for(summary: Summary, options: Options) -> List<List<Int>> {
   :found(findings) = fit(summary, options) else panic("nothing was found")
@@ -26,30 +23,37 @@ fn has_a_quarter_at_the_ends(values: [Int]) -> Bool {
 }
 
 test "a teacher's first dataset has an ordinary spread, and few marks at the ends" {
-  values = first_for(marks(), each(0..100))
+  values = first_for(marks_averaging_70(), each(0..100))
   expect 12.0 <= population_sd(values) <= 19.0
   expect not has_a_quarter_at_the_ends(values)
 }
 
 test "with no mean either, the first dataset still has few marks at the ends" {
-  summary = Summary { ..marks(), mean: none, median: each(none, some(Figure("70", :exact))) }
+  summary = Summary {
+    ..marks_averaging_70(),
+    mean: none,
+    median: each(none, some(Figure("70", :exact))),
+  }
+
   expect not has_a_quarter_at_the_ends(first_for(summary, each(0..100)))
 }
 
 test "the later datasets range over every spread" {
-  sds = datasets_for(marks(), Options { wanted: 200 }).map(values => population_sd(values))
+  sds = datasets_for(marks_averaging_70(), Options { wanted: 200 })
+    .map(values => population_sd(values))
   expect sds.size == 200 and 12.0 <= sds[0] <= 19.0
   expect sds.any(sd => sd < 10.0) and sds.any(sd => sd > 35.0)
 }
 
 test "an ordinary spread is measured from the least that the other figures allow" {
-  values = first_for(Summary { ..marks(), minimum: 60, maximum: 80 }, each(0..100))
+  values = first_for(Summary { ..marks_averaging_70(), minimum: 60, maximum: 80 }, each(0..100))
   expect 4.0 <= population_sd(values) <= 6.5
 }
 
 test "with no spread, a seed repeats its datasets, and another gives a fresh first one" {
-  expect fit(marks(), Options { seed: 1 }) == fit(marks(), Options { seed: 1 })
-  expect first_for(marks(), 1) != first_for(marks(), 2)
+  expect fit(marks_averaging_70(), Options { seed: 1 })
+    == fit(marks_averaging_70(), Options { seed: 1 })
+  expect first_for(marks_averaging_70(), 1) != first_for(marks_averaging_70(), 2)
 }
 
 test "if no dataset has an ordinary spread, another will do, however little patience there is" {
@@ -105,7 +109,7 @@ fn limit_against(summary: Summary, sd: Str) -> F64 {
 
 test "whatever else is stated of a class, its first SD is a third of the way" (seed: Int) {
   var rng = random.new(seed)
-  scale = marks().scale
+  scale = marks_averaging_70().scale
   summary = Summary { ..drawing.true_summary(rng.between(15, 60), scale, edit rng), spread: none }
   (least, greatest) = (limit_against(summary, "-1"), limit_against(summary, "1000"))
   if greatest - least > 1.0 {

@@ -4,6 +4,7 @@ import fitdata { Count, Figure, Options, Scale, Summary, Value, fit }
 import random { Rng }
 import ./drawing
 import ./model
+import ./samples { printed }
 
 fn datasets_for(summary: Summary, options: Options = Options {}) -> List<List<Int>> {
   :found(findings) = fit(summary, options) else return []
@@ -15,8 +16,8 @@ test "18 ratings and two codes of 999 get ten datasets" {
   summary = Summary {
     count: 20,
     scale: Scale { low: 1, high: 999 },
-    mean: Figure("102.40", :half_either),
-    spread: :sample_sd(Figure("306.63", :half_either)),
+    mean: printed("102.40"),
+    spread: :sample_sd(printed("306.63")),
   }
 
   expect fitdata.fits(summary, [1, 1, 1, 1, 1, 1, 2, 2, 3, 3, 3, 4, 4, 4, 4, 4, 5, 6, 999, 999])
@@ -27,8 +28,8 @@ test "35 ratings and a code of 9999 are found" {
   summary = Summary {
     count: 36,
     scale: Scale { low: 1, high: 9_999 },
-    mean: Figure("279.94", :half_either),
-    spread: :sample_sd(Figure("1666.12", :half_either)),
+    mean: printed("279.94"),
+    spread: :sample_sd(printed("1666.12")),
   }
 
   expect not datasets_for(summary).is_empty()

@@ -3,14 +3,11 @@
 import fitdata { Count, Figure, Refutation, Scale, Summary, fit, refute }
 import random { Rng }
 import ./drawing
+import ./samples { printed, ratings }
 
 const warning = " A program's last digits can be wrong, so try this figure with fewer."
 
-fn printed(text: Str) -> Figure { Figure(text, :half_either) }
-
-fn nine_ratings(mean: Str) -> Summary {
-  Summary { count: 9, scale: Scale { low: 1, high: 7 }, mean: printed(mean) }
-}
+fn nine_ratings(mean: Str) -> Summary { Summary { ..ratings(9), mean: printed(mean) } }
 
 fn refutation_of(summary: Summary) -> Refutation {
   :impossible(refutation) = fit(summary) else panic("it's impossible")

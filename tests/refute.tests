@@ -2,10 +2,7 @@ import fitdata { Clash, Figure, Gap, Options, Reason, Scale, Summary, Value, ref
 import random
 import ./drawing
 import ./model
-
-fn ratings(count: fitdata.Count) -> Summary { Summary { count, scale: Scale { low: 1, high: 7 } } }
-
-fn printed(text: Str) -> Figure { Figure(text, :half_either) }
+import ./samples { printed, ratings }
 
 fn reason_against(summary: Summary) -> Reason? { refute(summary)?.reason }
 

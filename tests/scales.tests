@@ -4,6 +4,7 @@ import fitdata { Count, Figure, Items, Options, Scale, Summary, Value, fit }
 import random { Rng }
 import ./drawing
 import ./model
+import ./samples { printed }
 
 fn datasets_for(summary: Summary, options: Options) -> List<List<Int>> {
   :found(findings) = fit(summary, options) else return []
@@ -15,8 +16,8 @@ test "four values get ten datasets, however wide their scale" {
   summary = Summary {
     count: 4,
     scale: Scale { low: 0, high: Value(each(1_000, 1_000_000, 1_000_000_000)) },
-    median: Figure("219.5", :half_either),
-    spread: :sample_sd(Figure("243.03", :half_either)),
+    median: printed("219.5"),
+    spread: :sample_sd(printed("243.03")),
   }
 
   expect fitdata.fits(summary, [70, 90, 349, 584])
