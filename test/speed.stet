@@ -1,6 +1,6 @@
 // Times searches of summaries that few datasets fit, and counts what they find.
 
-import fitdata { Count, Figure, Options, Scale, Summary, Value }
+import fitdata { Count, Options, Scale, Summary, Value }
 import random { Rng }
 import /tests/samples { printed }
 import ./checking { check }

@@ -1,21 +1,11 @@
 // Checks calls that list the datasets which the caller already has.
 
-import fitdata { Figure, Findings, Frequency, LeftOut, Options, Positive, Scale, Summary, fit }
+import fitdata { Figure, Frequency, LeftOut, Options, Positive, Scale, Summary, fit }
 import random
 import ./drawing
 import ./model
+import ./outcomes { datasets_for, findings_for }
 import ./samples { five_people, marks_averaging_70, printed, twenty_ratings }
-
-fn findings_for(summary: Summary, options: Options) -> Findings {
-  :found(findings) = fit(summary, options) else panic("nothing was found")
-  expect findings.datasets.all(values => values.is_sorted() and model.fits(summary, values))
-  expect Set.of(findings.datasets).size == findings.datasets.size
-  findings
-}
-
-fn datasets_for(summary: Summary, options: Options) -> List<List<Int>> {
-  findings_for(summary, options).datasets
-}
 
 // These are the only datasets that fit the five people.
 const a: List<Int> = [6, 11, 11, 11, 11]
@@ -83,7 +73,7 @@ test "with no spread, even the first new dataset after mine ranges over every sp
       existing: [List.filled(30, 70)],
     })[1]
 
-    F64(model.scatter_of(values)).sqrt() / 30.0
+    model.population_sd(values)
   })
 
   expect sds.any(sd => sd < 10.0) and sds.any(sd => sd > 35.0)

@@ -1,23 +1,12 @@
-import fitdata { Count, Figure, Options, Positive, Scale, Summary, Value, fit }
+import fitdata { Figure, Options, Scale, Summary, Value, fit }
 import random
 import ./drawing
 import ./model
+import ./outcomes { datasets_for, findings_for, finds_any }
 import ./samples { printed, twenty_ratings }
 
-fn datasets_for(summary: Summary, options: Options) -> List<List<Int>> {
-  :found(findings) = fit(summary, options) else return []
-  findings.datasets
-}
-
-fn expect_fitting_and_distinct(summary: Summary, datasets: [List<Int>]) {
-  expect datasets.all(values => model.fits(summary, values))
-  expect Set.of(datasets.map(values => values.sorted())).size == datasets.size
-}
-
 test "as many datasets come back as were wanted" {
-  datasets = datasets_for(twenty_ratings(), Options { wanted: 50 })
-  expect datasets.size == 50
-  expect_fitting_and_distinct(twenty_ratings(), datasets)
+  expect datasets_for(twenty_ratings(), Options { wanted: 50 }).size == 50
 }
 
 test "a seed repeats its datasets, and another gives fresh ones" {
@@ -27,8 +16,8 @@ test "a seed repeats its datasets, and another gives fresh ones" {
 
 test "a summary that only one dataset fits gives that one, once" {
   summary = Summary { count: 4, scale: Scale { low: 0, high: 1 }, mean: Figure("0.25", :exact) }
-  expect datasets_for(summary, Options {}) == [[0, 0, 0, 1]]
-  expect datasets_for(Summary { ..summary, known: [1, 0, 0, 0] }, Options {}) == [[0, 0, 0, 1]]
+  expect datasets_for(summary) == [[0, 0, 0, 1]]
+  expect datasets_for(Summary { ..summary, known: [1, 0, 0, 0] }) == [[0, 0, 0, 1]]
 }
 
 test "an impossible summary comes with its reason" {
@@ -55,9 +44,8 @@ test "a small summary gets datasets exactly when some fit" (seed: Int) {
   scoring = each(drawing.Scoring.all)
   for _ in 0..5 {
     summary = drawing.small_summary(scoring, edit rng)
-    datasets = datasets_for(summary, Options { wanted: 3, seed, patience: 200 })
-    expect_fitting_and_distinct(summary, datasets)
-    expect datasets.is_empty() == model.all_that_fit(summary).is_empty()
+    options = Options { wanted: 3, seed, patience: 200 }
+    expect finds_any(summary, options) == not model.all_that_fit(summary).is_empty()
   }
 }
 
@@ -79,9 +67,7 @@ test "a true summary of real data is reproduced" (seed: Int) {
   low = rng.between(-50, 5)
   scale = Scale { low: Value(low), high: Value(low + each(1, 4, 10, 100, 1_000)) }
   summary = drawing.true_summary(rng.between(1, 60), scale, edit rng)
-  datasets = datasets_for(summary, Options { wanted: 2, seed, patience: 500 })
-  expect not datasets.is_empty()
-  expect_fitting_and_distinct(summary, datasets)
+  expect finds_any(summary, Options { wanted: 2, seed, patience: 500 })
 }
 
 test "a dataset is found when it needs its middle values far apart" {
@@ -97,7 +83,7 @@ test "a dataset is found when it needs its middle values far apart" {
 }
 
 test "the shapes are those of the datasets, and vary widely" {
-  :found(findings) = fit(twenty_ratings(), Options { wanted: 100 }) else panic("it's possible")
+  findings = findings_for(twenty_ratings(), Options { wanted: 100 })
   expect findings.shapes.frequencies.map(frequency => frequency.value) == [1, 2, 3, 4, 5, 6, 7]
   for frequency in findings.shapes.frequencies {
     counts = findings.datasets.map(values => values.count(value => value == frequency.value))

@@ -6,22 +6,18 @@ import sim
 import tasks
 import ./drawing
 import ./model
+import ./outcomes { datasets_for, findings_for, finds_any }
 import ./samples { five_people, printed }
 
 fn scores(count: Count, items: Items, low: Value, high: Value) -> Summary {
   Summary { count, items, scale: Scale { low, high } }
 }
 
-fn datasets_for(summary: Summary, options: Options = Options {}) -> List<List<Int>> {
-  :found(findings) = fit(summary, options) else return []
-  expect findings.datasets.all(values => model.fits(summary, values))
-  findings.datasets.sorted()
-}
-
 test "datasets are in totals, and figures are in scores" {
   summary =
     each(five_people(), Summary { ..five_people(), spread: :sample_variance(printed("0.56")) })
-  expect datasets_for(summary) == [[6, 11, 11, 11, 11], [7, 9, 10, 11, 13], [9, 9, 9, 9, 14]]
+  expect datasets_for(summary).sorted()
+    == [[6, 11, 11, 11, 11], [7, 9, 10, 11, 13], [9, 9, 9, 9, 14]]
 }
 
 test "a median and a minimum are scores, and a known value is a total" {
@@ -41,8 +37,8 @@ test "a whole extreme is exactly that score" {
 }
 
 test "the frequencies count totals" {
-  :found(findings) = fit(five_people()) else panic("it's possible")
-  expect findings.shapes.frequencies.map(frequency => (frequency.value, frequency.most))
+  frequencies = findings_for(five_people()).shapes.frequencies
+  expect frequencies.map(frequency => (frequency.value, frequency.most))
     == [(6, 1), (7, 1), (9, 4), (10, 1), (11, 4), (13, 1), (14, 1)]
 }
 
@@ -95,7 +91,7 @@ test "an extreme that no score prints as is blamed before the other figures" {
 }
 
 fn totals_with_minimum(text: Str, rounding: fitdata.Rounding) -> List<List<Int>> {
-  datasets_for(Summary { ..scores(1, 20, 1, 7), printed_minimum: Figure(text, rounding) })
+  datasets_for(Summary { ..scores(1, 20, 1, 7), printed_minimum: Figure(text, rounding) }).sorted()
 }
 
 test "any total on the scale that prints as an extreme fits it" {
@@ -159,7 +155,7 @@ test "the first dataset's scores have an ordinary spread" {
   summary = Summary { ..scores(30, 10, 0, 10), mean: Figure("7", :exact) }
   values = datasets_for(summary, Options { wanted: 1, seed: each(0..100) })[0]
   expect values.sum() == 2_100
-  expect 1.2 <= F64(model.scatter_of(values)).sqrt() / 300.0 <= 1.9
+  expect 1.2 <= model.population_sd(values) / 10.0 <= 1.9
 }
 
 test "a true summary of real answers is reproduced" (seed: Int) {
@@ -170,7 +166,7 @@ test "a true summary of real answers is reproduced" (seed: Int) {
   values = drawing.survey(rng.between(1, 60), scale, edit rng, items)
   summary = drawing.describe_with_printed_extremes(values, scale, edit rng, items)
   expect fits(summary, values)
-  expect not datasets_for(summary, Options { wanted: 2, seed, patience: 500 }).is_empty()
+  expect finds_any(summary, Options { wanted: 2, seed, patience: 500 })
 }
 
 test "a coarsely printed median isn't pushed to one end of what it stands for" {

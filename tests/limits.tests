@@ -96,7 +96,8 @@ fn limit_of(gap: Gap) -> i128 {
   }
 }
 
-// The search only proposes a dataset. It's the model that judges it.
+// The search only proposes a dataset, and the model judges it. This can't use `datasets_for`, since
+// the model would overflow on a variance with that many places.
 fn expect_reached(summary: Summary, gap: Gap) {
   limit = limit_of(gap)
   :found(findings) = fitdata.fit(with_scatter(summary, limit), Options { wanted: 1 }) else {

@@ -84,6 +84,8 @@ pub fn scatter_of(values: [Int]) -> Int {
   values.size * values.sum(value => value * value) - values.sum().pow(2)
 }
 
+pub fn population_sd(values: [Int]) -> F64 { F64(scatter_of(values)).sqrt() / F64(values.size) }
+
 fn has_spread(values: [Int], items: Int, spread: Spread) -> Bool {
   match spread {
     :sample_sd(figure) => values.size > 1 and spread_of(values, items, true, true).rounds_to(figure)

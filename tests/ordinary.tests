@@ -3,20 +3,13 @@
 import fitdata { Figure, Options, Scale, Summary, fit }
 import random
 import ./drawing
-import ./model
+import ./model { population_sd }
+import ./outcomes { datasets_for }
 import ./samples { marks_averaging_70 }
-
-fn datasets_for(summary: Summary, options: Options) -> List<List<Int>> {
-  :found(findings) = fit(summary, options) else panic("nothing was found")
-  expect findings.datasets.all(values => model.fits(summary, values))
-  findings.datasets
-}
 
 fn first_for(summary: Summary, seed: Int) -> List<Int> {
   datasets_for(summary, Options { wanted: 1, seed })[0]
 }
-
-fn population_sd(values: [Int]) -> F64 { F64(model.scatter_of(values)).sqrt() / F64(values.size) }
 
 fn has_a_quarter_at_the_ends(values: [Int]) -> Bool {
   4 * values.count(value => value == 0 or value == 100) >= values.size

@@ -1,16 +1,11 @@
 // Checks summaries of ratings that have missing-value codes left in.
 
-import fitdata { Count, Figure, Options, Scale, Summary, Value, fit }
+import fitdata { Count, Options, Scale, Summary, Value }
 import random { Rng }
 import ./drawing
 import ./model
+import ./outcomes { datasets_for, finds_any }
 import ./samples { printed }
-
-fn datasets_for(summary: Summary, options: Options = Options {}) -> List<List<Int>> {
-  :found(findings) = fit(summary, options) else return []
-  expect findings.datasets.all(values => model.fits(summary, values))
-  findings.datasets
-}
 
 test "18 ratings and two codes of 999 get ten datasets" {
   summary = Summary {
@@ -32,7 +27,7 @@ test "35 ratings and a code of 9999 are found" {
     spread: :sample_sd(printed("1666.12")),
   }
 
-  expect not datasets_for(summary).is_empty()
+  expect finds_any(summary)
 }
 
 fn ratings_with_codes(code: Int, edit rng: Rng) -> List<Int> {
@@ -55,7 +50,7 @@ test "ratings with one to three codes at the top of their scale are found" {
   for _ in 0..500 {
     values = ratings_with_codes(code, edit rng)
     bare = Summary { count: Count(values.size), scale: Scale { low: 1, high: Value(code) } }
-    if datasets_for(with_mean_and_sd(bare, values)).is_empty() { missed += 1 }
+    if not finds_any(with_mean_and_sd(bare, values)) { missed += 1 }
   }
 
   expect missed == 0
@@ -70,6 +65,6 @@ test "so are those with a low code, a generous scale or more figures" {
   for _ in 0..50 {
     values = ratings_with_codes(code, edit rng)
     summary = with_mean_and_sd(drawing.describe(values, scale, edit rng), values)
-    expect not datasets_for(summary, Options { wanted: 1 }).is_empty()
+    expect finds_any(summary, Options { wanted: 1 })
   }
 }

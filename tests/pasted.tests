@@ -1,18 +1,14 @@
 // Checks the warning for a figure with so many digits that a program may have got the last wrong.
 
-import fitdata { Count, Figure, Refutation, Scale, Summary, fit, refute }
+import fitdata { Count, Figure, Scale, Summary, fit, refute }
 import random { Rng }
 import ./drawing
+import ./outcomes { refutation_of }
 import ./samples { printed, ratings }
 
 const warning = " A program's last digits can be wrong, so try this figure with fewer."
 
 fn nine_ratings(mean: Str) -> Summary { Summary { ..ratings(9), mean: printed(mean) } }
-
-fn refutation_of(summary: Summary) -> Refutation {
-  :impossible(refutation) = fit(summary) else panic("it's impossible")
-  refutation
-}
 
 test "a pasted mean is still impossible, and its explanation ends with the warning" {
   expect refutation_of(nine_ratings("3.6666666666666665")).explanation

@@ -2,6 +2,7 @@ import fitdata { Clash, Figure, Gap, Options, Reason, Scale, Summary, Value, ref
 import random
 import ./drawing
 import ./model
+import ./outcomes { finds_any }
 import ./samples { printed, ratings }
 
 fn reason_against(summary: Summary) -> Reason? { refute(summary)?.reason }
@@ -301,13 +302,7 @@ test "a spread isn't blamed when the mean is already impossible" {
   expect reason_against(equal) is some(:mean(_))
 }
 
-fn expect_some_dataset(summary: Summary) {
-  :found(findings) = fitdata.fit(summary, Options { wanted: 1 }) else {
-    panic("nothing has the figures that were taken as given")
-  }
-
-  expect model.fits(summary, findings.datasets[0])
-}
+fn expect_some_dataset(summary: Summary) { expect finds_any(summary, Options { wanted: 1 }) }
 
 // Any limit is true of no datasets at all, so the claims would let an innocent figure be blamed.
 // The scale has too many cases to settle one by one.

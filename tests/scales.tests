@@ -1,16 +1,11 @@
 // Checks that a generous scale doesn't cost the answer.
 
-import fitdata { Count, Figure, Items, Options, Scale, Summary, Value, fit }
+import fitdata { Count, Items, Options, Scale, Summary, Value, fit }
 import random { Rng }
 import ./drawing
 import ./model
+import ./outcomes { datasets_for }
 import ./samples { printed }
-
-fn datasets_for(summary: Summary, options: Options) -> List<List<Int>> {
-  :found(findings) = fit(summary, options) else return []
-  expect findings.datasets.all(values => model.fits(summary, values))
-  findings.datasets
-}
 
 test "four values get ten datasets, however wide their scale" {
   summary = Summary {
@@ -59,7 +54,6 @@ test "a true summary gets as many datasets on a generous scale as on a tight one
     summary = tight_summary(edit rng)
     options = Options { wanted: 2, seed }
     on_tight = datasets_for(summary, options).size
-    expect on_tight >= 1
     expect datasets_for(widened(summary, side, 200_000_000), options).size >= on_tight
   }
 }

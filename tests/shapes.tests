@@ -3,6 +3,7 @@
 import fitdata { Extent, Findings, Frequency, Options, Scale, Value, fit }
 import random
 import ./drawing
+import ./outcomes { findings_for }
 
 // Adds up a power of the distances from the mean exactly, each stretched by the count to be whole.
 fn moment(values: [Int], power: u32) -> F64 {
@@ -69,14 +70,13 @@ test "the shapes take in the existing datasets, by their places in the result" (
   values = drawing.draw(rng.between(1, 30), scale, edit rng)
   summary = drawing.describe(values, scale, edit rng)
   existing: List<List<Int>> = [values + [0], values, values.reversed()]
-  :found(findings) =
-    fit(summary, Options { wanted: 4, seed, patience: 50, existing }) else panic("one was listed")
+  findings = findings_for(summary, Options { wanted: 4, seed, patience: 50, existing })
   expect_own_shapes(findings)
 }
 
 test "datasets whose values are all equal don't shift the positions of the others" {
   summary = fitdata.Summary { count: 3, scale: Scale { low: 0, high: 2 } }
-  :found(findings) = fit(summary, Options { seed: each(0..5) }) else panic("anything fits")
+  findings = findings_for(summary, Options { seed: each(0..5) })
   expect findings.datasets.size == 10
   expect_own_shapes(findings)
 }
