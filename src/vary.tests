@@ -1,4 +1,5 @@
 import ./bands { Band }
+import ./draft { random_draft }
 
 fn mirrored(take values: List<Int>) -> List<Int>? {
   if mirror(edit values) { values } else { none }
@@ -8,12 +9,6 @@ test "values are mirrored only if they stay whole" {
   expect mirrored([1, 4, 4]) == [5, 2, 2]
   expect mirrored([1, 3, 3, 3]) == [4, 2, 2, 2]
   expect mirrored([-1, -1, 0]) is none
-}
-
-fn random_draft(free: [Band], edit rng: Rng) -> Draft {
-  var draft = Draft(free)
-  for edit slot in draft.slots { slot.value = rng.between(slot.low, slot.high) }
-  draft
 }
 
 test "moves keep the total, the sum of squares and the bands" (seed: Int) {

@@ -1,7 +1,27 @@
-fn expect_built(free: [Band], total: Int, squares: Span, seed: Int) {
+// Checks `build` and `peel`, which are two ways to make values with a total and a sum of squares.
+
+import random
+import ./bands { Band }
+import ./build { build }
+import ./draft { random_draft }
+import ./peel { peel }
+import ./span { Span }
+
+// Either may find nothing by chance, so each gets this many tries.
+table Builder | tries: Int {
+  build       | 50
+  peel        | 500
+}
+
+fn expect_built(builder: Builder, free: [Band], total: Int, squares: Span, seed: Int) {
   var rng = random.new(seed)
-  for _ in 0..50 {
-    draft = build(free, total, squares, edit rng) else continue
+  for _ in 0..builder.tries {
+    built = match builder {
+      :build => build(free, total, squares, edit rng)
+      :peel => peel(free, total, squares, edit rng)
+    }
+
+    draft = built else continue
     expect draft.total() == total and squares.has(draft.squares())
     expect draft.slots.all(slot => slot.low <= slot.value <= slot.high)
     return
@@ -18,9 +38,8 @@ test "values are built with the same total and squares as random ones" (seed: In
     free.push(Band { size: rng.between(1, 12), low, high })
   }
 
-  var sample = Draft(free)
-  for edit slot in sample.slots { slot.value = rng.between(slot.low, slot.high) }
-  expect_built(free, sample.total(), Span.only(sample.squares()), seed)
+  sample = random_draft(free, edit rng)
+  expect_built(each(Builder.all), free, sample.total(), Span.only(sample.squares()), seed)
 }
 
 test "the least and the greatest spread are reached, and those just inside them" {
@@ -32,11 +51,12 @@ test "the least and the greatest spread are reached, and those just inside them"
     582 * 1 + 1 * 4 + 1 * 16 + 416 * 49,
   )
 
-  expect_built(free, 3_500, Span.only(squares), 1)
+  expect_built(:build, free, 3_500, Span.only(squares), 1)
 }
 
 test "values at the ends of the widest scale don't overflow" {
   free = [Band { size: 20, low: -1_000_000_000, high: 1_000_000_000 }]
   most = bands.most_squares(free, 20_000_000_000)
-  expect_built(free, 0, each(Span.only(most), Span.only(2), Span { low: 0, high: most }), 1)
+  squares = each(Span.only(most), Span.only(2), Span { low: 0, high: most })
+  expect_built(each(Builder.all), free, 0, squares, 1)
 }
