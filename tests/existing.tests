@@ -105,6 +105,19 @@ test "a mistyped dataset is named, though the next one moves up" {
   expect findings_for(five_people(), Options { wanted: 3 }).left_out.is_empty()
 }
 
+test "one of mine that has the figures but leaves the scale doesn't fit" {
+  summary = Summary {
+    count: 3,
+    scale: Scale { low: 1, high: 5 },
+    mean: Figure("4", :exact),
+    spread: :sample_variance(Figure("3", :exact)),
+  }
+
+  findings = findings_for(summary, Options { existing: [[3, 3, 6], [5, 2, 5]] })
+  expect findings.datasets == [[2, 5, 5]]
+  expect findings.left_out == [LeftOut { at: 0, flaw: :does_not_fit }]
+}
+
 test "my whole list is checked, however few I want" {
   existing: List<List<Int>> = [mistyped, b, b.reversed(), a, mistyped]
   findings = findings_for(five_people(), Options { wanted: 1, existing })

@@ -2,8 +2,8 @@ import fitdata { Figure, Options, Scale, Summary, Value, fit }
 import random
 import ./drawing
 import ./model
-import ./outcomes { datasets_for, findings_for, finds_any }
-import ./samples { printed, twenty_ratings }
+import ./outcomes { datasets_for, findings_for, finds_any, refutation_of }
+import ./samples { printed, ratings, twenty_ratings }
 
 test "as many datasets come back as were wanted" {
   expect datasets_for(twenty_ratings(), Options { wanted: 50 }).size == 50
@@ -37,6 +37,21 @@ test "a search that fails is inconclusive, even if nothing fits" {
   expect model.all_that_fit(summary).is_empty()
   expect fit(summary, Options { patience: 30 })
     == :inconclusive(fitdata.Inconclusive { attempts: 30 })
+}
+
+fn twelve_ratings(sd: Str) -> Summary {
+  Summary { ..ratings(12), mean: printed("4.00"), spread: :sample_sd(printed(sd)) }
+}
+
+test "the greatest SD is found, one above it is impossible, and one just below is inconclusive" {
+  expect datasets_for(twelve_ratings("3.13")) == [List.filled(6, 1) + List.filled(6, 7)]
+
+  refutation = refutation_of(twelve_ratings("3.14"))
+  expect refutation.reason is :spread(_)
+  expect refutation.explanation.ends_with("is at most 3.1333…, which can't be 3.14.")
+
+  expect model.all_that_fit(twelve_ratings("3.10")).is_empty()
+  expect fit(twelve_ratings("3.10")) is :inconclusive(_)
 }
 
 test "a small summary gets datasets exactly when some fit" (seed: Int) {

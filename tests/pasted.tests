@@ -1,6 +1,6 @@
 // Checks the warning for a figure with so many digits that a program may have got the last wrong.
 
-import fitdata { Count, Figure, Scale, Summary, fit, refute }
+import fitdata { Count, Figure, Scale, Summary, Value, fit, refute }
 import random { Rng }
 import ./drawing
 import ./outcomes { refutation_of }
@@ -24,6 +24,17 @@ test "the warning starts at 15 digits" {
   expect fit(nine_ratings("3.66666666666667")) is :found(_)
 }
 
+test "zeros at a figure's end count as digits, and those at its start don't" {
+  (mean, ending) = each(
+    ("3.60000000000000", warning),
+    ("0.00123456789012345", warning),
+    ("0.0012345678901234", ""),
+  )
+
+  refutation = refutation_of(Summary { ..nine_ratings(mean), scale: Scale { low: 0, high: 7 } })
+  expect refutation.reason is :mean(_) and refutation.explanation.ends_with("be {mean}.{ending}")
+}
+
 test "only the blamed figure's digits count" {
   (mean, sd, ending) =
     each(("3.67", "1.5811388300841898", warning), ("3.66666666666667", "5.00", ""))
@@ -45,6 +56,34 @@ test "the warning follows the one about a loose limit" {
 test "a whole range is a figure too, even at the ends of its type" {
   range = each(100_000_000_000_000, Int.max_value(), Int.min_value())
   expect refutation_of(Summary { ..nine_ratings("4"), range }).explanation.ends_with(warning)
+}
+
+test "a crowding, a minimum above the maximum and a sample of one get no warning" {
+  (three, four) = (printed("3.00000000000000"), printed("4.00000000000000"))
+  crowded = refutation_of(Summary { ..ratings(5), median: four, known: [5, 6, 7] })
+  crossed = refutation_of(Summary { ..ratings(5), printed_minimum: four, printed_maximum: three })
+  alone = refutation_of(Summary { ..ratings(1), spread: :sample_sd(printed("1.5811388300841898")) })
+
+  expect crowded.reason is :crowded(_)
+  expect crossed.reason == :minimum_above_maximum
+  expect alone.reason == :sample_of_one
+  expect not [crowded, crossed, alone].any(refutation => refutation.explanation.contains(warning))
+}
+
+fn with_both_maximums(whole: Value, figure: Str) -> Summary {
+  Summary { ..ratings(2), items: 3, maximum: whole, printed_maximum: printed(figure) }
+}
+
+test "if an extreme's two forms disagree, the printed one's digits count" {
+  refutation = refutation_of(with_both_maximums(6, "6.66666666666667"))
+  expect refutation.reason == :forms_disagree(:maximum)
+  expect refutation.explanation.ends_with(warning)
+}
+
+test "if they agree, the whole one is blamed" {
+  refutation = refutation_of(with_both_maximums(8, "8.00000000000000"))
+  expect refutation.reason is :maximum(_)
+  expect refutation.explanation.ends_with("So the maximum is at most 7.00, and can't be 8.")
 }
 
 test "a true summary that's pasted in full is never refused without the warning" (seed: Int) {

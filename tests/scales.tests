@@ -1,6 +1,6 @@
 // Checks that a generous scale doesn't cost the answer.
 
-import fitdata { Count, Items, Options, Scale, Summary, Value, fit }
+import fitdata { Count, Figure, Items, Options, Scale, Summary, Value, fit }
 import random { Rng }
 import ./drawing
 import ./model
@@ -17,6 +17,18 @@ test "four values get ten datasets, however wide their scale" {
 
   expect fitdata.fits(summary, [70, 90, 349, 584])
   for seed in 0..20 { expect datasets_for(summary, Options { seed }).size == 10 }
+}
+
+test "negative scores of several items get the same datasets, however wide their scale" {
+  summary = Summary {
+    count: 3,
+    items: 2,
+    scale: each(Scale { low: -6, high: 4 }, Scale { low: -500_000_000, high: 500_000_000 }),
+    mean: Figure("-2.50", :exact),
+    spread: :sample_sd(printed("1.32")),
+  }
+
+  expect datasets_for(summary).sorted() == [[-8, -4, -3], [-7, -6, -2]]
 }
 
 // Returns a true summary of a few values, on a scale that only just holds them. Its SD has so many
