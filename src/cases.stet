@@ -14,14 +14,21 @@ const regions_per_pick = 50_000
 // How many empty cases it may pass over. If an SD has many digits, nearly all of them are empty.
 const empty_cases_per_pick = 30
 
+// How many failed attempts a search makes before it stops preferring close middle values.
+const attempts_with_close_middles = 10
+
+// Where a pick would have the two middle values be. Far ones leave a hole in the data, but some
+// summaries need them.
+pub type Middles = close | anywhere
+
+pub fn middles_after(failed_attempts: Int) -> Middles {
+  if failed_attempts < attempts_with_close_middles { :close } else { :anywhere }
+}
+
 pub type Cases {
   target: Target,
   wanted: Span,                 // The scatters that a case has to allow one of.
   marks: List<Mark> = [:open],  // The first is for the whole region.
-
-  // These two count what the latest pick did.
-  pub readonly examined: Int = 0,
-  passed_over: Int = 0,
 }
 
 // What's known of a region.
@@ -30,30 +37,45 @@ type Mark =
   | barren          // No wanted dataset is in it.
   | cut(Axis, Int)  // Its lower half's mark is at this position, and its upper half's is next.
 
-type Pick = room(Room) | barren | gave_up
+// The room of the case that was picked, and how many regions were examined on the way. There's no
+// room if no case is left, or if the pick gave up.
+pub data Pick { room: Room?, regions_examined: Int }
+
+// What one pick has spent so far.
+data Effort { regions_examined: Int = 0, empty_cases: Int = 0 }
+
+fn Effort.is_used_up(self) -> Bool {
+  @regions_examined == regions_per_pick or @empty_cases == empty_cases_per_pick
+}
+
+// How a pick ends within one region.
+type Descent = room(Room) | barren | gave_up
 
 pub fn Cases.new(take target: Target, wanted: Span) -> Cases { Cases { target, wanted } }
 
-// Cuts the regions down to a single case, taking a random half each time. Returns none if there's
-// no such case, or if it gives up.
-pub fn Cases.pick(edit self, prefers_close_middles: Bool, edit rng: Rng) -> Room? {
-  @examined = 0
-  @passed_over = 0
-  pick = @pick_in(Region.whole(@target), 0, prefers_close_middles, edit rng)
-  if pick is :room(room) { room } else { none }
+// Cuts the regions down to a single case, taking a random half each time.
+pub fn Cases.pick(edit self, middles: Middles, edit rng: Rng) -> Pick {
+  var effort = Effort {}
+  room: Room? = match take @descend(Region.whole(@target), 0, middles, edit effort, edit rng) {
+    :room(found) => found
+    :barren | :gave_up => none
+  }
+
+  Pick { room, regions_examined: effort.regions_examined }
 }
 
 // The region's mark is at `at`.
-fn Cases.pick_in(
+fn Cases.descend(
   edit self,
   region: Region,
   at: Int,
-  prefers_close_middles: Bool,
+  middles: Middles,
+  edit effort: Effort,
   edit rng: Rng,
-) -> Pick {
+) -> Descent {
   if @marks[at] is :open {
-    if @examined == regions_per_pick or @passed_over == empty_cases_per_pick { return :gave_up }
-    if @examine(region, at) is some(room) { return :room(room) }
+    if effort.is_used_up() { return :gave_up }
+    if @examine(region, at, edit effort) is some(room) { return :room(room) }
   }
 
   :cut(axis, first) = @marks[at] else return :barren
@@ -61,13 +83,13 @@ fn Cases.pick_in(
 
   // In such a lower half, the upper middle value has to be above the lower one.
   leaves_a_hole = axis is :lower_middle and 2 * lower.lower_middle.high < lower.middle_sum.low
-  is_upper_first = rng.chance(if prefers_close_middles and leaves_a_hole { 0.95 } else { 0.5 })
+  is_upper_first = rng.chance(if middles is :close and leaves_a_hole { 0.95 } else { 0.5 })
   for is_upper in [is_upper_first, not is_upper_first] {
     (half, half_at) = if is_upper { (upper, first + 1) } else { (lower, first) }
 
     // allow(may-not-terminate): each level halves one of four spans, so there are under 200.
-    pick = @pick_in(half, half_at, prefers_close_middles, edit rng)
-    if pick is not :barren { return pick }
+    descent = @descend(half, half_at, middles, edit effort, edit rng)
+    if descent is not :barren { return descent }
   }
 
   @marks[at] = :barren
@@ -75,8 +97,8 @@ fn Cases.pick_in(
 }
 
 // Returns the room of a single case that may have a dataset. Any other region gets a new mark.
-fn Cases.examine(edit self, region: Region, at: Int) -> Room? {
-  @examined += 1
+fn Cases.examine(edit self, region: Region, at: Int, edit effort: Effort) -> Room? {
+  effort.regions_examined += 1
   if region.examine(@target) is :room(room) {
     scatters = room.scatters_within(@wanted, @target)
     if not scatters.is_empty() {
@@ -87,7 +109,7 @@ fn Cases.examine(edit self, region: Region, at: Int) -> Room? {
       }
 
       if not is_empty_case(room, scatters, @target) { return room }
-      @passed_over += 1
+      effort.empty_cases += 1
     }
   }
 

@@ -15,8 +15,9 @@ test "a region that was found barren isn't examined again" {
   })
 
   var rng = random.new(1)
-  expect cases.pick(true, edit rng) is none and cases.examined > 500
-  expect cases.pick(true, edit rng) is none and cases.examined == 0
+  first = cases.pick(:close, edit rng)
+  expect first.room is none and first.regions_examined > 500
+  expect cases.pick(:close, edit rng) == Pick { room: none, regions_examined: 0 }
 }
 
 test "with two values that can move, the cases that are picked are just those with a dataset" {
@@ -42,7 +43,7 @@ test "with two values that can move, the cases that are picked are just those wi
 
   var cases = cases_of(summary), picked = Set<i128>(), rng = random.new(1)
   for _ in 0..300 {
-    if cases.pick(false, edit rng) is some(room) { picked.add(room.totals.low) }
+    if cases.pick(:anywhere, edit rng).room is some(room) { picked.add(room.totals.low) }
   }
 
   expect picked == totals

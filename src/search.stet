@@ -2,7 +2,7 @@
 
 import random { Rng }
 import ./build { build }
-import ./cases { Cases }
+import ./cases { Cases, middles_after }
 import ./existing { LeftOut, Sifted, sift }
 import ./fitting { distinct_fits, is_fit }
 import ./narrow { narrowed }
@@ -37,9 +37,8 @@ pub data Search { datasets: List<List<Int>>, left_out: List<LeftOut>, attempts: 
 // An attempt that's slow to find its case counts as one more for every this many regions.
 const regions_per_attempt = 500
 
-// Until this many attempts in a row have found nothing new, the search keeps to what looks natural.
-// It prefers close middle values, since far ones leave a hole in the data, and it doesn't peel.
-const choosy_attempts = 10
+// Peeled values look less natural, so the search only peels after this many failed attempts.
+const attempts_before_peeling = 10
 
 // How many attempts each span of ordinary scatters gets.
 const ordinary_attempts = 20
@@ -83,14 +82,14 @@ pub fn search(target: Target, options: Options) -> Search {
     invariant mine.size <= found.size and found.keys()[..mine.size] == mine
 
     attempts += 1
-    is_choosy = fruitless < choosy_attempts
-    picked = cases.pick(is_choosy, edit rng)
-    fruitless += 1 + cases.examined / regions_per_attempt
-    room = picked else continue
+    may_peel = fruitless >= attempts_before_peeling
+    pick = cases.pick(middles_after(fruitless), edit rng)
+    fruitless += 1 + pick.regions_examined / regions_per_attempt
+    room = take pick.room else continue
 
     // The first dataset isn't pulled out of shape, for callers who only want one.
     pull = if found.is_empty() { no_pull } else { Pull.random(edit rng) }
-    values = draw(target, room, pull, edit rng, may_peel: not is_choosy) else continue
+    values = draw(target, room, pull, edit rng, may_peel) else continue
     if not found.has(values) {
       found.add(values)
       fruitless = 0
@@ -123,7 +122,7 @@ fn ordinary_dataset(target: Target, seed: Int) -> List<Int>? {
       picked = if attempt == 0 {
         pick_roomy_case(edit cases, edit rng)
       } else {
-        cases.pick(attempt < choosy_attempts, edit rng)
+        cases.pick(middles_after(attempt), edit rng).room
       }
 
       var room = picked else break
@@ -138,9 +137,9 @@ fn ordinary_dataset(target: Target, seed: Int) -> List<Int>? {
 // A case that allows few spreads, such as a total near its limit, piles the values up at the ends
 // of their bands. So this takes the one that allows the most, out of several.
 fn pick_roomy_case(edit cases: Cases, edit rng: Rng) -> Room? {
-  var best = try cases.pick(true, edit rng)
+  var best = try cases.pick(:close, edit rng).room
   for _ in 1..cases_to_compare {
-    room = cases.pick(true, edit rng) else break
+    room = cases.pick(:close, edit rng).room else break
     if way_across(room.scatters) > way_across(best.scatters) { best = room }
   }
 
