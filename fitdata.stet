@@ -8,6 +8,7 @@ import ./src/figure
 import ./src/fitting { is_fit }
 import ./src/ladder
 import ./src/layout
+import ./src/options
 import ./src/reason
 import ./src/refute as refuting
 import ./src/search
@@ -26,8 +27,8 @@ pub type Items = summary.Items
 pub type Scale = summary.Scale
 pub type Spread = summary.Spread
 pub type Extreme = summary.Extreme
-pub type Options = search.Options
-pub type Positive = search.Positive
+pub type Options = options.Options
+pub type Positive = options.Positive
 pub type LeftOut = existing.LeftOut
 pub type Flaw = existing.Flaw
 pub type Shapes = shapes.Shapes

@@ -1,36 +1,15 @@
 // Searches for distinct datasets that fit a target.
 
-import random { Rng }
-import ./build { build }
+import random
 import ./cases { Cases, middles_after }
+import ./draw { draw }
 import ./existing { LeftOut, Sifted, sift }
 import ./fitting { distinct_fits, is_fit }
 import ./narrow { narrowed }
-import ./ordinary { ordinary_scatters, way_across }
-import ./peel { peel }
-import ./region { Room }
-import ./span { Span }
+import ./options { Options }
+import ./ordinary { ordinary_dataset }
 import ./target { Target }
-import ./vary { Pull, no_pull, vary }
-
-pub type Positive = Int where it >= 1
-
-pub data Options {
-  // How many datasets to return, counting the existing ones.
-  wanted: Positive = 10,
-
-  // The same seed gives the same datasets, and another seed gives fresh ones.
-  seed: Int = 0,
-
-  // How many attempts in a row may find nothing new before the search stops. If it's left out, it's
-  // about 2,000 for a small count, and falls to 20 for a large one, whose attempts take longer.
-  patience: Positive? = none,
-
-  // Datasets that the caller already has, each of totals in any order. They come first in the
-  // result, as listed. One that doesn't fit the summary, or repeats an earlier one, is left out,
-  // and named in the result's `left_out`.
-  existing: List<List<Int>> = [],
-}
+import ./vary { Pull, no_pull }
 
 pub data Search { datasets: List<List<Int>>, left_out: List<LeftOut>, attempts: Int }
 
@@ -39,13 +18,6 @@ const regions_per_attempt = 500
 
 // Peeled values look less natural, so the search only peels after this many failed attempts.
 const attempts_before_peeling = 10
-
-// How many attempts each span of ordinary scatters gets.
-const ordinary_attempts = 20
-
-// How many cases the first of those attempts chooses from. The others take any case, since the
-// roomiest may have no dataset in the span.
-const cases_to_compare = 12
 
 // Returns up to `options.wanted` datasets, each in ascending order, with the existing ones first.
 pub fn search(target: Target, options: Options) -> Search {
@@ -67,19 +39,41 @@ pub fn search(target: Target, options: Options) -> Search {
     return Search { datasets: usable.keys().first_items(options.wanted), left_out, attempts: 0 }
   }
 
-  patience = options.patience else max(200_000 / (target.summary.count + 100), 20)
+  seed = seed_after(usable, options.seed)
   var found = usable
-  var rng = random.new(seed_after(found, options.seed)), attempts = 0, fruitless = 0
-  if found.is_empty()
-      and target.summary.spread is none
-      and ordinary_dataset(target, options.seed) is some(values) {
+  if found.is_empty() and ordinary_dataset(target, options.seed) is some(values) {
     found.add(values)
   }
 
+  patience = options.patience_for(target.summary.count)
+  attempts = add_new_datasets(edit found, target, options.wanted, patience, seed)
+  Search { datasets: found.keys(), left_out, attempts }
+}
+
+// Makes attempts until `found` has as many datasets as are wanted, or the patience runs out.
+// Returns how many attempts it made.
+fn add_new_datasets(
+  edit found: Set<List<Int>>,
+  target: Target,
+  wanted: Int,
+  patience: Int,
+  seed: i128,
+) -> Int {
+  proved require found.size <= wanted
+  proved require every values in found { is_fit(target.summary, values) }
+
+  spec earlier = (old found).keys()
+  claim found.size <= wanted and every values in found { is_fit(target.summary, values) }
+  claim earlier.size <= found.size and found.keys()[..earlier.size] == earlier
+
+  // Cases are picked on the narrowed scale, which has the same datasets and far fewer barren
+  // regions. A case's room already keeps the values to that scale, so `draw` gets the caller's own
+  // summary, and its last check doesn't depend on the narrowing.
   var cases = Cases(Target(narrowed(target)), target.scatters)
-  while found.size < options.wanted and fruitless < patience {
+  var rng = random.new(seed), attempts = 0, fruitless = 0
+  while found.size < wanted and fruitless < patience {
     invariant every values in found { is_fit(target.summary, values) }
-    invariant mine.size <= found.size and found.keys()[..mine.size] == mine
+    invariant earlier.size <= found.size and found.keys()[..earlier.size] == earlier
 
     attempts += 1
     may_peel = fruitless >= attempts_before_peeling
@@ -96,7 +90,7 @@ pub fn search(target: Target, options: Options) -> Search {
     }
   }
 
-  Search { datasets: found.keys(), left_out, attempts }
+  attempts
 }
 
 // The seed that gave some datasets would give them all again, and use up the patience before it got
@@ -108,70 +102,4 @@ fn seed_after(datasets: Set<List<Int>>, seed: Int) -> i128 {
   }
 
   mixed
-}
-
-// Looks for a dataset with an ordinary spread. It has its own attempts and random numbers, so if it
-// finds none, the search goes just as it would have without it.
-fn ordinary_dataset(target: Target, seed: Int) -> List<Int>? {
-  claim if result is some(values) { is_fit(target.summary, values) }
-
-  var rng = random.stream(seed, 1)
-  for wanted in ordinary_scatters(target.summary) {
-    var cases = Cases(target, wanted)
-    for attempt in 0..ordinary_attempts {
-      picked = if attempt == 0 {
-        pick_roomy_case(edit cases, edit rng)
-      } else {
-        cases.pick(middles_after(attempt), edit rng).room
-      }
-
-      var room = picked else break
-      room.scatters = room.scatters_within(wanted, target)
-      if draw(target, room, no_pull, edit rng) is some(values) { return values }
-    }
-  }
-
-  none
-}
-
-// A case that allows few spreads, such as a total near its limit, piles the values up at the ends
-// of their bands. So this takes the one that allows the most, out of several.
-fn pick_roomy_case(edit cases: Cases, edit rng: Rng) -> Room? {
-  var best = try cases.pick(:close, edit rng).room
-  for _ in 1..cases_to_compare {
-    room = cases.pick(:close, edit rng).room else break
-    if way_across(room.scatters) > way_across(best.scatters) { best = room }
-  }
-
-  best
-}
-
-// Tries to make a dataset for a single case.
-fn draw(
-  target: Target,
-  room: Room,
-  pull: Pull,
-  edit rng: Rng,
-  may_peel: Bool = false,
-) -> List<Int>? {
-  claim if result is some(values) { is_fit(target.summary, values) }
-
-  total = room.totals.low
-  squares = Span {
-    low: target.free_squares(total, room.scatters.low),
-    high: target.free_squares(total, room.scatters.high),
-  }
-
-  free_total = Int(total - target.known_total)
-  var built = build(room.bands, free_total, squares, edit rng)
-  if built is none and may_peel { built = peel(room.bands, free_total, squares, edit rng) }
-
-  var draft = try built
-  vary(edit draft, pull, edit rng)
-
-  var values = draft.values()
-  for value in target.known { values.push(value) }
-  values.sort_by_int(value => value)
-  if not target.accepts(values) { panic("a dataset was built that doesn't fit its summary") }
-  values
 }
