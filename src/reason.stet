@@ -1,11 +1,8 @@
 // The arithmetic reasons why a summary can't be true.
 
-import big { Integer, Nat }
-import decimal
-import ./figure { Figure }
 import ./ladder { Gap }
 import ./layout { Clash }
-import ./summary { Extreme, Summary }
+import ./summary { Extreme }
 
 // A reason's numbers go by people's totals, and not by their scores.
 pub type Reason =
@@ -27,237 +24,4 @@ pub data Refutation { reason: Reason, explanation: Text }
 
 Refutation is Shown {
   fn text(self) -> Text { @explanation }
-}
-
-// The reason has to be one that was found for this summary. `may_be_loose` says that it has a
-// one-sided limit on the spread, which no dataset is known to reach.
-pub fn explain(summary: Summary, reason: Reason, may_be_loose: Bool) -> Text {
-  text = explain_arithmetic(summary, reason, may_be_loose)
-  if blamed_figure(summary, reason) is some(figure) and may_have_float_error(figure) {
-    return "{text} A program's last digits can be wrong, so try this figure with fewer."
-  }
-
-  text
-}
-
-// Returns none if the reason doesn't rest on one figure's digits.
-fn blamed_figure(summary: Summary, reason: Reason) -> Figure? {
-  match reason {
-    :minimum(_) => summary.figure_for(:minimum)
-    :maximum(_) => summary.figure_for(:maximum)
-    :range(_) => summary.figure_for(:range)
-    :forms_disagree(extreme) => summary.forms_of(extreme).1
-    :median(_) => summary.median
-    :mean(_) => summary.mean
-    :spread(_) => summary.spread?.figure()
-    :too_many_known | :off_scale(_) | :minimum_above_maximum | :sample_of_one | :crowded(_) => none
-  }
-}
-
-// From this many digits on, not counting leading zeros, a float's error can show in a figure.
-const doubtful_digits = 15
-
-fn may_have_float_error(figure: Figure) -> Bool {
-  i128(figure.units).abs() >= 10.pow(doubtful_digits - 1)
-}
-
-fn explain_arithmetic(summary: Summary, reason: Reason, may_be_loose: Bool) -> Text {
-  count = summary.count
-  match reason {
-    :too_many_known => "There are {summary.known.size} known values, but the count is {count}."
-    :off_scale(value) => explain_off_scale(summary, value)
-    :minimum(gap) => explain_end(summary, :minimum, gap)
-    :maximum(gap) => explain_end(summary, :maximum, gap)
-    :forms_disagree(extreme) => explain_forms(summary, extreme)
-    :minimum_above_maximum => "The minimum is above the maximum."
-    :sample_of_one => "A sample's spread divides by the count minus 1, so one value has none."
-    :range(gap) => explain_range(summary, gap)
-    :median(gap) => explain_median(summary, gap)
-    :crowded(clashes) => explain_crowding(summary, clashes)
-    :mean(gap) => explain_mean(summary, gap)
-    :spread(gap) => explain_spread(summary, gap, may_be_loose)
-  }
-}
-
-fn explain_off_scale(summary: Summary, value: Int) -> Text {
-  ends = "from {summary.scale.low} to {summary.scale.high}"
-  if summary.items == 1 { return "The value {value} isn't on the scale {ends}." }
-
-  totals = summary.possible_totals()
-  "The known total {value} isn't possible. "
-    + "With {summary.items} items {ends}, totals go from {totals.low} to {totals.high}."
-}
-
-fn explain_end(summary: Summary, end: Extreme, gap: Gap) -> Text {
-  stated = summary.figure_for(end) else panic("only a stated extreme is blamed")
-  limits = sides(gap, total => approximate(total, summary.items, false, stated.places))
-  "Each score is {kind_of_score(summary)}, within the scale. "
-    + "So the {end.name} is {limits}, and can't be {stated}."
-}
-
-fn explain_forms(summary: Summary, extreme: Extreme) -> Text {
-  (some(whole), some(printed)) = summary.forms_of(extreme) else panic("it was given both ways")
-  "The {extreme.name} is given as exactly {whole}, which can't be printed as {printed}."
-}
-
-fn kind_of_score(summary: Summary) -> Text {
-  if summary.items == 1 { "a whole number" } else { "a whole total divided by {summary.items}" }
-}
-
-fn explain_range(summary: Summary, gap: Gap) -> Text {
-  given = "With this count, scale and extremes, the range is"
-  if summary.items == 1 and summary.range is not none {
-    return "{given} {sides(gap, range => "{range}")}."
-  }
-
-  range = summary.figure_for(:range) else panic("only a stated range is blamed")
-  limits = sides(gap, distance => approximate(distance, summary.items, false, range.places))
-  "Each score is {kind_of_score(summary)}. {given} {limits}, which can't be {range}."
-}
-
-fn explain_median(summary: Summary, gap: Gap) -> Text {
-  median = summary.median else panic("only a stated median is blamed")
-  items = summary.items
-  kind = if summary.count % 2 == 1 {
-    kind_of_score(summary)
-  } else if items == 1 {
-    "a whole number or a half"
-  } else {
-    "the sum of two whole totals divided by {2 * items}"
-  }
-
-  limits = sides(gap, twice => {
-    if items == 1 {
-      decimal.text(5 * twice, 1)
-    } else {
-      approximate(twice, 2 * items, false, median.places)
-    }
-  })
-
-  "The median of {summary.count.with_noun(noun(summary))} is {kind}, "
-    + "within the scale and the extremes. So it's {limits}, and can't be {median}."
-}
-
-// Returns the word for what the figures are of.
-fn noun(summary: Summary) -> Str {
-  if summary.items == 1 { "value" } else { "score" }
-}
-
-const clashes_to_spell_out = 3
-
-fn explain_crowding(summary: Summary, clashes: [Clash]) -> Text {
-  in_order = clashes.sorted_by(clash => clash.threshold)
-  cases = in_order.first_items(clashes_to_spell_out).map(clash => {
-    "{clash.at_or_below} at or below {threshold(summary, clash)} and {clash.above} above it"
-  })
-
-  var text =
-    "The {stated_positions(summary)} need more than {summary.count.with_noun(noun(summary))}"
-  if clashes.size > cases.size { text.add(", in one of {clashes.size} ways. For example") }
-  "{text}: {cases.join(", or ")}."
-}
-
-fn threshold(summary: Summary, clash: Clash) -> Text {
-  total = clash.threshold
-  if summary.items == 1 { return "{total}" }
-  "a total of {total} (a score of {approximate(total, summary.items, false, 0)})"
-}
-
-// Lists the figures that can be part of a crowding, as in "median, the minimum and the range".
-fn stated_positions(summary: Summary) -> Text {
-  var names = List<Text>()
-  if not summary.known.is_empty() { names.push("known values") }
-  if summary.median is not none { names.push("median") }
-  for extreme in Extreme.all {
-    if summary.figure_for(extreme) is not none { names.push(extreme.name) }
-  }
-
-  last = names.pop() else panic("only stated figures can clash")
-  if names.is_empty() { last } else { "{names.join(", the ")} and the {last}" }
-}
-
-fn explain_mean(summary: Summary, gap: Gap) -> Text {
-  mean = summary.mean else panic("only a stated mean is blamed")
-  totals = sides(gap, total => "{total}")
-  answers = summary.count * summary.items
-  means = sides(gap, total => approximate(total, answers, false, mean.places))
-  sum = if summary.items == 1 { "The total" } else { "The sum of all the totals" }
-  divisor = if summary.items == 1 { "{answers}" } else { "the {answers} answers" }
-  "{sum} is a whole number, and the other figures make it {totals}. "
-    + "Divided by {divisor}, that gives a mean of {means}, which can't be {mean}."
-}
-
-fn explain_spread(summary: Summary, gap: Gap, may_be_loose: Bool) -> Text {
-  spread = summary.spread else panic("only a stated spread is blamed")
-  name = if spread.is_sd() { "standard deviation" } else { "variance" }
-  denominator = spread.denominator(summary.count, summary.items)
-  limits =
-    sides(gap, scatter => approximate(scatter, denominator, spread.is_sd(), spread.figure().places))
-  (squares, sum) = if summary.items == 1 {
-    ("squares", "total")
-  } else {
-    ("the squared totals", "sum of the totals")
-  }
-
-  cause = match (gap.below, gap.above) {
-    (some(_), none) => "Even with the {noun(summary)}s as far apart as the other figures allow"
-    (none, some(_)) => "Even with the {noun(summary)}s as close together as the other figures allow"
-    (some(below), some(above)) if is_one_step_of_parity(summary, above - below) =>
-      "The sum of {squares} is a whole number, odd or even as the {sum} is. "
-        + "So with the other figures"
-    else =>
-      "Each {sum}, with each place for the middle and the extremes, puts limits on the sum of "
-        + "{squares}, which is also odd or even as the {sum} is. Over all those cases"
-  }
-
-  caveat = if may_be_loose { " The real limit may be tighter." } else { "" }
-  "{cause}, the {name} is {limits}, which can't be {spread.figure()}.{caveat}"
-}
-
-// If the mean settles the total, the sum of squares goes up by twos, and the scatter by twice the
-// count. A wider gap, or one that several totals leave, takes more than that to explain.
-fn is_one_step_of_parity(summary: Summary, gap_width: i128) -> Bool {
-  mean = summary.mean else return false
-  mean.numerators(summary.count * summary.items).width() == 0 and gap_width == 2 * summary.count
-}
-
-fn sides(gap: Gap, show: fn(i128) -> Text) -> Text {
-  var parts = List<Text>()
-  if gap.below is some(below) { parts.push("at most {show(below)}") }
-  if gap.above is some(above) { parts.push("at least {show(above)}") }
-  parts.join(" or ")
-}
-
-// Shows a fraction, or its square root, to two more places than were stated. If there are more
-// digits than that, they're replaced by "…". Rounding them could make it look as if it fitted.
-fn approximate(
-  numerator: i128,
-  denominator: i128,
-  is_root: Bool,
-  stated_places: decimal.Places,
-) -> Text {
-  places = Size(stated_places + 2)
-  one = Nat.from_u64(10).pow(if is_root { 2 * places } else { places })
-  scaled = Integer.from_i128(numerator).magnitude.mul(one)
-  (units, is_whole) = cut_off(scaled, denominator, is_root)
-  digits = units.decimal().pad_start(places + 1, '0')
-  point = digits.size - places
-  sign = if numerator < 0 { "-" } else { "" }
-  "{sign}{digits[..point]}.{digits[point..]}{if is_whole { "" } else { "…" }}"
-}
-
-// Rounds a fraction, or its square root, down to a whole number, and says whether it was one
-// already.
-fn cut_off(numerator: Nat, denominator: i128, is_root: Bool) -> (Nat, Bool) {
-  require denominator >= 1
-
-  spec kept = result.0.value()
-  claim result.1 == (denominator * (if is_root { kept * kept } else { kept }) == numerator.value())
-
-  division =
-    numerator.div_rem(Integer.from_i128(denominator).magnitude) else panic("a denominator isn't 0")
-  units = if is_root { division.quotient.sqrt() } else { copy division.quotient }
-  is_whole = division.remainder.is_zero() and (not is_root or units.mul(units) == division.quotient)
-  proof units.mul(units).equals_by_value(division.quotient)
-  (units, is_whole)
 }

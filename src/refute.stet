@@ -1,5 +1,6 @@
 // Looks for an arithmetic reason why no dataset can fit a summary. Nothing here builds a dataset.
 
+import ./explain { explain }
 import ./fitting {
   fits_all_but_spread, fits_extremes, fits_positions, highest_total, is_fit, is_on_scale,
   lowest_total, scatter,
@@ -7,7 +8,7 @@ import ./fitting {
 import ./ladder { Gap, Ladder }
 import ./layout { Clash }
 import ./reach { reach }
-import ./reason { Reason, Refutation, explain }
+import ./reason { Reason, Refutation }
 import ./region { Finding, Region }
 import ./span { Span }
 import ./summary { Extreme, Summary }
