@@ -6,56 +6,49 @@ import ./figure { Figure }
 import ./ladder { Gap }
 import ./layout { Clash }
 import ./reason { Reason }
-import ./summary { Extreme, Summary }
+import ./summary { Extreme, Spread, Summary }
 
 // The reason has to be one that was found for this summary. `may_be_loose` says that it has a
 // one-sided limit on the spread, which no dataset is known to reach.
 pub fn explain(summary: Summary, reason: Reason, may_be_loose: Bool) -> Text {
-  text = explain_arithmetic(summary, reason, may_be_loose)
-  if blamed_figure(summary, reason) is some(figure) and may_have_float_error(figure) {
-    return "{text} A program's last digits can be wrong, so try this figure with fewer."
-  }
-
-  text
-}
-
-// Returns none if the reason doesn't rest on one figure's digits.
-fn blamed_figure(summary: Summary, reason: Reason) -> Figure? {
   match reason {
-    :minimum(_) => summary.figure_for(:minimum)
-    :maximum(_) => summary.figure_for(:maximum)
-    :range(_) => summary.figure_for(:range)
-    :forms_disagree(extreme) => summary.forms_of(extreme).1
-    :median(_) => summary.median
-    :mean(_) => summary.mean
-    :spread(_) => summary.spread?.figure()
-    :too_many_known | :off_scale(_) | :minimum_above_maximum | :sample_of_one | :crowded(_) => none
+    :too_many_known =>
+      "There are {summary.known.size} known values, but the count is {summary.count}."
+    :off_scale(value) => explain_off_scale(summary, value)
+    :minimum_above_maximum => "The minimum is above the maximum."
+    :sample_of_one => "A sample's spread divides by the count minus 1, so one value has none."
+    :crowded(clashes) => explain_crowding(summary, clashes)
+
+    // Each of the others rests on one figure's digits.
+    :minimum(gap) =>
+      blame(summary.figure_for(:minimum), minimum => explain_end(summary, :minimum, gap, minimum))
+    :maximum(gap) =>
+      blame(summary.figure_for(:maximum), maximum => explain_end(summary, :maximum, gap, maximum))
+    :forms_disagree(extreme) => {
+      (whole, printed) = summary.forms_of(extreme)
+      blame(printed, figure => explain_forms(extreme, stated(whole), figure))
+    }
+    :range(gap) => blame(summary.figure_for(:range), range => explain_range(summary, gap, range))
+    :median(gap) => blame(summary.median, median => explain_median(summary, gap, median))
+    :mean(gap) => blame(summary.mean, mean => explain_mean(summary, gap, mean))
+    :spread(gap) => {
+      spread = stated(summary.spread)
+      blame(spread.figure(), _ => explain_spread(summary, gap, spread, may_be_loose))
+    }
   }
 }
+
+fn stated<T: Copy>(field: T?) -> T { field else panic("only a stated figure is blamed") }
 
 // From this many digits on, not counting leading zeros, a float's error can show in a figure.
 const doubtful_digits = 15
 
-fn may_have_float_error(figure: Figure) -> Bool {
-  i128(figure.units).abs() >= 10.pow(doubtful_digits - 1)
-}
-
-fn explain_arithmetic(summary: Summary, reason: Reason, may_be_loose: Bool) -> Text {
-  count = summary.count
-  match reason {
-    :too_many_known => "There are {summary.known.size} known values, but the count is {count}."
-    :off_scale(value) => explain_off_scale(summary, value)
-    :minimum(gap) => explain_end(summary, :minimum, gap)
-    :maximum(gap) => explain_end(summary, :maximum, gap)
-    :forms_disagree(extreme) => explain_forms(summary, extreme)
-    :minimum_above_maximum => "The minimum is above the maximum."
-    :sample_of_one => "A sample's spread divides by the count minus 1, so one value has none."
-    :range(gap) => explain_range(summary, gap)
-    :median(gap) => explain_median(summary, gap)
-    :crowded(clashes) => explain_crowding(summary, clashes)
-    :mean(gap) => explain_mean(summary, gap)
-    :spread(gap) => explain_spread(summary, gap, may_be_loose)
-  }
+// Says why a figure can't be, and adds a warning if a program may have got its last digits wrong.
+fn blame(field: Figure?, why_not: fn(Figure) -> Text) -> Text {
+  figure = stated(field)
+  text = why_not(figure)
+  if i128(figure.units).abs() < 10.pow(doubtful_digits - 1) { return text }
+  "{text} A program's last digits can be wrong, so try this figure with fewer."
 }
 
 fn explain_off_scale(summary: Summary, value: Int) -> Text {
@@ -67,15 +60,13 @@ fn explain_off_scale(summary: Summary, value: Int) -> Text {
     + "With {summary.items} items {ends}, totals go from {totals.low} to {totals.high}."
 }
 
-fn explain_end(summary: Summary, end: Extreme, gap: Gap) -> Text {
-  stated = summary.figure_for(end) else panic("only a stated extreme is blamed")
-  limits = sides(gap, total => approximate(total, summary.items, stated.places))
+fn explain_end(summary: Summary, end: Extreme, gap: Gap, figure: Figure) -> Text {
+  limits = sides(gap, total => approximate(total, summary.items, figure.places))
   "Each score is {kind_of_score(summary)}, within the scale. "
-    + "So the {end.name} is {limits}, and can't be {stated}."
+    + "So the {end.name} is {limits}, and can't be {figure}."
 }
 
-fn explain_forms(summary: Summary, extreme: Extreme) -> Text {
-  (some(whole), some(printed)) = summary.forms_of(extreme) else panic("it was given both ways")
+fn explain_forms(extreme: Extreme, whole: Int, printed: Figure) -> Text {
   "The {extreme.name} is given as exactly {whole}, which can't be printed as {printed}."
 }
 
@@ -83,19 +74,17 @@ fn kind_of_score(summary: Summary) -> Text {
   if summary.items == 1 { "a whole number" } else { "a whole total divided by {summary.items}" }
 }
 
-fn explain_range(summary: Summary, gap: Gap) -> Text {
+fn explain_range(summary: Summary, gap: Gap, range: Figure) -> Text {
   given = "With this count, scale and extremes, the range is"
   if summary.items == 1 and summary.range is not none {
-    return "{given} {sides(gap, range => "{range}")}."
+    return "{given} {sides(gap, distance => "{distance}")}."
   }
 
-  range = summary.figure_for(:range) else panic("only a stated range is blamed")
   limits = sides(gap, distance => approximate(distance, summary.items, range.places))
   "Each score is {kind_of_score(summary)}. {given} {limits}, which can't be {range}."
 }
 
-fn explain_median(summary: Summary, gap: Gap) -> Text {
-  median = summary.median else panic("only a stated median is blamed")
+fn explain_median(summary: Summary, gap: Gap, median: Figure) -> Text {
   items = summary.items
   kind = if summary.count % 2 == 1 {
     kind_of_score(summary)
@@ -155,8 +144,7 @@ fn stated_positions(summary: Summary) -> Text {
   if names.is_empty() { last } else { "{names.join(", the ")} and the {last}" }
 }
 
-fn explain_mean(summary: Summary, gap: Gap) -> Text {
-  mean = summary.mean else panic("only a stated mean is blamed")
+fn explain_mean(summary: Summary, gap: Gap, mean: Figure) -> Text {
   totals = sides(gap, total => "{total}")
   answers = summary.count * summary.items
   means = sides(gap, total => approximate(total, answers, mean.places))
@@ -166,8 +154,7 @@ fn explain_mean(summary: Summary, gap: Gap) -> Text {
     + "Divided by {divisor}, that gives a mean of {means}, which can't be {mean}."
 }
 
-fn explain_spread(summary: Summary, gap: Gap, may_be_loose: Bool) -> Text {
-  spread = summary.spread else panic("only a stated spread is blamed")
+fn explain_spread(summary: Summary, gap: Gap, spread: Spread, may_be_loose: Bool) -> Text {
   name = if spread.is_sd() { "standard deviation" } else { "variance" }
   denominator = spread.denominator(summary.count, summary.items)
   limits =
