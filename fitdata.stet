@@ -8,6 +8,7 @@ import ./src/figure
 import ./src/fitting { is_fit }
 import ./src/ladder
 import ./src/layout
+import ./src/listing
 import ./src/options
 import ./src/reason
 import ./src/refute as refuting
@@ -82,7 +83,7 @@ pub fn fit(summary: Summary, options: Options = Options {}) -> Outcome {
 
   // The existing datasets that fit come first, in their order, as far as they're wanted. So if
   // there's one, the outcome is found.
-  spec mine = fitting.distinct_fits(summary, options.existing).first_items(options.wanted)
+  spec mine = listing.distinct_fits(summary, options.existing).first_items(options.wanted)
   claim if result is :found(findings) {
     mine.size <= findings.datasets.size and findings.datasets[..mine.size] == mine
   } else {
@@ -100,7 +101,7 @@ pub fn fit(summary: Summary, options: Options = Options {}) -> Outcome {
   }
 
   claim if result is :found(findings) {
-    fitting.names_every_flaw(findings.left_out, summary, options.existing)
+    listing.names_every_flaw(findings.left_out, summary, options.existing)
   }
 
   // No existing dataset is dropped without a word. It's returned or named, or else the result is
@@ -157,18 +158,18 @@ pub fn fit(summary: Summary, options: Options = Options {}) -> Outcome {
   }
 
   prove every at in 0..options.existing.size {
-    if fitting.flaw_at(summary, options.existing, at) is none
+    if listing.flaw_at(summary, options.existing, at) is none
         and not mine.has(options.existing[at].sorted()) {
       mine.size == options.wanted and every values in mine {
         any earlier in options.existing[..at] { earlier.sorted() == values }
       }
     }
   } by {
-    fitting.earlier_fits_stay_first(summary, options.existing, at)
-    fitting.earlier_fits_stay_first(summary, options.existing, at + 1)
+    listing.earlier_fits_stay_first(summary, options.existing, at)
+    listing.earlier_fits_stay_first(summary, options.existing, at + 1)
   }
 
-  proof fitting.flawless_ones_keep_their_places(summary, options.existing, options.existing.size)
+  proof listing.flawless_ones_keep_their_places(summary, options.existing, options.existing.size)
 
   if datasets.is_empty() { return :inconclusive(Inconclusive { attempts }) }
   :found(Findings { shapes: shapes.shapes_of(datasets), datasets, left_out })

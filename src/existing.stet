@@ -1,6 +1,7 @@
 // Sorts the datasets that a caller lists into those that can be returned and those that can't.
 
-import ./fitting { distinct_fits, is_fit, names_every_flaw }
+import ./fitting { is_fit }
+import ./listing { distinct_fits, flaw_at, names_every_flaw }
 import ./target { Target }
 
 // One that repeats an earlier one, and doesn't fit either, counts as not fitting.
@@ -21,18 +22,18 @@ pub fn sift(target: Target, listed: [List<Int>]) -> Sifted {
   for at, unsorted in listed {
     invariant usable.keys() == distinct_fits(target.summary, listed[..at])
     invariant every named in left_out {
-      0 <= named.at < at and fitting.flaw_at(target.summary, listed, named.at) == named.flaw
+      0 <= named.at < at and flaw_at(target.summary, listed, named.at) == named.flaw
     }
 
     invariant every earlier in 0..at {
-      fitting.flaw_at(target.summary, listed, earlier) is none
+      flaw_at(target.summary, listed, earlier) is none
         or any named in left_out { named.at == earlier }
     }
 
     invariant every i in 1..left_out.size { left_out[i - 1].at < left_out[i].at }
 
     values = unsorted.sorted()
-    proof fitting.repeats_are_among_the_fits(target.summary, listed, at)
+    proof listing.repeats_are_among_the_fits(target.summary, listed, at)
     if not target.accepts(values) {
       left_out.push(LeftOut { at, flaw: :does_not_fit })
     } else if usable.has(values) {

@@ -4,7 +4,8 @@ import random
 import ./cases { Cases, middles_after }
 import ./draw { draw }
 import ./existing { LeftOut, Sifted, sift }
-import ./fitting { distinct_fits, is_fit }
+import ./fitting { is_fit }
+import ./listing { distinct_fits, names_every_flaw }
 import ./narrow { narrowed }
 import ./options { Options }
 import ./ordinary { ordinary_dataset }
@@ -29,7 +30,7 @@ pub fn search(target: Target, options: Options) -> Search {
 
   spec mine = distinct_fits(target.summary, options.existing).first_items(options.wanted)
   claim mine.size <= result.datasets.size and result.datasets[..mine.size] == mine
-  claim fitting.names_every_flaw(result.left_out, target.summary, options.existing)
+  claim names_every_flaw(result.left_out, target.summary, options.existing)
 
   // If the existing ones are enough, nothing is searched for. Every attempt starts with a case.
   claim if mine.size == options.wanted { Cases.pick never called }

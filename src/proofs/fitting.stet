@@ -1,0 +1,95 @@
+// What follows from the definitions in fitting.stet.
+
+part of fitting
+
+// Keeping totals to the scale rules out no real answers, and lets in no made-up total.
+pub proof fn scale_has_just_the_real_totals(summary: Summary, total: Int) {
+  claim is_on_scale(summary, total) == can_be_answered(summary, total)
+
+  scale = summary.scale
+  if is_on_scale(summary, total) {
+    answers_show_total(summary, answers_for(total, summary.items, scale.low, scale.high), total)
+  }
+}
+
+proof fn answers_show_total(summary: Summary, answers: [Int], total: Int) {
+  require are_answers(summary, answers), answers.sum() == total
+  claim can_be_answered(summary, total)
+}
+
+// Each answer is as high as the ones before it leave room for.
+spec fn answers_for(total: Int, items: Int, low: Int, high: Int) -> [Int] {
+  claim if items >= 0 and low <= high and items * low <= total <= items * high {
+    result.size == items
+      and result.sum() == total
+      and every answer in result { low <= answer <= high }
+  }
+
+  if items <= 0 { return [] }
+  last = min(high, total - (items - 1) * low)
+  answers_for(total - last, items - 1, low, high) + [last]
+}
+
+pub proof fn has_one_ascending_order(a: [Int], b: [Int]) {
+  require is_ascending(a), is_ascending(b)
+  claim if is_permutation(a, b) { a == b }
+
+  if is_permutation(a, b) { permutation_sorted(a, b, (x, y) => x < y) }
+}
+
+pub proof fn scatter_is_not_negative(values: [Int]) {
+  claim scatter(values) >= 0
+
+  distances_are_not_negative(values, values.size, values.sum())
+}
+
+// The smallest and the largest value alone give this much scatter.
+pub proof fn range_needs_scatter(values: [Int]) {
+  require values.size >= 1
+
+  spec count = values.size
+  spec first = values[0]
+  spec last = values[count - 1]
+  claim count * ((last - first) * (last - first)) <= 2 * scatter(values)
+
+  // The inner values can only add to it, and the outer two give least with the mean halfway.
+  if count >= 2 {
+    total = values.sum()
+    inner = values[1..count - 1]
+    distances_are_not_negative(inner, count, total)
+    prove sum_of_squares(values) == first * first + sum_of_squares(inner) + last * last
+    below = count * first - total
+    above = count * last - total
+    prove count * scatter(values) >= below * below + above * above
+    prove (below + above) * (below + above) >= 0
+  }
+}
+
+// The sum of (stretch × value − center)², multiplied out.
+proof fn distances_are_not_negative(values: [Int], stretch: Int, center: Int) {
+  claim stretch * stretch * sum_of_squares(values)
+      - 2 * stretch * center * values.sum()
+      + values.size * center * center
+    >= 0
+
+  if values.last() is some(last) {
+    distances_are_not_negative(values[..values.size - 1], stretch, center)
+    prove sum_of_squares(values) == sum_of_squares(values[..values.size - 1]) + last * last
+    prove (stretch * last - center) * (stretch * last - center) >= 0
+  }
+}
+
+// The limits on a count and on a value keep these within 128 bits.
+pub proof fn sums_are_within_reach(values: [Int]) {
+  require values.size <= 1_000_000_000
+  require every value in values { -1_000_000_000 <= value <= 1_000_000_000 }
+  claim -1_000_000_000_000_000_000 <= values.sum() <= 1_000_000_000_000_000_000
+  claim 0 <= scatter(values) < beyond_reach
+
+  scatter_is_not_negative(values)
+}
+
+pub proof fn total_is_on_scale(values: [Int], low: Int, high: Int) {
+  require every value in values { low <= value <= high }
+  claim values.size * low <= values.sum() <= values.size * high
+}
