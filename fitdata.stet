@@ -8,8 +8,8 @@ import ./src/figure
 import ./src/fitting { is_fit }
 import ./src/ladder
 import ./src/layout
-import ./src/listing
 import ./src/options
+import ./src/promises
 import ./src/reason
 import ./src/refute as refuting
 import ./src/search
@@ -60,117 +60,27 @@ pub data Inconclusive { attempts: Int }
 
 // Looks for datasets that fit the summary, unless arithmetic shows that none can.
 pub fn fit(summary: Summary, options: Options = Options {}) -> Outcome {
-  claim if result is :found(findings) {
-    1 <= findings.datasets.size <= options.wanted
-      and every values in findings.datasets { is_fit(summary, values) }
-  }
+  // These are about the datasets that it finds. src/promises.stet spells each promise out.
+  claim promises.has_one_to_wanted_datasets(result, options)
+  claim promises.every_dataset_fits(result, summary)
+  claim promises.every_total_can_be_answered(result, summary)
+  claim promises.no_two_datasets_are_alike(result)
+  claim promises.shapes_are_of_the_datasets(result)
 
-  // Every total can be made from that many answers on the scale.
-  claim if result is :found(findings) {
-    every values in findings.datasets {
-      every total in values { fitting.can_be_answered(summary, total) }
-    }
-  }
+  // These are about the datasets that the caller listed.
+  claim promises.listed_datasets_come_first(result, summary, options)
+  claim promises.flawed_datasets_are_named(result, summary, options)
 
-  // No two datasets have the same values in a different order.
-  claim if result is :found(findings) {
-    every j in 0..findings.datasets.size {
-      every i in 0..j {
-        not is_permutation(findings.datasets[i], findings.datasets[j])
-      }
-    }
-  }
-
-  // The existing datasets that fit come first, in their order, as far as they're wanted. So if
-  // there's one, the outcome is found.
-  spec mine = listing.distinct_fits(summary, options.existing).first_items(options.wanted)
-  claim if result is :found(findings) {
-    mine.size <= findings.datasets.size and findings.datasets[..mine.size] == mine
-  } else {
-    mine.is_empty()
-  }
-
-  // An existing dataset that fits is never dropped for a new one, or put behind one.
-  claim every listed in options.existing {
-    if is_fit(summary, listed.sorted()) {
-      result is :found(findings) and every at, values in findings.datasets {
-        findings.datasets[..at].has(listed.sorted())
-          or any other in options.existing { other.sorted() == values }
-      }
-    }
-  }
-
-  claim if result is :found(findings) {
-    listing.names_every_flaw(findings.left_out, summary, options.existing)
-  }
-
-  // No existing dataset is dropped without a word. It's returned or named, or else the result is
-  // full of ones that were listed before it.
-  claim if result is :found(findings) {
-    every at, listed in options.existing {
-      findings.datasets.has(listed.sorted())
-        or (any named in findings.left_out { named.at == at })
-        or (findings.datasets.size == options.wanted and every values in findings.datasets {
-          any earlier in options.existing[..at] { earlier.sorted() == values }
-        })
-    }
-  }
-
-  // If none is named, nobody's dataset has moved to another place.
-  claim if result is :found(findings) and findings.left_out.is_empty() {
-    every at in 0..min(options.existing.size, options.wanted) {
-      findings.datasets[at] == options.existing[at].sorted()
-    }
-  }
-
-  // The shapes are worked out from exactly the datasets that come with them.
-  claim if result is :found(findings) and shapes.shapes_of(findings.datasets) returns own {
-    identical(findings.shapes, own)
-  }
-
-  // A summary that some dataset fits is never called impossible.
-  claim every values: List<Int> {
-    if is_fit(summary, values) { result is not :impossible(_) }
-  }
-
-  // Only the arithmetic calls a summary impossible. A search never does, even if nothing fits.
-  claim if refute(summary) returns verdict {
-    if result is :impossible(refutation) { verdict == refutation } else { verdict is none }
-  }
-
-  // The reason's numbers are true of the summary.
-  claim if result is :impossible(refutation) { is_true_of(refutation.reason, summary) }
+  // These are about calling a summary impossible.
+  claim promises.nothing_possible_is_refuted(result, summary)
+  claim promises.reason_is_true(result, summary)
+  claim if refute(summary) returns verdict { promises.only_arithmetic_refutes(result, verdict) }
 
   target = Target(summary)
   if refuting.refute(target) is some(refutation) { return :impossible(refutation) }
 
   search.Search { datasets, left_out, attempts } = search.search(target, options)
-  prove every j in 0..datasets.size {
-    every i in 0..j { not is_permutation(datasets[i], datasets[j]) }
-  } by {
-    fitting.has_one_ascending_order(datasets[i], datasets[j])
-  }
-
-  prove every total: Int {
-    if fitting.is_on_scale(summary, total) { fitting.can_be_answered(summary, total) }
-  } by {
-    fitting.scale_has_just_the_real_totals(summary, total)
-  }
-
-  prove every at in 0..options.existing.size {
-    if listing.flaw_at(summary, options.existing, at) is none
-        and not mine.has(options.existing[at].sorted()) {
-      mine.size == options.wanted and every values in mine {
-        any earlier in options.existing[..at] { earlier.sorted() == values }
-      }
-    }
-  } by {
-    listing.earlier_fits_stay_first(summary, options.existing, at)
-    listing.earlier_fits_stay_first(summary, options.existing, at + 1)
-  }
-
-  proof listing.flawless_ones_keep_their_places(summary, options.existing, options.existing.size)
-
+  proof fitting.unequal_fits_are_real_and_unalike(summary, datasets)
   if datasets.is_empty() { return :inconclusive(Inconclusive { attempts }) }
   :found(Findings { shapes: shapes.shapes_of(datasets), datasets, left_out })
 }

@@ -14,7 +14,7 @@ pub spec fn distinct_fits(summary: Summary, listed: [List<Int>]) -> [List<Int>] 
   }
 
   claim every values in result {
-    any other in listed { other.sorted() == values }
+    is_fit(summary, values) and any other in listed { other.sorted() == values }
   }
 
   last = listed.last() else return []

@@ -30,11 +30,34 @@ spec fn answers_for(total: Int, items: Int, low: Int, high: Int) -> [Int] {
   answers_for(total - last, items - 1, low, high) + [last]
 }
 
-pub proof fn has_one_ascending_order(a: [Int], b: [Int]) {
+proof fn has_one_ascending_order(a: [Int], b: [Int]) {
   require is_ascending(a), is_ascending(b)
   claim if is_permutation(a, b) { a == b }
 
   if is_permutation(a, b) { permutation_sorted(a, b, (x, y) => x < y) }
+}
+
+pub proof fn unequal_fits_are_real_and_unalike(summary: Summary, datasets: [List<Int>]) {
+  require every values in datasets { is_fit(summary, values) }
+  require every j in 0..datasets.size {
+    every i in 0..j { datasets[i] != datasets[j] }
+  }
+
+  claim every values in datasets {
+    every total in values { can_be_answered(summary, total) }
+  }
+
+  claim every j in 0..datasets.size {
+    every i in 0..j { not is_permutation(datasets[i], datasets[j]) }
+  } by {
+    has_one_ascending_order(datasets[i], datasets[j])
+  }
+
+  prove every total: Int {
+    if is_on_scale(summary, total) { can_be_answered(summary, total) }
+  } by {
+    scale_has_just_the_real_totals(summary, total)
+  }
 }
 
 pub proof fn scatter_is_not_negative(values: [Int]) {
