@@ -63,7 +63,7 @@ pub fn fit(summary: Summary, options: Options = Options {}) -> Outcome {
   // These are about the datasets that it finds. src/promises.stet spells each promise out.
   claim promises.has_one_to_wanted_datasets(result, options)
   claim promises.every_dataset_fits(result, summary)
-  claim promises.every_total_can_be_answered(result, summary)
+  claim promises.every_value_can_be_answered(result, summary)
   claim promises.no_two_datasets_are_alike(result)
   claim promises.shapes_are_of_the_datasets(result)
 

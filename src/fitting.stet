@@ -6,8 +6,7 @@ part proofs/fitting
 import ./figure { Figure, beyond_reach }
 import ./summary { Summary }
 
-// The values are people's totals in ascending order, and everything that the summary says is true
-// of them.
+// The values are in ascending order, and everything that the summary says is true of them.
 pub spec fn is_fit(summary: Summary, values: [Int]) -> Bool {
   fits_all_but_spread(summary, values) and gives_spread(summary, scatter(values))
 }
@@ -34,12 +33,12 @@ pub spec fn fits_extremes(summary: Summary, values: [Int]) -> Bool {
     and gives_maximum(summary, values[count - 1])
 }
 
-pub spec fn lowest_total(summary: Summary) -> Int { summary.items * summary.scale.low }
+pub spec fn lowest_value(summary: Summary) -> Int { summary.items * summary.scale.low }
 
-pub spec fn highest_total(summary: Summary) -> Int { summary.items * summary.scale.high }
+pub spec fn highest_value(summary: Summary) -> Int { summary.items * summary.scale.high }
 
-pub spec fn is_on_scale(summary: Summary, total: Int) -> Bool {
-  lowest_total(summary) <= total <= highest_total(summary)
+pub spec fn is_on_scale(summary: Summary, value: Int) -> Bool {
+  lowest_value(summary) <= value <= highest_value(summary)
 }
 
 pub spec fn is_ascending(values: [Int]) -> Bool {
@@ -62,12 +61,12 @@ pub spec fn scatter(values: [Int]) -> Int {
   values.size * sum_of_squares(values) - values.sum() * values.sum()
 }
 
-pub spec fn gives_minimum(summary: Summary, total: Int) -> Bool {
-  gives_both(summary.minimum, summary.printed_minimum, total, summary.items)
+pub spec fn gives_minimum(summary: Summary, value: Int) -> Bool {
+  gives_both(summary.minimum, summary.printed_minimum, value, summary.items)
 }
 
-pub spec fn gives_maximum(summary: Summary, total: Int) -> Bool {
-  gives_both(summary.maximum, summary.printed_maximum, total, summary.items)
+pub spec fn gives_maximum(summary: Summary, value: Int) -> Bool {
+  gives_both(summary.maximum, summary.printed_maximum, value, summary.items)
 }
 
 pub spec fn gives_range(summary: Summary, distance: Int) -> Bool {
@@ -75,9 +74,9 @@ pub spec fn gives_range(summary: Summary, distance: Int) -> Bool {
 }
 
 // The score is exactly `whole` and rounds to `printed`, where those are stated.
-pub spec fn gives_both(whole: Int?, printed: Figure?, total: Int, items: Int) -> Bool {
-  (if whole is some(score) { total == score * items } else { true })
-    and (if printed is some(figure) { figure.is_rounding_of(total, items, false) } else { true })
+pub spec fn gives_both(whole: Int?, printed: Figure?, value: Int, items: Int) -> Bool {
+  (if whole is some(score) { value == score * items } else { true })
+    and (if printed is some(figure) { figure.is_rounding_of(value, items, false) } else { true })
 }
 
 pub spec fn gives_mean(summary: Summary, total: Int) -> Bool {
@@ -94,7 +93,7 @@ pub spec fn gives_spread(summary: Summary, scatter: Int) -> Bool {
   spread = summary.spread else return true
   count = summary.count
 
-  // Dividing each total by the items divides their variance by this.
+  // Dividing each value by the items divides their variance by this.
   shrink = summary.items * summary.items
   match spread {
     :sample_sd(sd) => count > 1 and sd.is_rounding_of(scatter, count * (count - 1) * shrink, true)
@@ -106,9 +105,9 @@ pub spec fn gives_spread(summary: Summary, scatter: Int) -> Bool {
   }
 }
 
-// Someone could answer every item on the scale, and have this total.
-pub spec fn can_be_answered(summary: Summary, total: Int) -> Bool {
-  any answers: List<Int> { are_answers(summary, answers) and answers.sum() == total }
+// Someone could answer every item on the scale, and have their answers add up to this value.
+pub spec fn can_be_answered(summary: Summary, value: Int) -> Bool {
+  any answers: List<Int> { are_answers(summary, answers) and answers.sum() == value }
 }
 
 pub spec fn are_answers(summary: Summary, answers: [Int]) -> Bool {

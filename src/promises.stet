@@ -19,11 +19,11 @@ pub spec fn every_dataset_fits(outcome: Outcome, summary: Summary) -> Bool {
   every values in findings.datasets { is_fit(summary, values) }
 }
 
-// Every person's total can be made from that many answers on the scale.
-pub spec fn every_total_can_be_answered(outcome: Outcome, summary: Summary) -> Bool {
+// Every person's value can be made from that many answers on the scale.
+pub spec fn every_value_can_be_answered(outcome: Outcome, summary: Summary) -> Bool {
   :found(findings) = outcome else return true
   every values in findings.datasets {
-    every total in values { can_be_answered(summary, total) }
+    every value in values { can_be_answered(summary, value) }
   }
 }
 

@@ -2,8 +2,8 @@
 
 import ./explain { explain }
 import ./fitting {
-  fits_all_but_spread, fits_extremes, fits_positions, highest_total, is_fit, is_on_scale,
-  lowest_total, scatter,
+  fits_all_but_spread, fits_extremes, fits_positions, highest_value, is_fit, is_on_scale,
+  lowest_value, scatter,
 }
 import ./ladder { Gap, Ladder }
 import ./layout { Clash }
@@ -186,7 +186,7 @@ fn crowding(target: Target) -> Reason? {
 proof fn forced_clash_is_on_scale(clash: Clash, summary: Summary, placing: Placing) {
   require has_room_for_known(summary), placing.suits(summary), placing.forces(clash, summary)
   require clash.at_or_below >= 1, clash.at_or_below + clash.above > summary.count
-  claim lowest_total(summary) <= clash.threshold < highest_total(summary)
+  claim lowest_value(summary) <= clash.threshold < highest_value(summary)
 }
 
 fn rule_out_every_case(target: Target) -> Reason? {
@@ -269,7 +269,7 @@ fn one_sided_limit(summary: Summary, gap: Gap) -> Limit? {
     is_true_of(:spread(limit.gap), summary)
   }
 
-  points = summary.possible_totals().width() + 1
+  points = summary.possible_values().width() + 1
   is_ordinary = summary.count <= ordinary_count and points <= ordinary_points
   cuts = if is_ordinary { Int.max_value() } else { cuts_to_tighten }
 

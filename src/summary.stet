@@ -1,4 +1,7 @@
 // What a caller knows about a dataset.
+//
+// What's written for callers speaks of a person's total, which is the sum of their answers. In the
+// package's own names that's a *value*, and a *total* is always the sum of a dataset's values.
 
 import ./figure { Figure }
 import ./span { Span }
@@ -44,8 +47,8 @@ pub data Summary {
   known: List<Value> = [],        // Totals. One that's listed twice occurs at least twice.
 } where scale.can_total(items)
 
-// Returns the totals that a person can have.
-internal fn Summary.possible_totals(self) -> Span {
+// Returns the values that a person's answers can add up to.
+internal fn Summary.possible_values(self) -> Span {
   Span { low: @items * @scale.low, high: @items * @scale.high }
 }
 

@@ -9,8 +9,6 @@ import ./ladder { Ladder }
 import ./span { Span }
 import ./summary { Count, Items, Spread, Summary }
 
-// From here on, a person's total is just a *value*, and a *total* is the sum of a dataset's values.
-//
 // A dataset's *scatter* is its count times its sum of squares, minus the square of its total. It's
 // a whole number, and a fixed multiple of the variance.
 pub type Target {
@@ -117,7 +115,7 @@ pub proof fn Target.holds_for(self, values: [Int]) {
   fitting.sums_are_within_reach(values)
 }
 
-pub fn Target.scale(self) -> Span { @summary.possible_totals() }
+pub fn Target.scale(self) -> Span { @summary.possible_values() }
 
 // Returns what the smallest value can be, going only by the scale and the stated minimum.
 pub fn Target.smallest(self) -> Span { @scale().within(@minimums) }

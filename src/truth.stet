@@ -4,8 +4,8 @@
 import ./figure { Figure, beyond_reach }
 import ./fitting {
   fits_all_but_spread, fits_extremes, fits_positions, gives_maximum, gives_mean, gives_median,
-  gives_minimum, gives_range, gives_spread, highest_total, how_many_up_to, is_on_scale,
-  lowest_total, scatter,
+  gives_minimum, gives_range, gives_spread, highest_value, how_many_up_to, is_on_scale,
+  lowest_value, scatter,
 }
 import ./ladder { Gap }
 import ./layout { Clash }
@@ -63,8 +63,8 @@ pub spec fn has_minimum_above_maximum(summary: Summary) -> Bool {
 // Each of these says that a gap's limits hold for every dataset that has the figures which its
 // reason takes as given.
 pub spec fn limits_value(gap: Gap, summary: Summary) -> Bool {
-  every total: i128 {
-    if is_on_scale(summary, total) { gap.allows(total) }
+  every value: i128 {
+    if is_on_scale(summary, value) { gap.allows(value) }
   }
 }
 
@@ -95,17 +95,17 @@ pub spec fn limits_scatter(gap: Gap, summary: Summary) -> Bool {
 
 // Each of these says that nothing within a gap's limits is printed as the stated figure.
 pub spec fn misses_minimum(gap: Gap, summary: Summary) -> Bool {
-  every total: i128 {
-    if -beyond_reach < total < beyond_reach and gap.allows(total) {
-      not gives_minimum(summary, total)
+  every value: i128 {
+    if -beyond_reach < value < beyond_reach and gap.allows(value) {
+      not gives_minimum(summary, value)
     }
   }
 }
 
 pub spec fn misses_maximum(gap: Gap, summary: Summary) -> Bool {
-  every total: i128 {
-    if -beyond_reach < total < beyond_reach and gap.allows(total) {
-      not gives_maximum(summary, total)
+  every value: i128 {
+    if -beyond_reach < value < beyond_reach and gap.allows(value) {
+      not gives_maximum(summary, value)
     }
   }
 }
@@ -144,7 +144,7 @@ pub data Placing { smallest: Value, lower_middle: Value, upper_middle: Value, la
 pub spec fn crowd_every_placing(clashes: [Clash], summary: Summary) -> Bool {
   (every clash in clashes { clash.at_or_below + clash.above > summary.count })
     and (every clash in clashes {
-      lowest_total(summary) <= clash.threshold < highest_total(summary)
+      lowest_value(summary) <= clash.threshold < highest_value(summary)
     })
     and every placing: Placing {
       if placing.suits(summary) {
@@ -156,8 +156,8 @@ pub spec fn crowd_every_placing(clashes: [Clash], summary: Summary) -> Bool {
 // The placing gives the stated extremes, range and median. The middle is only held to the extremes
 // that were stated, so a summary whose median is beyond its range still has placings.
 pub spec fn Placing.suits(self, summary: Summary) -> Bool {
-  lowest_total(summary) <= @smallest <= @largest <= highest_total(summary)
-    and lowest_total(summary) <= @lower_middle <= @upper_middle <= highest_total(summary)
+  lowest_value(summary) <= @smallest <= @largest <= highest_value(summary)
+    and lowest_value(summary) <= @lower_middle <= @upper_middle <= highest_value(summary)
     and (@smallest <= @lower_middle or gives_minimum(summary, @lower_middle))
     and (@upper_middle <= @largest or gives_maximum(summary, @upper_middle))
     and (summary.count % 2 == 0 or @lower_middle == @upper_middle)

@@ -83,9 +83,9 @@ pub SeveralItems is Wording {
   }
 
   fn explain_off_scale(self, value: Int) -> Text {
-    (scale, totals) = (@summary.scale, @summary.possible_totals())
+    (scale, values) = (@summary.scale, @summary.possible_values())
     "The known total {value} isn't possible. With {@summary.items} items from {scale.low} to "
-      + "{scale.high}, totals go from {totals.low} to {totals.high}."
+      + "{scale.high}, totals go from {values.low} to {values.high}."
   }
 
   fn explain_range(self, distances: Gap, range: Figure) -> Text {

@@ -2,32 +2,32 @@
 
 part of fitting
 
-// Keeping totals to the scale rules out no real answers, and lets in no made-up total.
-pub proof fn scale_has_just_the_real_totals(summary: Summary, total: Int) {
-  claim is_on_scale(summary, total) == can_be_answered(summary, total)
+// Keeping values to the scale rules out no real answers, and lets in no made-up value.
+pub proof fn scale_has_just_the_real_values(summary: Summary, value: Int) {
+  claim is_on_scale(summary, value) == can_be_answered(summary, value)
 
   scale = summary.scale
-  if is_on_scale(summary, total) {
-    answers_show_total(summary, answers_for(total, summary.items, scale.low, scale.high), total)
+  if is_on_scale(summary, value) {
+    answers_show_value(summary, answers_for(value, summary.items, scale.low, scale.high), value)
   }
 }
 
-proof fn answers_show_total(summary: Summary, answers: [Int], total: Int) {
-  require are_answers(summary, answers), answers.sum() == total
-  claim can_be_answered(summary, total)
+proof fn answers_show_value(summary: Summary, answers: [Int], value: Int) {
+  require are_answers(summary, answers), answers.sum() == value
+  claim can_be_answered(summary, value)
 }
 
 // Each answer is as high as the ones before it leave room for.
-spec fn answers_for(total: Int, items: Int, low: Int, high: Int) -> [Int] {
-  claim if items >= 0 and low <= high and items * low <= total <= items * high {
+spec fn answers_for(value: Int, items: Int, low: Int, high: Int) -> [Int] {
+  claim if items >= 0 and low <= high and items * low <= value <= items * high {
     result.size == items
-      and result.sum() == total
+      and result.sum() == value
       and every answer in result { low <= answer <= high }
   }
 
   if items <= 0 { return [] }
-  last = min(high, total - (items - 1) * low)
-  answers_for(total - last, items - 1, low, high) + [last]
+  last = min(high, value - (items - 1) * low)
+  answers_for(value - last, items - 1, low, high) + [last]
 }
 
 proof fn has_one_ascending_order(a: [Int], b: [Int]) {
@@ -44,7 +44,7 @@ pub proof fn unequal_fits_are_real_and_unalike(summary: Summary, datasets: [List
   }
 
   claim every values in datasets {
-    every total in values { can_be_answered(summary, total) }
+    every value in values { can_be_answered(summary, value) }
   }
 
   claim every j in 0..datasets.size {
@@ -53,10 +53,10 @@ pub proof fn unequal_fits_are_real_and_unalike(summary: Summary, datasets: [List
     has_one_ascending_order(datasets[i], datasets[j])
   }
 
-  prove every total: Int {
-    if is_on_scale(summary, total) { can_be_answered(summary, total) }
+  prove every value: Int {
+    if is_on_scale(summary, value) { can_be_answered(summary, value) }
   } by {
-    scale_has_just_the_real_totals(summary, total)
+    scale_has_just_the_real_values(summary, value)
   }
 }
 
