@@ -19,7 +19,7 @@ pub type Layout = bands(List<Band>) | clash(Clash)
 
 // A rank as it affects the free values: those before `capped_until` are at most the span's high
 // end, and those from `floored_from` on are at least its low end.
-data Limit { span: Span, capped_until: Int, floored_from: Int }
+data RankLimit { span: Span, capped_until: Int, floored_from: Int }
 
 // The values are a dataset that these arguments of `lay_out` describe.
 pub spec fn obey(values: [Int], count: Int, scale: Span, ranks: [Rank], known: [Int]) -> Bool {
@@ -69,7 +69,7 @@ pub fn lay_out(count: Int, scale: Span, ranks: [Rank], known: [Int]) -> Layout {
   }
 
   free = count - known.size
-  var limits = List<Limit>()
+  var limits = List<RankLimit>()
   for rank in ranks {
     // Each limit comes from a rank, which is how an empty band is traced back to a clash.
     invariant if is_ascending(known) {
@@ -88,7 +88,7 @@ pub fn lay_out(count: Int, scale: Span, ranks: [Rank], known: [Int]) -> Layout {
     known_up_to_high = count_up_to(known, rank.span.high)
     capped_until = rank.position + 1 - known_up_to_high
     floored_from = rank.position - known_below
-    limit = Limit { span: rank.span, capped_until, floored_from }
+    limit = RankLimit { span: rank.span, capped_until, floored_from }
     prove every values: List<Int> {
       if is_ascending(known) and obey(values, count, scale, ranks, known) {
         capped_until <= free and floored_from >= 0 and keep_to(free_part(values, known), limit)
@@ -161,7 +161,7 @@ pub fn lay_out(count: Int, scale: Span, ranks: [Rank], known: [Int]) -> Layout {
 }
 
 // Returns the band of the free value at `start`, and of those after it that have the same limits.
-fn band_from(start: Int, free: Int, scale: Span, limits: [Limit]) -> Band {
+fn band_from(start: Int, free: Int, scale: Span, limits: [RankLimit]) -> Band {
   proved require start < free
   claim 1 <= result.size <= free - start
   claim result.low == low_at(start, scale, limits)

@@ -16,11 +16,11 @@ pub fn narrowed(target: Target) -> Summary {
   if summary.spread is none { return summary }
 
   distance = greatest_range(target)
-  reach = target.scale().within(anchor(target).plus(Span { low: -distance, high: distance }))
-  if reach.is_empty() { return summary }
+  usable = target.scale().within(anchor(target).plus(Span { low: -distance, high: distance }))
+  if usable.is_empty() { return summary }
 
-  low = Value(Int(reach.low).floor_div(summary.items))
-  high = Value(Int(reach.high).ceil_div(summary.items))
+  low = Value(Int(usable.low).floor_div(summary.items))
+  high = Value(Int(usable.high).ceil_div(summary.items))
   Summary { ..summary, scale: Scale { low, high } }
 }
 

@@ -4,7 +4,7 @@ import random { Rng }
 import ./cases { Cases, middles_after }
 import ./draw { draw }
 import ./fitting { is_fit }
-import ./reach { reach }
+import ./reach { scatter_reach }
 import ./region { Room }
 import ./span { Span }
 import ./summary { Summary }
@@ -69,8 +69,8 @@ fn pick_roomy_case(edit cases: Cases, edit rng: Rng) -> Room? {
 // Returns ever wider spans of scatters around the ordinary one. There are none if the ends of the
 // way weren't found, or if there's only one spread to choose from.
 fn ordinary_scatters(summary: Summary) -> List<Span> {
-  least = reach(summary, :least, cuts_to_estimate).reached else return []
-  greatest = reach(summary, :greatest, cuts_to_estimate).reached else return []
+  least = scatter_reach(summary, :least, cuts_to_estimate).reached else return []
+  greatest = scatter_reach(summary, :greatest, cuts_to_estimate).reached else return []
   if greatest <= least { return [] }
 
   way = way_across(Span { low: least, high: greatest })

@@ -20,7 +20,7 @@ pub table End | sign: Int {
 pub data Reach { limit: i128, reached: i128? }
 
 // Leaves out the summary's spread, and goes by its other figures.
-pub fn reach(summary: Summary, end: End, most_cuts: Int) -> Reach {
+pub fn scatter_reach(summary: Summary, end: End, most_cuts: Int) -> Reach {
   claim every values: List<Int> {
     if fitting.fits_all_but_spread(summary, values) {
       end.sign * scatter(values) <= end.sign * result.limit

@@ -7,7 +7,7 @@ import ./fitting {
 }
 import ./ladder { Gap, Ladder }
 import ./layout { Clash }
-import ./reach { reach }
+import ./reach { scatter_reach }
 import ./reason { Reason, Refutation }
 import ./region { Finding, Region }
 import ./span { Span }
@@ -24,8 +24,8 @@ const regions_to_examine = 1_000_000
 
 // Up to this size, a one-sided limit on a spread is tightened until a dataset reaches it. The
 // hardest such summaries take about 30,000 cuts. A larger one gets `cuts_to_tighten`.
-const ordinary_count = 200
-const ordinary_points = 101
+const count_to_tighten_fully = 200
+const points_to_tighten_fully = 101
 const cuts_to_tighten = 20_000
 
 // Returns none if the arithmetic leaves room for a dataset, which doesn't show that there is one.
@@ -260,32 +260,32 @@ fn impossible_mean(summary: Summary) -> Gap? {
   gap
 }
 
-data Limit { gap: Gap, is_reached: Bool }
+data OneSidedLimit { gap: Gap, is_reached: Bool }
 
 // Tightens a gap in the scatters, if every dataset is on the same side of it. A gap can have a side
 // that no dataset is on, since a region that was ruled out as a whole may have had none in it.
-fn one_sided_limit(summary: Summary, gap: Gap) -> Limit? {
+fn one_sided_limit(summary: Summary, gap: Gap) -> OneSidedLimit? {
   claim if result is some(limit) and is_true_of(:spread(gap), summary) {
     is_true_of(:spread(limit.gap), summary)
   }
 
   points = summary.possible_values().width() + 1
-  is_ordinary = summary.count <= ordinary_count and points <= ordinary_points
-  cuts = if is_ordinary { Int.max_value() } else { cuts_to_tighten }
+  tightens_fully = summary.count <= count_to_tighten_fully and points <= points_to_tighten_fully
+  cuts = if tightens_fully { Int.max_value() } else { cuts_to_tighten }
 
   if gap.below is some(below) {
-    greatest = reach(summary, :greatest, cuts)
+    greatest = scatter_reach(summary, :greatest, cuts)
     if gap.above is none or (gap.above is some(above) and greatest.limit < above) {
       limit = min(below, greatest.limit)
-      return Limit { gap: Gap { below: limit }, is_reached: greatest.reached == limit }
+      return OneSidedLimit { gap: Gap { below: limit }, is_reached: greatest.reached == limit }
     }
   }
 
   above = try gap.above
-  least = reach(summary, :least, cuts)
+  least = scatter_reach(summary, :least, cuts)
   if gap.below is some(below) and least.limit <= below { return none }
   limit = max(above, least.limit)
-  Limit { gap: Gap { above: limit }, is_reached: least.reached == limit }
+  OneSidedLimit { gap: Gap { above: limit }, is_reached: least.reached == limit }
 }
 
 // What ruled out the regions so far.

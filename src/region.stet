@@ -109,9 +109,10 @@ pub fn Region.whole(target: Target) -> Region {
 // Returns the axis along which the region is least settled, or none if it's a single case. The
 // smallest and the middle values only need settling if a figure depends on them.
 //
-// Once the lower middle value is settled, the bands are exact for a span of middle sums. So that's
-// left whole for several items, where it can be long. Single ratings have at most three, and
-// settling them keeps the datasets that a seed has always given.
+// Once the lower middle value is settled, the bands are exact for a span of middle sums, so that
+// needn't be cut. Cutting it does sharpen some limits on a spread, and refutes a few more
+// summaries. That's cheap for single ratings, which have at most three middle sums. With several
+// items the span can be long, and cutting it can make tightening a limit ten times as slow.
 pub fn Region.widest_axis(self, target: Target) -> Axis? {
   summary = target.summary
   var axis: Axis? = if @total.width() > 0 { :total } else { none }
@@ -182,12 +183,12 @@ pub fn Region.examine(self, target: Target) -> Finding {
     :clash(_) => return :crowded
   }
 
-  reach = bands.totals(free).shifted(target.known_total)
+  band_totals = bands.totals(free).shifted(target.known_total)
   prove every values: List<Int> {
     if fits_positions(target.summary, values) and @covers(target, values) {
       bands.fill(layout.free_part(values, target.known), free)
-        and target.summary.count * target.scale().low <= reach.low <= values.sum()
-        and values.sum() <= reach.high <= target.summary.count * target.scale().high
+        and target.summary.count * target.scale().low <= band_totals.low <= values.sum()
+        and values.sum() <= band_totals.high <= target.summary.count * target.scale().high
         and target.totals.has(i128(values.sum())) == gives_mean(target.summary, values.sum())
         and 0 <= scatter(values) < beyond_reach
         and target.scatters.has(i128(scatter(values)))
@@ -195,12 +196,12 @@ pub fn Region.examine(self, target: Target) -> Finding {
     }
   } by {
     target.holds_for(values)
-    total_is_within_reach(values, target, free)
+    total_is_within_the_bands(values, target, free)
   }
 
-  if Ladder { span: reach }.gap_at(target.totals) is some(gap) { return :wrong_total(gap) }
+  if Ladder { span: band_totals }.gap_at(target.totals) is some(gap) { return :wrong_total(gap) }
 
-  totals = reach.within(@total)
+  totals = band_totals.within(@total)
   if totals.is_empty() { return :elsewhere }
 
   scatters = possible_scatters(target, free, totals)

@@ -109,7 +109,7 @@ fn main() {
   top_up(30, Scale { low: -50, high: 50 }, 10_000)
 
   widest_for_items = Scale { low: -1_000_000, high: 1_000_000 }
-  check(draw_scores(200, 20, Scale { low: 1, high: 7 }) < 1s, "the time of an ordinary call")
+  check(draw_scores(200, 20, Scale { low: 1, high: 7 }) < 1s, "the time of a typical call")
   _ = draw_scores(1_000_000, 1_000, widest_for_items)
 
   // Refuting needs no dataset, so it can take the greatest count.

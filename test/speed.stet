@@ -64,12 +64,12 @@ fn describe(values: [Int], places: Size, edit rng: Rng) -> Summary {
 
 // Counts the datasets of four values that fit, up to the ten that are wanted, by trying them all.
 fn count_of_four(summary: Summary, middle_sum: Int, sd: F64) -> Int {
-  reach = (4.0 * sd).to_int() else panic("it's small")
+  furthest = (4.0 * sd).to_int() else panic("it's small")
   var found = 0
   for second in 0..=middle_sum / 2 {
     third = middle_sum - second
     for first in 0..=second {
-      for last in third..=third + reach {
+      for last in third..=third + furthest {
         values = [first, second, third, last]
         if (sample_sd(values) - sd).abs() < 0.1 and fitdata.fits(summary, values) { found += 1 }
         if found == 10 { return found }

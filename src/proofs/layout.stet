@@ -40,14 +40,14 @@ proof fn counts_add_up(values: [Int], known: [Int], most: Int) {
   free_part_has_the_other_copies(values, known)
 }
 
-spec fn keep_to(free: [Int], limit: Limit) -> Bool {
+spec fn keep_to(free: [Int], limit: RankLimit) -> Bool {
   every at in 0..free.size {
     (at >= limit.capped_until or free[at] <= limit.span.high)
       and (at < limit.floored_from or free[at] >= limit.span.low)
   }
 }
 
-proof fn rank_gives_limit(values: [Int], known: [Int], rank: Rank, limit: Limit) {
+proof fn rank_gives_limit(values: [Int], known: [Int], rank: Rank, limit: RankLimit) {
   require includes(values, known), is_ascending(values), limit.span == rank.span
   require 0 <= rank.position < values.size, rank.span.low <= values[rank.position] <= rank.span.high
   require limit.capped_until == rank.position + 1 - how_many_up_to(known, rank.span.high)
@@ -66,7 +66,7 @@ proof fn rank_gives_limit(values: [Int], known: [Int], rank: Rank, limit: Limit)
   smallest_come_first(free, rank.span.low - 1)
 }
 
-spec fn low_at(at: Int, scale: Span, limits: [Limit]) -> Int {
+spec fn low_at(at: Int, scale: Span, limits: [RankLimit]) -> Int {
   claim result >= scale.low
 
   limit = limits.last() else return scale.low
@@ -74,7 +74,7 @@ spec fn low_at(at: Int, scale: Span, limits: [Limit]) -> Int {
   if at >= limit.floored_from { max(low, limit.span.low) } else { low }
 }
 
-spec fn high_at(at: Int, scale: Span, limits: [Limit]) -> Int {
+spec fn high_at(at: Int, scale: Span, limits: [RankLimit]) -> Int {
   claim result <= scale.high
 
   limit = limits.last() else return scale.high
@@ -82,7 +82,7 @@ spec fn high_at(at: Int, scale: Span, limits: [Limit]) -> Int {
   if at < limit.capped_until { min(high, limit.span.high) } else { high }
 }
 
-proof fn bounds_ascend(earlier: Int, later: Int, scale: Span, limits: [Limit]) {
+proof fn bounds_ascend(earlier: Int, later: Int, scale: Span, limits: [RankLimit]) {
   require earlier <= later
   claim low_at(earlier, scale, limits) <= low_at(later, scale, limits)
   claim high_at(earlier, scale, limits) <= high_at(later, scale, limits)
@@ -98,7 +98,7 @@ proof fn next_band_is_filled(
   band: Band,
   start: Int,
   scale: Span,
-  limits: [Limit],
+  limits: [RankLimit],
 ) {
   end = start + band.size
 
@@ -113,7 +113,7 @@ proof fn next_band_is_filled(
   prove every at in start..end { band.low <= free[at] <= band.high }
 }
 
-spec fn is_limit_of(limit: Limit, rank: Rank, known: [Int]) -> Bool {
+spec fn is_limit_of(limit: RankLimit, rank: Rank, known: [Int]) -> Bool {
   limit.span == rank.span
     and limit.capped_until == rank.position + 1 - how_many_up_to(known, rank.span.high)
     and limit.floored_from == rank.position - how_many_up_to(known, rank.span.low - 1)
@@ -126,7 +126,7 @@ proof fn empty_band_is_a_clash(
   scale: Span,
   ranks: [Rank],
   known: [Int],
-  limits: [Limit],
+  limits: [RankLimit],
 ) {
   require 0 <= start < count - known.size
   require every limit in limits {

@@ -2,7 +2,7 @@
 
 part of region
 
-proof fn total_is_within_reach(values: [Int], target: Target, free: [Band]) {
+proof fn total_is_within_the_bands(values: [Int], target: Target, free: [Band]) {
   scale = target.scale()
   rest = layout.free_part(values, target.known)
   least = target.known_total + bands.least_total(free)
