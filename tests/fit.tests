@@ -9,6 +9,15 @@ test "as many datasets come back as were wanted" {
   expect datasets_for(twenty_ratings(), Options { wanted: 50 }).size == 50
 }
 
+// A better search may give other datasets. If so, update README.md along with this.
+test "README.md's first example prints what it shows" {
+  expect datasets_for(twenty_ratings(), Options { wanted: 3, seed: 1 }) == [
+    [1, 1, 1, 2, 2, 3, 3, 3, 3, 3, 3, 4, 4, 4, 4, 5, 5, 5, 6, 7],
+    [1, 2, 2, 2, 2, 2, 2, 2, 3, 3, 4, 4, 4, 4, 4, 4, 5, 6, 6, 7],
+    [1, 1, 2, 2, 2, 2, 2, 3, 3, 3, 4, 4, 4, 4, 4, 5, 5, 5, 6, 7],
+  ]
+}
+
 test "a seed repeats its datasets, and another gives fresh ones" {
   expect fit(twenty_ratings(), Options { seed: 1 }) == fit(twenty_ratings(), Options { seed: 1 })
   expect fit(twenty_ratings(), Options { seed: 1 }) != fit(twenty_ratings(), Options { seed: 2 })
