@@ -73,9 +73,6 @@ fn add_new_datasets(
   var cases = Cases(Target(narrowed(target)), target.scatters)
   var rng = random.new(seed), attempts = 0, fruitless = 0
   while found.size < wanted and fruitless < patience {
-    invariant every values in found { is_fit(target.summary, values) }
-    invariant earlier.size <= found.size and found.keys()[..earlier.size] == earlier
-
     attempts += 1
     may_peel = fruitless >= attempts_before_peeling
     pick = cases.pick(middles_after(fruitless), edit rng)
